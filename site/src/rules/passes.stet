@@ -1,0 +1,45 @@
+// A pass is one drift of the lure across the edge of the blind patch. This file decides which
+// passes count, and when two of them make a point of the outline.
+
+// A distance from the middle of the patch, in sea units. Nothing is longer than the sea is wide.
+pub type Reach = Int where 0 <= it <= 1600
+
+pub type Arrow = up | right | down | left
+
+// As the player reports, the shrimp's pearl shows an arrow that's too small and brief to read from
+// the corner of an eye. `answered` is none if they didn't answer in time.
+pub data Check { shown: Arrow, answered: Arrow? }
+
+pub fn Check.is_passed(self) -> Bool { @answered == some(@shown) }
+
+pub data Pass { reach: Reach, check: Check }
+
+// People report late, so an inward pass ends too far in and an outward one too far out. They
+// roughly agree if they differ by no more than a third of the longer one.
+fn roughly_agree(a: Reach, b: Reach) -> Bool { 3 * (a - b).abs() <= max(a, b) }
+
+// An edge point carries the two passes that it came from, so none can exist without its evidence.
+pub type EdgePoint { pub readonly inward: Pass, pub readonly outward: Pass }
+  claim @inward.check.answered == some(@inward.check.shown)
+  claim @outward.check.answered == some(@outward.check.shown)
+  claim 2 * @inward.reach <= 3 * @outward.reach and 2 * @outward.reach <= 3 * @inward.reach
+
+pub fn EdgePoint.from_passes(inward: Pass, outward: Pass) -> EdgePoint? {
+  spec were_watched = inward.check.is_passed() and outward.check.is_passed()
+  claim (result is not none) == (were_watched and roughly_agree(inward.reach, outward.reach))
+  claim if result is some(point) { point.inward == inward and point.outward == outward }
+
+  if not inward.check.is_passed() or not outward.check.is_passed() { return none }
+  if not roughly_agree(inward.reach, outward.reach) { return none }
+  EdgePoint { inward, outward }
+}
+
+// The edge lies halfway between the two reports, where their lateness cancels out.
+pub fn EdgePoint.reach(self) -> Reach {
+  claim 0 <= @inward.reach + @outward.reach - 2 * result <= 1
+
+  // The outline never goes beyond where the player said that the lure was.
+  claim min(@inward.reach, @outward.reach) <= result <= max(@inward.reach, @outward.reach)
+
+  (@inward.reach + @outward.reach) / 2
+}
