@@ -1,0 +1,24 @@
+// Charts for other tests to use.
+import ./chart { Chart, Edges, Eye }
+import ./passes { Check, EdgePoint, Pass }
+import ./sea { Point }
+
+pub const center = Point { x: 750, y: 75 }
+
+// A patch of the usual shape, which is 280 wide and 380 tall.
+pub const oval = [140, 149, 173, 190, 173, 149, 140, 149, 173, 190, 173, 149]
+
+// A square that stands on its corner, with the fewest points that an outline can have.
+pub const diamond = [150, 0, 0, 150, 0, 0, 150, 0, 0, 150, 0, 0]
+
+// A reach of 0 stands for a spoke that has no point.
+pub fn edges_of(reaches: [Int]) -> Edges {
+  reaches.map(reach => {
+    pass = Pass { reach, check: Check { shown: :up, answered: some(:up) } }
+    if reach == 0 { none } else { EdgePoint.from_passes(pass, pass) }
+  })
+}
+
+pub fn chart_of(eye: Eye, reaches: [Int]) -> Chart {
+  Chart.from_edges(eye, center, edges_of(reaches)) else panic("the outline isn't closed")
+}

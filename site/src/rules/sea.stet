@@ -1,0 +1,50 @@
+// The sea is a rectangle of fixed size that's scaled to fit the window. Places in it are measured
+// from the shrimp's pearl: x runs toward the ear on the open eye's side, and y runs down. So both
+// eyes share one geometry, and the left eye's picture is a mirror image of the right's.
+
+pub const width = 1600
+pub const height = 900
+
+pub data Point { x: Int, y: Int }
+
+// Where the pearl is, from the top corner on the shrimp's side.
+pub const pearl = Point { x: 260, y: 400 }
+
+// The lure keeps this far from the sea's edges, so that it never vanishes by leaving the screen.
+const shore = 20
+
+pub fn Point.is_in_sea(self) -> Bool {
+  shore - pearl.x <= @x <= width - shore - pearl.x
+    and shore - pearl.y <= @y <= height - shore - pearl.y
+}
+
+pub fn Point.distance_to(self, other: Point) -> F64 { F64(other.x - @x).hypot(F64(other.y - @y)) }
+
+// The outline is probed along spokes, which go clockwise from the x axis like a clock's hours.
+pub const spoke_count = 12
+pub type Spoke = Int where 0 <= it < spoke_count
+
+// A triangle with sides of 33, 56 and 65 has a right angle and very nearly one of 30 degrees. That
+// keeps the outline in whole numbers, which proofs can reason about.
+const hypotenuse = 65
+const cosines = [65, 56, 33, 0, -33, -56, -65, -56, -33, 0, 33, 56]
+const sines = [0, 33, 56, 65, 56, 33, 0, -33, -56, -65, -56, -33]
+
+pub fn Point.along(self, spoke: Spoke, distance: Int) -> Point {
+  Point {
+    x: @x + distance * cosines[spoke] / hypotenuse,
+    y: @y + distance * sines[spoke] / hypotenuse,
+  }
+}
+
+// Goes as far along the spoke as it's asked to, or else as far as the sea allows.
+pub fn Point.along_in_sea(self, spoke: Spoke, distance: Int) -> Point {
+  claim if @is_in_sea() { result.is_in_sea() }
+
+  for shortened in reverse 0..=distance {
+    point = @along(spoke, shortened)
+    if point.is_in_sea() { return point }
+  }
+
+  self
+}
