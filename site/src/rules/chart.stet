@@ -1,4 +1,5 @@
 // A chart is the measured outline of one eye's blind patch.
+import json { Json }
 import ./passes { EdgePoint }
 import ./sea { Point, spoke_count }
 
@@ -42,6 +43,8 @@ pub fn corners(center: Point, edges: Edges) -> List<Point> {
 pub type Chart { pub readonly eye: Eye, pub readonly center: Point, pub readonly edges: Edges }
   claim is_closed(@edges)
   claim @center.is_in_sea() and @center.x > 0
+
+pub Chart is Json
 
 pub fn Chart.from_edges(eye: Eye, center: Point, edges: Edges) -> Chart? {
   claim (result is not none) == (is_closed(edges) and center.is_in_sea() and center.x > 0)

@@ -1,5 +1,6 @@
 // A pass is one drift of the lure across the edge of the blind patch. This file decides which
 // passes count, and when two of them make a point of the outline.
+import json { Json }
 
 // A distance from the middle of the patch, in sea units. Nothing is longer than the sea is wide.
 pub type Reach = Int where 0 <= it <= 1600
@@ -23,6 +24,8 @@ pub type EdgePoint { pub readonly inward: Pass, pub readonly outward: Pass }
   claim @inward.check.answered == some(@inward.check.shown)
   claim @outward.check.answered == some(@outward.check.shown)
   claim 2 * @inward.reach <= 3 * @outward.reach and 2 * @outward.reach <= 3 * @inward.reach
+
+pub EdgePoint is Json
 
 pub fn EdgePoint.from_passes(inward: Pass, outward: Pass) -> EdgePoint? {
   spec were_watched = inward.check.is_passed() and outward.check.is_passed()
