@@ -1,0 +1,113 @@
+// Once the patch has been found, its edge is traced a spoke at a time, inward and then outward.
+import ./chart { Edges, is_closed }
+import ./passes { EdgePoint, Pass }
+import ./probe { Probe }
+import ./sea { Point, Spoke, spoke_count }
+
+// The first four spokes make a rough outline, so a player who tires can stop early. After that they
+// jump about, so that the next pass is hard to foresee.
+const spoke_order: List<Spoke> = [6, 0, 9, 3, 7, 1, 10, 4, 8, 2, 11, 5]
+
+const tries_per_spoke = 2
+
+// What a pass led to.
+pub table Outcome | is_setback: Bool {
+  crossed         | false
+  half_traced     | false
+  kept            | false
+  disagreed       | true
+  check_failed    | true
+  unreported      | true
+}
+
+// A rough ellipse, which only decides where the passes start. It's no part of the outline.
+pub data Guess { center: Point, half_width: F64, half_height: F64 }
+
+fn Guess.reach(self, spoke: Spoke) -> F64 {
+  angle = F64(spoke * 360 / spoke_count).to_radians()
+  1.0 / (angle.cos() / @half_width).hypot(angle.sin() / @half_height)
+}
+
+data Attempt { spoke: Spoke, failures: Int = 0 }
+
+pub type Tracing {
+  pub readonly guess: Guess,
+  pub readonly edges: Edges,
+  // The current spoke's inward pass, while it waits for its outward one.
+  pub readonly inward: Pass? = none,
+  attempts: List<Attempt>,
+}
+  claim if @inward is some(pass) { pass.check.is_passed() }
+
+pub fn Tracing.new(guess: Guess) -> Tracing {
+  Tracing {
+    guess,
+    edges: List.filled(spoke_count, none),
+    attempts: spoke_order.map(spoke => Attempt { spoke }),
+  }
+}
+
+pub fn Tracing.spoke(self) -> Spoke? { @attempts.first()?.spoke }
+
+// The next pass, or none when the tracing is over.
+pub fn Tracing.probe(self) -> Probe? {
+  Attempt { spoke, failures } = try @attempts.first()
+  center = @guess.center
+
+  // The run-up differs by spoke, so that a steady rhythm doesn't pass for seeing. It's longer after
+  // a failure, in case the lure began inside the patch.
+  run_up = 1.45 + 0.06 * F64(spoke * 7 % 5) + if failures > 0 { 0.3 } else { 0.0 }
+  far = (@guess.reach(spoke) * run_up).to_int_clamped(0, sea.width)
+
+  // A patch that's farther out on the screen is larger too, so the lure crosses it faster.
+  speed = F64(center.x) / 20.0
+  if @inward is some(pass) {
+    from = center.along_in_sea(spoke, pass.reach / 4)
+    Probe { heading: :outward, from, to: center.along_in_sea(spoke, far * 5 / 4), speed }
+  } else {
+    Probe { heading: :inward, from: center.along_in_sea(spoke, far), to: center, speed }
+  }
+}
+
+pub fn Tracing.record(edit self, pass: Pass) -> Outcome {
+  claim if not pass.check.is_passed() { identical(self, old self) }
+
+  // The only point that can change is the current spoke's, to the one that its two passes make.
+  claim every spoke in 0..spoke_count {
+    @edges[spoke] == (old @edges)[spoke]
+      or ((old self).spoke() == some(spoke)
+        and old @inward is some(first)
+        and @edges[spoke] == EdgePoint.from_passes(first, pass))
+  }
+
+  if not pass.check.is_passed() { return :check_failed }
+  inward = @inward else {
+    @inward = pass
+    return :half_traced
+  }
+
+  point = EdgePoint.from_passes(inward, pass) else {
+    @postpone_spoke()
+    return :disagreed
+  }
+
+  @inward = none
+  attempt = @attempts.remove(0)
+  @edges[attempt.spoke] = point
+  :kept
+}
+
+// A spoke that keeps failing is given up, but only if the outline can do without it.
+pub fn Tracing.postpone_spoke(edit self) {
+  claim @edges == old @edges and @inward is none
+
+  @inward = none
+  attempt = @attempts.remove(0)
+  failures = attempt.failures + 1
+  if failures < tries_per_spoke or not is_closed(@edges) {
+    @attempts.push(Attempt { ..attempt, failures })
+  }
+}
+
+// The player's head may move during a break, so passes on either side of one are never paired.
+pub fn Tracing.restart_spoke(edit self) { @inward = none }

@@ -1,0 +1,49 @@
+import ./passes { Arrow, Check }
+
+fn begin() -> Tracing {
+  Tracing(Guess { center: Point { x: 800, y: 80 }, half_width: 100.0, half_height: 200.0 })
+}
+
+fn pass_at(reach: Int, answered: Arrow = :up) -> Pass {
+  Pass { reach, check: Check { shown: :up, answered } }
+}
+
+fn probe_spoke(edit tracing: Tracing, inward: Int, outward: Int) -> Outcome {
+  expect tracing.record(pass_at(inward)) == :half_traced
+  tracing.record(pass_at(outward))
+}
+
+test "a spoke is probed inward from beyond the guess, and then outward from well inside" {
+  var tracing = begin()
+  expect tracing.probe()
+    is some(Probe { heading: :inward, from: Point { x: 640..=645, y: 80 }, .. })
+  expect tracing.record(pass_at(100)) == :half_traced
+  expect tracing.probe() is some(Probe { heading: :outward, from: Point { x: 775, y: 80 }, .. })
+  expect tracing.record(pass_at(120)) == :kept
+  expect tracing.edges[6]?.reach() == 110
+  expect tracing.spoke() == 0
+}
+
+test "a pass whose check failed is run again, and leaves no trace" {
+  var tracing = begin()
+  expect tracing.record(pass_at(90, answered: :left)) == :check_failed
+  expect tracing.record(pass_at(100)) == :half_traced
+  expect tracing.record(pass_at(100, answered: :down)) == :check_failed
+  expect tracing.record(pass_at(140)) == :kept
+  expect tracing.edges[6]?.reach() == 120
+}
+
+test "a spoke whose passes disagree gets one more try at the end, and is then left empty" {
+  var tracing = begin()
+  expect probe_spoke(edit tracing, 50, 150) == :disagreed
+  for _ in 0..11 { expect probe_spoke(edit tracing, 100, 100) == :kept }
+  expect tracing.spoke() == 6
+  expect probe_spoke(edit tracing, 150, 50) == :disagreed
+  expect tracing.probe() is none and tracing.edges[6] is none
+}
+
+test "the tracing doesn't end while the outline is open" {
+  var tracing = begin()
+  for _ in 0..50 { expect probe_spoke(edit tracing, 50, 150) == :disagreed }
+  expect tracing.probe() is not none
+}
