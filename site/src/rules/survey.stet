@@ -1,0 +1,116 @@
+// A survey of one eye finds the patch with two sweeps, one across and one down, and then traces it.
+import ./chart { Chart, Edges, Eye }
+import ./passes { Check, Pass }
+import ./probe { Probe }
+import ./sea { Point, spoke_count }
+import ./tracing { Guess, Outcome, Tracing }
+
+// The first sweep slopes a little, since the patch lies just below the line of sight.
+const first_sweep = Probe {
+  heading: :sweep,
+  from: Point { x: 180, y: 18 },
+  to: Point { x: 1320, y: 132 },
+  speed: 85.0,
+}
+
+// Both of a sweep's reports are late in the same direction, so a usual delay is taken off them.
+const reaction_seconds = 0.35
+
+const spoke_down = 3
+const spoke_up = 9
+
+// The stretch of a sweep in which the lure was gone.
+pub data Crossing { middle: Point, length: F64 }
+
+pub type Stage = across | down(Crossing) | tracing(Tracing)
+
+pub type Survey { pub readonly eye: Eye, pub readonly stage: Stage = :across }
+
+pub fn Survey.new(eye: Eye) -> Survey { Survey { eye } }
+
+// The next pass, or none when the survey is over.
+pub fn Survey.probe(self) -> Probe? {
+  match @stage {
+    :across => first_sweep
+    :down(crossing) => sweep_down_through(crossing.middle)
+    :tracing(tracing) => tracing.probe()
+  }
+}
+
+fn sweep_down_through(middle: Point) -> Probe {
+  run_up = middle.x * 11 / 20
+  Probe {
+    heading: :sweep,
+    from: middle.along_in_sea(spoke_up, run_up),
+    to: middle.along_in_sea(spoke_down, run_up),
+    speed: F64(middle.x) / 8.0,
+  }
+}
+
+fn crossing_of(probe: Probe, reports: [F64]) -> Crossing {
+  (gone, back) = (reports[0], reports[1])
+  Crossing {
+    middle: probe.point((gone + back) / 2.0 - reaction_seconds),
+    length: (back - gone) * probe.speed,
+  }
+}
+
+// Takes the result of the current pass. Each report is a time in seconds since it began.
+pub fn Survey.record(edit self, reports: [F64], check: Check) -> Outcome {
+  claim if check.answered != some(check.shown) {
+    result == :check_failed and identical(self, old self)
+  }
+
+  claim @eye == old @eye
+
+  if not check.is_passed() { return :check_failed }
+  probe = @probe() else panic("the survey is over")
+  match edit @stage {
+    :across => @stage = :down(crossing_of(probe, reports))
+    :down(across) => {
+      down = crossing_of(probe, reports)
+      (half_width, half_height) = (across.length / 2.0, down.length / 2.0)
+      @stage = :tracing(Tracing(Guess { center: down.middle, half_width, half_height }))
+    }
+    :tracing(tracing) => {
+      reach = tracing.guess.center.distance_to(probe.point(reports[0]))
+      return tracing.record(Pass { reach: reach.round().to_int_clamped(0, sea.width), check })
+    }
+  }
+
+  :crossed
+}
+
+// The lure got to the end of the pass without the reports that it needed. After a sweep the player
+// is asked to shift their seat, so the search starts again.
+pub fn Survey.miss(edit self) {
+  claim @edges() == (old self).edges() and @eye == old @eye
+
+  if edit @stage is :tracing(tracing) { tracing.postpone_spoke() } else { @stage = :across }
+}
+
+pub fn Survey.interrupt(edit self) {
+  claim @edges() == (old self).edges() and @eye == old @eye
+
+  if edit @stage is :tracing(tracing) { tracing.restart_spoke() }
+}
+
+// The middle of the patch, as far as it's known.
+pub fn Survey.center(self) -> Point? {
+  match @stage {
+    :across => none
+    :down(crossing) => crossing.middle
+    :tracing(tracing) => tracing.guess.center
+  }
+}
+
+pub fn Survey.edges(self) -> Edges {
+  if @stage is :tracing(tracing) { tracing.edges } else { List.filled(spoke_count, none) }
+}
+
+// The chart that the points so far make, once they go all the way round.
+pub fn Survey.chart(self) -> Chart? {
+  claim if result is some(chart) { chart.eye == @eye and chart.edges == @edges() }
+
+  Chart.from_edges(@eye, try @center(), @edges())
+}
