@@ -15,8 +15,8 @@ pub fn Check.is_passed(self) -> Bool { @answered == some(@shown) }
 
 pub data Pass { reach: Reach, check: Check }
 
-// People report late, so an inward pass ends too far in and an outward one too far out. They
-// roughly agree if they differ by no more than a third of the longer one.
+// Eyes wobble and reactions vary, so two passes never match exactly. They roughly agree if they
+// differ by no more than a third of the longer one.
 fn roughly_agree(a: Reach, b: Reach) -> Bool { 3 * (a - b).abs() <= max(a, b) }
 
 // An edge point carries the two passes that it came from, so none can exist without its evidence.
@@ -37,7 +37,7 @@ pub fn EdgePoint.from_passes(inward: Pass, outward: Pass) -> EdgePoint? {
   EdgePoint { inward, outward }
 }
 
-// The edge lies halfway between the two reports, where their lateness cancels out.
+// The edge lies halfway between the two reports, where a quick or slow hand cancels out.
 pub fn EdgePoint.reach(self) -> Reach {
   claim 0 <= @inward.reach + @outward.reach - 2 * result <= 1
 

@@ -13,7 +13,7 @@ const first_sweep = Probe {
   speed: 85.0,
 }
 
-// Both of a sweep's reports are late in the same direction, so a usual delay is taken off them.
+// The lure drifts on while the player reacts, so a usual delay is taken off every report.
 const reaction_seconds = 0.35
 
 const spoke_down = 3
@@ -73,7 +73,7 @@ pub fn Survey.record(edit self, reports: [F64], check: Check) -> Outcome {
       @stage = :tracing(Tracing(Guess { center: down.middle, half_width, half_height }))
     }
     :tracing(tracing) => {
-      reach = tracing.guess.center.distance_to(probe.point(reports[0]))
+      reach = tracing.guess.center.distance_to(probe.point(reports[0] - reaction_seconds))
       return tracing.record(Pass { reach: reach.round().to_int_clamped(0, sea.width), check })
     }
   }

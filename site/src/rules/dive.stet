@@ -1,0 +1,168 @@
+// A dive plays a survey out in time. For each pass the lure swims dark to its start, lights up and
+// drifts until the player has reported, and then the shrimp checks that they were watching.
+import ./chart { Eye }
+import ./passes { Arrow, Check }
+import ./probe { Probe }
+import ./sea { Point }
+import ./survey { Survey }
+import ./tracing { Outcome }
+
+const swim_seconds = 0.8
+const approach_seconds = 1.3
+const arrow_seconds = 0.5
+const answer_seconds = 5.0
+
+// No patch is crossed this quickly, so a second report so soon is a slip of the finger.
+const double_press_seconds = 0.5
+
+const setbacks_before_a_rest = 3
+
+// Where most people's patch is, at a comfortable distance from the screen.
+pub const usual_center = Point { x: 750, y: 75 }
+
+pub type Pause = briefing | resting | never_vanished | never_returned | struggling
+
+pub type Phase =
+  | paused(Pause)
+  | approaching(from: Point)
+  | drifting(reports: List<F64>)
+  | checking(reports: List<F64>, shown: Arrow)
+  | finished
+
+// `glow` runs from 0 for dark to 1 for lit.
+pub data Lure { x: F64, y: F64, glow: F64 = 1.0 }
+
+pub fn Lure.at(point: Point) -> Lure { Lure { x: F64(point.x), y: F64(point.y) } }
+
+pub type Dive {
+  pub readonly survey: Survey,
+  pub readonly phase: Phase = :paused(:briefing),
+  pub readonly last_outcome: Outcome? = none,
+  // Seconds since the phase began.
+  elapsed: F64 = 0.0,
+  // How many passes have been wasted since the survey last gained anything.
+  setbacks: Int = 0,
+}
+
+pub fn Dive.new(eye: Eye) -> Dive { Dive { survey: Survey(eye) } }
+
+fn Dive.enter(edit self, take phase: Phase) {
+  @phase = phase
+  @elapsed = 0.0
+}
+
+fn Dive.probe(self) -> Probe {
+  @survey.probe() else panic("only a finished dive has no probe")
+}
+
+// During a pause the lure waits in the patch, so that the player can find their place again.
+fn Dive.resting_place(self) -> Point { @survey.center() else usual_center }
+
+pub fn Dive.is_running(self) -> Bool { not (@phase is :paused(_) | :finished) }
+
+pub fn Dive.resume(edit self) {
+  if @phase is not :paused(_) { return }
+  @setbacks = 0
+  @last_outcome = none
+  @enter(:approaching(@resting_place()))
+}
+
+pub fn Dive.pause(edit self, reason: Pause) {
+  claim @survey.edges() == (old @survey).edges()
+
+  if not @is_running() { return }
+  @survey.interrupt()
+  @enter(:paused(reason))
+}
+
+pub fn Dive.advance(edit self, seconds: F64) {
+  // Waiting never earns a point, even if a check runs out of time.
+  claim @survey.edges() == (old @survey).edges()
+
+  @elapsed += seconds
+  match @phase {
+    :approaching(_) if @elapsed >= approach_seconds => @enter(:drifting([]))
+    :drifting(reports) if @elapsed >= @probe().seconds() => @miss(reports.size)
+    :checking(_, _) if @elapsed >= answer_seconds => @answer(none)
+    else => {}
+  }
+}
+
+// The player says that the lure has just gone, or just come back. If that ends the pass, the pearl
+// shows this arrow.
+pub fn Dive.report(edit self, arrow: Arrow) {
+  claim identical(@survey, old @survey)
+
+  :drifting(earlier) = @phase else return
+  if earlier.any(time => @elapsed - time < double_press_seconds) { return }
+  reports = earlier + [@elapsed]
+  if reports.size < @probe().heading.reports {
+    @phase = :drifting(reports)
+  } else {
+    @enter(:checking(reports, arrow))
+  }
+}
+
+pub fn Dive.answer(edit self, answered: Arrow?) {
+  // Nothing but naming the arrow that was shown can change the outline.
+  claim @survey.edges() == (old @survey).edges()
+    or (old @phase is :checking(_, arrow) and answered == some(arrow))
+
+  :checking(reports, shown) = @phase else return
+  stop = @probe().point(reports[reports.size - 1])
+  outcome = @survey.record(reports, Check { shown, answered })
+  @move_on(outcome, stop)
+}
+
+fn Dive.miss(edit self, report_count: Int) {
+  probe = @probe()
+  @survey.miss()
+  if probe.heading == :sweep {
+    @pause(if report_count == 0 { :never_vanished } else { :never_returned })
+  } else {
+    @move_on(:unreported, probe.to)
+  }
+}
+
+fn Dive.move_on(edit self, outcome: Outcome, from: Point) {
+  @last_outcome = outcome
+  if outcome.is_setback { @setbacks += 1 } else if outcome != :half_traced { @setbacks = 0 }
+
+  if @survey.probe() is none {
+    @enter(:finished)
+  } else if @setbacks >= setbacks_before_a_rest {
+    @pause(:struggling)
+  } else {
+    @enter(:approaching(from))
+  }
+}
+
+// The arrow that's in the pearl at this moment.
+pub fn Dive.arrow(self) -> Arrow? {
+  if @phase is :checking(_, shown) and @elapsed < arrow_seconds { shown } else { none }
+}
+
+pub fn Dive.lure(self) -> Lure {
+  match @phase {
+    :paused(_) | :finished => Lure.at(@resting_place())
+    :approaching(from) => swimming(Lure.at(from), Lure.at(@probe().from), @elapsed)
+    :drifting(_) => {
+      (x, y) = @probe().position(@elapsed)
+      Lure { x, y }
+    }
+    :checking(reports, _) => {
+      (x, y) = @probe().position(reports[reports.size - 1])
+      Lure { x, y, glow: (1.0 - 2.0 * (@elapsed - arrow_seconds)).clamp(0.0, 1.0) }
+    }
+  }
+}
+
+fn swimming(from: Lure, to: Lure, seconds: F64) -> Lure {
+  share = min(seconds / swim_seconds, 1.0)
+  eased = share * share * (3.0 - 2.0 * share)
+  Lure {
+    x: from.x + eased * (to.x - from.x),
+    y: from.y + eased * (to.y - from.y),
+    glow: (5.0 * (seconds - swim_seconds)).clamp(0.0, 1.0),
+  }
+}
