@@ -106,7 +106,8 @@ test "the dive stops by itself if the player walks away" {
 type Step = wait(u8) | report(Arrow) | answer(Arrow) | pass(u8) | pause | resume
 
 test "whatever the player does, the lure stays in the sea" (steps: List<Step>, passes: u8) {
-  var dive = player_at(1050, 190).play(Int(passes) % 27)
+  // The first patch nearly touches the sea floor, and the second is too low to sweep through.
+  var dive = each(player_at(1000, 150), player_at(1050, 190)).play(32 - Int(passes) % 33)
   for step in steps {
     match step {
       :wait(ticks) => dive.advance(F64(ticks) * tick)
