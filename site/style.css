@@ -73,3 +73,73 @@ h1, h2 { font-weight: 500 }
   font-size: 0.8rem;
   text-align: center;
 }
+
+.eyes {
+  position: absolute;
+  inset: auto 1rem 2.4rem;
+  display: flex;
+  justify-content: center;
+  gap: 1rem;
+}
+
+/* A dive. Its controls keep to the shrimp's side, out of the lure's way. */
+
+.screen { display: grid; height: 100dvh; outline: none }
+.running { touch-action: none; user-select: none }
+
+.bar { position: absolute; inset: 0.7rem 1rem auto; display: flex; align-items: center; gap: 0.5rem }
+.bar h1 { margin-inline: 0.5rem; color: var(--mist); font-size: 1.15rem; letter-spacing: 0 }
+.left-eye .bar { flex-direction: row-reverse }
+
+.briefing {
+  position: absolute;
+  inset: auto 1rem calc(100cqh - var(--pearl-y) + 125 * var(--unit));
+  display: grid;
+  grid-template-columns: repeat(3, minmax(0, 19rem));
+  justify-content: center;
+  gap: 0.8rem;
+  padding: 0;
+  list-style: none;
+}
+
+.briefing li {
+  margin: 0;
+  padding: 1em 1.2em;
+  border: 1px solid var(--hairline);
+  border-radius: var(--radius);
+  background: var(--glass);
+  color: var(--mist);
+}
+
+.briefing strong {
+  display: block;
+  margin-bottom: 0.3em;
+  color: white;
+  font: 1.35em var(--font-heading);
+}
+
+.briefing strong::before { content: counter(list-item); margin-right: 0.5em; color: var(--lure) }
+
+.pearl { position: absolute; left: var(--pearl-x); top: var(--pearl-y); translate: -50% -50% }
+
+.pearl svg {
+  display: block;
+  width: calc(22 * var(--unit));
+  height: calc(22 * var(--unit));
+  color: var(--abyss);
+  stroke-width: 3.5;
+}
+
+.tally {
+  position: absolute;
+  left: var(--pearl-x);
+  top: calc(var(--pearl-y) - 104 * var(--unit));
+  display: flex;
+  gap: calc(6 * var(--unit));
+  translate: -50%;
+}
+
+.tally i { padding: calc(4 * var(--unit)); border-radius: 50%; background: var(--hairline) }
+.tally .lit { background: var(--lure) }
+
+.choices { display: flex; flex-wrap: wrap; justify-content: center; gap: 0.4rem; margin-top: 0.8em }

@@ -2,6 +2,7 @@
 import ./art/angler { draw_angler, draw_lure }
 import ./art/shrimp { draw_shrimp }
 import ./art/water { draw_marine_snow, draw_water }
+import ./rules/chart { Eye }
 import ./rules/dive { Lure, usual_center }
 import ./stage { Frame, Stage }
 
@@ -15,7 +16,7 @@ fn draw(frame: Frame) {
   draw_shrimp(pen, time)
 }
 
-pub view Home() {
+pub view Home(on.dive: Eye) {
   <main class="home">
     <hgroup>
       <h1>"Where the Lure " <em>"Vanishes"</em></h1>
@@ -33,6 +34,11 @@ pub view Home() {
         "Cover your left eye and stare at my pearl. Lean slowly in or out, until her light goes."
       </p>
     </Stage>
+    <div class="eyes">
+      for eye in Eye.all {
+        <button class="primary" on.click={on.dive(eye)}>"Map my {eye.name} eye"</button>
+      }
+    </div>
     <footer>"This is a toy. Nothing that it shows has any medical meaning."</footer>
   </main>
 }

@@ -1,0 +1,56 @@
+// What the shrimp says during a dive.
+import ./rules/dive { Dive, Pause }
+import ./rules/tracing { Outcome }
+
+pub data Words { headline: Text, detail: Text }
+
+pub fn coaching(dive: Dive) -> Words {
+  match dive.phase {
+    :paused(reason) => Words { headline: pause_headline(reason), detail: advice(dive, reason) }
+    :checking(_, _) => Words { headline: "Which way did it point?", detail: "" }
+    :finished => Words { headline: "All done", detail: "" }
+    :drifting([_, ..]) => Words { headline: "Press when the light is back", detail: "" }
+    else => {
+      is_hidden = dive.survey.probe()?.heading == :outward
+      Words {
+        headline: if is_hidden {
+          "Press when the light is back"
+        } else {
+          "Press when the light goes"
+        },
+        detail: if dive.last_outcome is some(outcome) {
+          verdict(outcome)
+        } else {
+          "Eye on my pearl."
+        },
+      }
+    }
+  }
+}
+
+table verdict(outcome: Outcome) -> Str {
+  :crossed      => "Found it. Keep watching my pearl."
+  :half_traced  => "Now she drifts out again."
+  :kept         => "Those two agreed. Point kept."
+  :disagreed    => "Those two disagreed, so no point."
+  :check_failed => "You missed my arrow, so that pass is discarded."
+  :unreported   => "You didn't press, so that pass is skipped."
+}
+
+table pause_headline(reason: Pause) -> Str {
+  :briefing       => "Look at my pearl"
+  :resting        => "Paused"
+  :never_vanished => "The light never went"
+  :never_returned => "The light never came back"
+  :struggling     => "Have a blink"
+}
+
+fn advice(dive: Dive, reason: Pause) -> Text {
+  line_up = "Lean in or out until her light is gone, then hold your head still."
+  match reason {
+    :briefing | :resting => line_up
+    :never_vanished => "Is your {dive.survey.eye.other().name} eye covered? {line_up}"
+    :never_returned => "You may be too far from the screen. {line_up}"
+    :struggling => "The last few passes didn't count. {line_up}"
+  }
+}

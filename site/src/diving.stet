@@ -1,0 +1,138 @@
+// The screen on which one eye is mapped.
+import icons { Icon }
+import widgets/shortcuts { Command, KeyCaps }
+import ./art/angler { draw_angler, draw_angler_shadow, draw_lure }
+import ./art/shrimp { draw_shrimp }
+import ./art/water { draw_water }
+import ./coaching { coaching }
+import ./rules/chart { Chart, Eye }
+import ./rules/dive { Dive }
+import ./rules/passes { Arrow }
+import ./rules/sea { spoke_count }
+import ./stage { Frame, Stage }
+
+type Move = report | answer(Arrow)
+
+const commands: List<Command<Move>> = [
+  Command { id: :report, label: "Report", keys: "space" },
+  Command { id: :answer(:up), label: "Up", keys: "up" },
+  Command { id: :answer(:right), label: "Right", keys: "right" },
+  Command { id: :answer(:down), label: "Down", keys: "down" },
+  Command { id: :answer(:left), label: "Left", keys: "left" },
+]
+
+pub view Diving(eye: Eye, on.finish: Chart) {
+  var dive = Dive(eye)
+  var listener = shortcuts.Listener()
+  live words = coaching(@dive)
+  live kept = @dive.survey.edges().count(edge => edge is not none)
+
+  fn make(move: Move) {
+    match move {
+      :report => @dive.report(Arrow.all[Random.below(Arrow.all.size)])
+      :answer(arrow) => @dive.answer(arrow)
+    }
+  }
+
+  fn press_key(event: KeyEvent) {
+    // During a pause, Space belongs to whichever button has the focus.
+    if not @dive.is_running() { return }
+    if @listener.press(event, commands) is some(move) and not event.repeat { make(move) }
+  }
+
+  fn finish() {
+    if @dive.survey.chart() is some(chart) { on.finish(chart) }
+  }
+
+  fn run_frame(frame: Frame) {
+    @dive.advance(frame.seconds)
+    draw(frame, @dive)
+    if @dive.phase is :finished { finish() }
+  }
+
+  <main
+    class="screen"
+    class.running={@dive.is_running()}
+    tabindex="-1"
+    on.keydown={press_key(event)}
+  >
+    <Stage
+      eye={eye}
+      label="The shrimp, and the drifting lure"
+      on.frame={run_frame(value)}
+      on.pointerdown={if event.button == 0 { make(:report) }}
+    >
+      <header class="bar"><h1>"Mapping your {eye.name} eye"</h1></header>
+      if @dive.phase is :paused(:briefing) { <Briefing eye={eye}/> } else { <Tally kept={@kept}/> }
+      if @dive.arrow() is some(arrow) {
+        <span class="pearl" role="img" aria-label="An arrow pointing {arrow.name}">
+          <ArrowIcon arrow={arrow}/>
+        </span>
+      }
+      <div class="caption">
+        <p role="status"><strong>{@words.headline}</strong><span>{@words.detail}</span></p>
+        if @dive.phase is :checking(_, _) and @dive.arrow() is none {
+          <AnswerPad on.answer={make(:answer(value))}/>
+        }
+        if @dive.phase is :paused(reason) {
+          <div class="choices">
+            <button class="primary" autofocus on.click={@dive.resume()}>
+              if reason == :briefing { "Begin" } else { "Carry on" }
+            </button>
+          </div>
+        }
+      </div>
+    </Stage>
+  </main>
+}
+
+// The backdrop is frozen, so that nothing out there moves but the anglerfish.
+fn draw(frame: Frame, dive: Dive) {
+  (pen, lure) = (frame.pen, dive.lure())
+  draw_water(pen, 0.0)
+  if dive.is_running() { draw_angler_shadow(pen, lure) } else { draw_angler(pen, lure, frame.time) }
+  draw_lure(pen, lure)
+  draw_shrimp(pen, frame.time)
+}
+
+view Briefing(eye: Eye) {
+  <ol class="briefing">
+    <li>
+      <strong>"Cover your {eye.other().name} eye"</strong>
+      "Keep the other on the shrimp's pearl, however tempting the light is."
+    </li>
+    <li>
+      <strong>"Report the light"</strong>
+      "Press " <KeyCaps keys="space"/> " or tap the sea each time it goes, or comes back."
+    </li>
+    <li>
+      <strong>"Answer the shrimp"</strong>
+      "A tiny arrow flashes in the pearl after each pass. Press that arrow key, or tap it."
+    </li>
+  </ol>
+}
+
+view Tally(kept: Int) {
+  <div class="tally" role="img" aria-label="{kept} of {spoke_count} edge points kept">
+    for i in 0..spoke_count { <i class.lit={i < kept}></i> }
+  </div>
+}
+
+view AnswerPad(on.answer: Arrow) {
+  <div class="choices" role="group" aria-label="Which way did it point?">
+    for arrow in [Arrow.left, Arrow.up, Arrow.down, Arrow.right] {
+      <button class="icon" aria-label={arrow.name} on.click={on.answer(arrow)}>
+        <ArrowIcon arrow={arrow}/>
+      </button>
+    }
+  </div>
+}
+
+view ArrowIcon(arrow: Arrow) {
+  match arrow {
+    :up => <Icon name={icons.arrow_up}/>
+    :right => <Icon name={icons.arrow_right}/>
+    :down => <Icon name={icons.arrow_down}/>
+    :left => <Icon name={icons.arrow_left}/>
+  }
+}

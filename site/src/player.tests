@@ -1,0 +1,86 @@
+// A pretend player for page tests. Like a real one, they know only what's on the screen: they press
+// when the lure's light reaches the edge of their patch, and read the arrow from the pearl.
+import test_tabs { BrowserTab, TestColor, becomes_true, css, open_blank_tab, wait }
+import ./rules/chart { Eye }
+
+pub data Player { tab: BrowserTab, eye: Eye, uses_touch: Bool = false }
+
+// Their patch is a circle.
+pub const patch_x = 700.0
+pub const patch_y = 70.0
+pub const patch_radius = 130.0
+
+const lure_radius = 8.0
+
+// In this window the sea is drawn at exactly half size.
+pub fn open_sea() -> BrowserTab {
+  tab = open_blank_tab()
+  tab.resize(800, 450)
+  tab.visit("/")
+  tab.set_frame_rate(20)
+  tab
+}
+
+// The color at a place in the sea, measured from the pearl.
+pub fn Player.color(self, x: F64, y: F64) -> TestColor {
+  from_edge = (260.0 + x) / 2.0
+  from_left = if @eye == :right { from_edge } else { 800.0 - from_edge }
+  @tab.color_at(css(".stage > canvas"), from_left, (400.0 + y) / 2.0)
+}
+
+pub fn Player.sees_light(self, x: F64, y: F64) -> Bool { @color(x, y).g > 230 }
+
+pub fn Player.hears(self) -> List<Text> { @tab.texts(css(".caption p > *")) }
+
+pub fn Player.tally(self) -> Text { @tab.name_of(css(".tally")) }
+
+// Waits for the lure to cross the edge, at this angle from the patch's middle, and then presses.
+pub fn Player.report_crossing(self, degrees: F64, is_inward: Bool) {
+  distance = patch_radius + if is_inward { -lure_radius } else { lure_radius }
+  x = patch_x + distance * degrees.to_radians().cos()
+  y = patch_y + distance * degrees.to_radians().sin()
+  for _ in 0..300 {
+    if @sees_light(x, y) { break }
+    wait(50ms)
+  }
+
+  expect @sees_light(x, y)
+  wait(350ms)
+  if @uses_touch { @tab.tap(css(".stage > canvas")) } else { @tab.press("space") }
+}
+
+pub fn Player.read_arrow(self) -> Text {
+  @tab.name_of(css(".pearl")).replace("An arrow pointing ", "")
+}
+
+pub fn Player.answer(self) {
+  arrow = @read_arrow()
+  if @uses_touch {
+    wait(600ms)
+    @tab.tap(arrow)
+  } else {
+    @tab.press(arrow)
+  }
+}
+
+pub fn Player.begin(self) {
+  @tab.click("Map my {@eye.name} eye")
+  if @uses_touch { @tab.tap("Begin") } else { @tab.press("space") }
+}
+
+pub fn Player.find_patch(self) {
+  for degrees in [5.7, 90.0] {
+    @report_crossing(degrees + 180.0, true)
+    @report_crossing(degrees, false)
+    @answer()
+  }
+}
+
+pub fn Player.trace(self, angles: [Int]) {
+  for degrees in angles {
+    for is_inward in [true, false] {
+      @report_crossing(F64(degrees), is_inward)
+      @answer()
+    }
+  }
+}
