@@ -1,6 +1,6 @@
 // A pretend player for page tests. Like a real one, they know only what's on the screen: they press
 // when the lure's light reaches the edge of their patch, and read the arrow from the pearl.
-import test_tabs { BrowserTab, TestColor, becomes_true, css, open_blank_tab, wait }
+import test_tabs { BrowserTab, TestColor, css, open_blank_tab, wait }
 import ./rules/chart { Eye }
 
 pub data Player { tab: BrowserTab, eye: Eye, uses_touch: Bool = false }
@@ -34,17 +34,23 @@ pub fn Player.hears(self) -> List<Text> { @tab.texts(css(".caption p > *")) }
 
 pub fn Player.tally(self) -> Text { @tab.name_of(css(".tally")) }
 
-// Waits for the lure to cross the edge, at this angle from the patch's middle, and then presses.
-pub fn Player.report_crossing(self, degrees: F64, is_inward: Bool) {
-  distance = patch_radius + if is_inward { -lure_radius } else { lure_radius }
+fn Player.wait_for_light(self, degrees: F64, distance: F64, glance_every: Duration) {
   x = patch_x + distance * degrees.to_radians().cos()
   y = patch_y + distance * degrees.to_radians().sin()
-  for _ in 0..300 {
-    if @sees_light(x, y) { break }
-    wait(50ms)
+  for _ in 0..100 {
+    if @sees_light(x, y) { return }
+    wait(glance_every)
   }
 
-  expect @sees_light(x, y)
+  panic("the lure never came")
+}
+
+// Waits for the lure to cross the edge, at this angle from the patch's middle, and then presses.
+// Reading a pixel is slow, so the player only glances now and then until the lure is close.
+pub fn Player.report_crossing(self, degrees: F64, is_inward: Bool, glance_every: Duration = 350ms) {
+  ahead = if is_inward { -lure_radius } else { lure_radius }
+  @wait_for_light(degrees, patch_radius - ahead, glance_every)
+  @wait_for_light(degrees, patch_radius + ahead, 50ms)
   wait(350ms)
   if @uses_touch { @tab.tap(css(".stage > canvas")) } else { @tab.press("space") }
 }
@@ -70,8 +76,8 @@ pub fn Player.begin(self) {
 
 pub fn Player.find_patch(self) {
   for degrees in [5.7, 90.0] {
-    @report_crossing(degrees + 180.0, true)
-    @report_crossing(degrees, false)
+    @report_crossing(degrees + 180.0, true, glance_every: 100ms)
+    @report_crossing(degrees, false, glance_every: 100ms)
     @answer()
   }
 }
