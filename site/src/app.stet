@@ -1,3 +1,4 @@
+import widgets/dialog
 import ./diving { Diving }
 import ./home { Home }
 import ./records
@@ -15,6 +16,7 @@ fn finish_dive(chart: Chart) {
 view Page() {
   match @screen {
     :home => <Home on.dive={@screen = :diving(value)}/>
-    :diving(eye) => <Diving eye={eye} on.finish={finish_dive(value)}/>
+    :diving(eye) => <Diving eye={eye} on.finish={finish_dive(value)} on.leave={@screen = :home}/>
   }
+  <dialog.ConfirmDialog/>
 }

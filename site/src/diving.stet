@@ -1,17 +1,19 @@
 // The screen on which one eye is mapped.
 import icons { Icon }
+import widgets/dialog
 import widgets/shortcuts { Command, KeyCaps }
 import ./art/angler { draw_angler, draw_angler_shadow, draw_lure }
+import ./art/outline { draw_edge_points }
 import ./art/shrimp { draw_shrimp }
 import ./art/water { draw_water }
 import ./coaching { coaching }
-import ./rules/chart { Chart, Eye }
+import ./rules/chart { Chart, Eye, corners }
 import ./rules/dive { Dive }
 import ./rules/passes { Arrow }
 import ./rules/sea { spoke_count }
 import ./stage { Frame, Stage }
 
-type Move = report | answer(Arrow)
+type Move = report | answer(Arrow) | pause
 
 const commands: List<Command<Move>> = [
   Command { id: :report, label: "Report", keys: "space" },
@@ -19,18 +21,28 @@ const commands: List<Command<Move>> = [
   Command { id: :answer(:right), label: "Right", keys: "right" },
   Command { id: :answer(:down), label: "Down", keys: "down" },
   Command { id: :answer(:left), label: "Left", keys: "left" },
+  Command { id: :pause, label: "Pause", keys: "escape" },
 ]
 
-pub view Diving(eye: Eye, on.finish: Chart) {
+pub view Diving(eye: Eye, on.finish: Chart, on.leave) {
   var dive = Dive(eye)
   var listener = shortcuts.Listener()
   live words = coaching(@dive)
   live kept = @dive.survey.edges().count(edge => edge is not none)
 
+  // A pass means nothing if the player has looked at another window, or the sea has changed size.
+  task pause_when_disturbed {
+    loop {
+      await Window.wait_for(["blur", "resize", "visibilitychange"])
+      make(:pause)
+    }
+  }
+
   fn make(move: Move) {
     match move {
       :report => @dive.report(Arrow.all[Random.below(Arrow.all.size)])
       :answer(arrow) => @dive.answer(arrow)
+      :pause => @dive.pause(:resting)
     }
   }
 
@@ -42,6 +54,20 @@ pub view Diving(eye: Eye, on.finish: Chart) {
 
   fn finish() {
     if @dive.survey.chart() is some(chart) { on.finish(chart) }
+  }
+
+  action leave() {
+    skip if running
+
+    make(:pause)
+    if @kept > 0 {
+      detail = "You'll lose its {@kept.with_noun("edge point", "edge points")}."
+      if not await dialog.confirm("Leave this dive?", detail, accept: "Leave", decline: "Stay") {
+        return
+      }
+    }
+
+    await on.leave()
   }
 
   fn run_frame(frame: Frame) {
@@ -62,7 +88,13 @@ pub view Diving(eye: Eye, on.finish: Chart) {
       on.frame={run_frame(value)}
       on.pointerdown={if event.button == 0 { make(:report) }}
     >
-      <header class="bar"><h1>"Mapping your {eye.name} eye"</h1></header>
+      <header class="bar" on.pointerdown={event.stop_propagation()}>
+        <button class="ghost" on.click={leave()}><Icon name={icons.house}/>"Home"</button>
+        <h1>"Mapping your {eye.name} eye"</h1>
+        if @dive.is_running() {
+          <button class="ghost" on.click={make(:pause)}><Icon name={icons.pause}/>"Pause"</button>
+        }
+      </header>
       if @dive.phase is :paused(:briefing) { <Briefing eye={eye}/> } else { <Tally kept={@kept}/> }
       if @dive.arrow() is some(arrow) {
         <span class="pearl" role="img" aria-label="An arrow pointing {arrow.name}">
@@ -79,6 +111,9 @@ pub view Diving(eye: Eye, on.finish: Chart) {
             <button class="primary" autofocus on.click={@dive.resume()}>
               if reason == :briefing { "Begin" } else { "Carry on" }
             </button>
+            if @dive.survey.chart() is not none {
+              <button on.click={finish()}>"Finish with {@kept} points"</button>
+            }
           </div>
         }
       </div>
@@ -90,7 +125,16 @@ pub view Diving(eye: Eye, on.finish: Chart) {
 fn draw(frame: Frame, dive: Dive) {
   (pen, lure) = (frame.pen, dive.lure())
   draw_water(pen, 0.0)
-  if dive.is_running() { draw_angler_shadow(pen, lure) } else { draw_angler(pen, lure, frame.time) }
+  if dive.is_running() {
+    draw_angler_shadow(pen, lure)
+  } else {
+    // The points only show during a pause, since they'd give away where to press.
+    draw_angler(pen, lure, frame.time)
+    if dive.survey.center() is some(center) {
+      draw_edge_points(pen, corners(center, dive.survey.edges()))
+    }
+  }
+
   draw_lure(pen, lure)
   draw_shrimp(pen, frame.time)
 }
@@ -99,7 +143,7 @@ view Briefing(eye: Eye) {
   <ol class="briefing">
     <li>
       <strong>"Cover your {eye.other().name} eye"</strong>
-      "Keep the other on the shrimp's pearl, however tempting the light is."
+      "Keep the other on the shrimp's pearl. It takes about three minutes, and you can pause."
     </li>
     <li>
       <strong>"Report the light"</strong>

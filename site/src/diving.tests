@@ -71,3 +71,53 @@ test "a held key reports once, and a sweep that's left unfinished gets advice" {
   expect player.hears()[0] == "The light never went"
   expect player.hears()[1].starts_with("Is your left eye covered?")
 }
+
+test "a pass that's interrupted is dropped, and starts again from its beginning" {
+  set_time_limit(2m)
+  player = Player { tab: open_sea(), eye: :right }
+  player.begin()
+  for interruption in ["key", "button", "other tab", "resize"] {
+    expect player.hears()[0] == "Press when the light goes"
+    wait(2s)
+    player.tab.press("space")
+    expect player.hears()[0] == "Press when the light is back"
+    match interruption {
+      "key" => player.tab.press("escape")
+      "button" => player.tab.click("Pause")
+      "resize" => player.tab.resize(900, 500)
+      else => {
+        player.tab.hide()
+        player.tab.show()
+      }
+    }
+
+    wait(100ms)
+    expect player.hears()[0] == "Paused"
+    player.tab.press("space")
+  }
+}
+
+test "leaving asks before points are lost, and four points are enough to finish early" {
+  set_time_limit(4m)
+  player = Player { tab: open_sea(), eye: :right }
+  tab = player.tab
+  player.begin()
+  tab.click("Home")
+  player.begin()
+  player.find_patch()
+  player.trace([180, 0, 270])
+  expect player.color(patch_x - patch_radius, patch_y).r < 50
+  tab.click("Home")
+  expect tab.is_visible("You'll lose its 3 edge points.")
+  tab.click("Stay")
+  wait(100ms)
+  expect player.color(patch_x - patch_radius, patch_y).r > 150
+  expect tab.texts(css(".choices button")) == ["Carry on"]
+
+  tab.click("Carry on")
+  player.trace([90])
+  tab.press("escape")
+  tab.click("Finish with 4 points")
+  logbook = json.decode<Logbook>(tab.stored(:local, "logbook") else "")
+  expect logbook.chart(:right)?.outline().size == 4
+}
