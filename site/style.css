@@ -143,3 +143,17 @@ h1, h2 { font-weight: 500 }
 .tally .lit { background: var(--lure) }
 
 .choices { display: flex; flex-wrap: wrap; justify-content: center; gap: 0.4rem; margin-top: 0.8em }
+
+/* The tricks. */
+
+.screen > [role="tabpanel"] { display: grid; margin: 0; padding: 0 }
+
+.playbill {
+  position: absolute;
+  z-index: 1;
+  bottom: min(1rem, 1.5vh);
+  left: 50%;
+  width: max-content;
+  max-width: 96vw;
+  translate: -50%;
+}

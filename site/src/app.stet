@@ -3,20 +3,22 @@ import ./diving { Diving }
 import ./home { Home }
 import ./records
 import ./rules/chart { Chart, Eye }
+import ./theater { Theater }
 
-type Screen = home | diving(Eye)
+type Screen = home | diving(Eye) | theater(Chart)
 
 var screen = Screen.home
 
 fn finish_dive(chart: Chart) {
   records.record(chart)
-  @screen = :home
+  @screen = :theater(chart)
 }
 
 view Page() {
   match @screen {
-    :home => <Home on.dive={@screen = :diving(value)}/>
+    :home => <Home on.dive={@screen = :diving(value)} on.watch={@screen = :theater(value)}/>
     :diving(eye) => <Diving eye={eye} on.finish={finish_dive(value)} on.leave={@screen = :home}/>
+    :theater(chart) => <Theater chart={chart} on.leave={@screen = :home}/>
   }
   <dialog.ConfirmDialog/>
 }

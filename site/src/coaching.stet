@@ -1,5 +1,7 @@
-// What the shrimp says during a dive.
+// What the shrimp says during a dive, and during the tricks.
+import ./rules/chart { Eye }
 import ./rules/dive { Dive, Pause }
+import ./rules/props { Prop }
 import ./rules/tracing { Outcome }
 
 pub data Words { headline: Text, detail: Text }
@@ -52,5 +54,22 @@ fn advice(dive: Dive, reason: Pause) -> Text {
     :never_vanished => "Is your {dive.survey.eye.other().name} eye covered? {line_up}"
     :never_returned => "You may be too far from the screen. {line_up}"
     :struggling => "The last few passes didn't count. {line_up}"
+  }
+}
+
+// `prop` is none if the patch had no room for any of the trick's props.
+pub fn patter(eye: Eye, prop: Prop?, is_resting: Bool = true) -> Words {
+  star = prop else return Words {
+    headline: "No room for this one",
+    detail: "This outline is too tight to hide it safely. Try mapping the eye again.",
+  }
+
+  match star {
+    :lure => Words {
+      headline: "There's your blind patch",
+      detail: "Cover your {eye.other().name} eye, watch my pearl, and lean until her light is gone.",
+    }
+    _ if is_resting => Words { headline: "Gulp!", detail: "The {star.name} is still there. Peek!" }
+    else => Words { headline: "Eye on my pearl", detail: "The {star.name} is swimming by." }
   }
 }

@@ -14,6 +14,7 @@ test "a whole dive saves the player's own patch, under that eye alone" {
   expect player.tally() == "11 of 12 edge points kept"
   player.trace([150])
   wait(200ms)
+  expect player.tab.texts(css("h1")) == ["Tricks for your left eye"]
 
   logbook = json.decode<Logbook>(player.tab.stored(:local, "logbook") else "")
   expect logbook.chart(:right) is none

@@ -1,8 +1,9 @@
 // The first screen, where the lure holds still so that anyone can try to lose it at once.
-import ./art/angler { draw_angler, draw_lure }
+import ./art/angler { draw_angler, draw_halo, draw_lure }
 import ./art/shrimp { draw_shrimp }
 import ./art/water { draw_marine_snow, draw_water }
-import ./rules/chart { Eye }
+import ./records
+import ./rules/chart { Chart, Eye }
 import ./rules/dive { Lure, usual_center }
 import ./stage { Frame, Stage }
 
@@ -12,11 +13,12 @@ fn draw(frame: Frame) {
   draw_water(pen, time)
   draw_marine_snow(pen, time)
   draw_angler(pen, lure, time)
+  draw_halo(pen, lure, 75.0)
   draw_lure(pen, lure)
   draw_shrimp(pen, time)
 }
 
-pub view Home(on.dive: Eye) {
+pub view Home(on.dive: Eye, on.watch: Chart) {
   <main class="home">
     <hgroup>
       <h1>"Where the Lure " <em>"Vanishes"</em></h1>
@@ -37,6 +39,9 @@ pub view Home(on.dive: Eye) {
     <div class="eyes">
       for eye in Eye.all {
         <button class="primary" on.click={on.dive(eye)}>"Map my {eye.name} eye"</button>
+        if records.chart_for(eye) is some(chart) {
+          <button on.click={on.watch(chart)}>"Watch the tricks with my {eye.name} eye"</button>
+        }
       }
     </div>
     <footer>"This is a toy. Nothing that it shows has any medical meaning."</footer>

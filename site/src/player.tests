@@ -1,7 +1,9 @@
 // A pretend player for page tests. Like a real one, they know only what's on the screen: they press
 // when the lure's light reaches the edge of their patch, and read the arrow from the pearl.
+import json
 import test_tabs { BrowserTab, TestColor, css, open_blank_tab, wait }
-import ./rules/chart { Eye }
+import ./rules/chart { Chart, Eye }
+import ./rules/logbook { Logbook }
 
 pub data Player { tab: BrowserTab, eye: Eye, uses_touch: Bool = false }
 
@@ -13,8 +15,11 @@ pub const patch_radius = 130.0
 const lure_radius = 8.0
 
 // In this window the sea is drawn at exactly half size.
-pub fn open_sea() -> BrowserTab {
+pub fn open_sea(saved: [Chart] = []) -> BrowserTab {
+  var logbook = Logbook()
+  for chart in saved { logbook.record(chart) }
   tab = open_blank_tab()
+  if not saved.is_empty() { tab.store(:local, "logbook", json.encode(logbook)) }
   tab.resize(800, 450)
   tab.visit("/")
   tab.set_frame_rate(20)

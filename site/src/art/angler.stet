@@ -12,6 +12,11 @@ pub fn draw_lure(pen: Pen, lure: Lure) {
   dot(pen, "rgb(235 255 248 / {lure.glow})", lure.x, lure.y, 8.0)
 }
 
+// The wider glow that the lure has when nothing is being measured.
+pub fn draw_halo(pen: Pen, lure: Lure, radius: F64) {
+  glow(pen, "120 255 225", 0.5, lure.x, lure.y, radius)
+}
+
 const rod = "M-52 -96C-70 -215 -215 -225 -250 -118"
 
 const body = "M-128 -38C-100 -105 -10 -135 60 -92C105 -64 128 -26 160 -16V26C120 36 90 100 10 114"
@@ -35,7 +40,6 @@ pub fn draw_angler_shadow(pen: Pen, lure: Lure) {
 }
 
 pub fn draw_angler(pen: Pen, lure: Lure, time: F64) {
-  glow(pen, "120 255 225", 0.5, lure.x, lure.y, 75.0)
   at(pen, lure.x + 250.0, lure.y + 110.0, () => {
     stroke(pen, "#41648a", 4.0, rod)
     shade(pen, (-140.0, "#3c4f86"), (110.0, "#171c42"), fins(time))

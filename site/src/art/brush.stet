@@ -52,6 +52,14 @@ pub fn at(pen: Pen, x: F64, y: F64, draw: fn()) {
   pen.restore()
 }
 
+// Draws only inside a shape, and then puts the pen back as it was.
+pub fn within(pen: Pen, path: Str, draw: fn()) {
+  pen.save()
+  pen.clip(Path2D(path))
+  draw()
+  pen.restore()
+}
+
 pub fn polygon(corners: [Point]) -> Text {
   "M" + corners.map(corner => "{corner.x} {corner.y}").join("L") + "Z"
 }

@@ -1,11 +1,17 @@
 // What has been measured of a patch.
 import browser
 import ../rules/sea { Point }
-import ./brush { Pen, dot, glow }
+import ./brush { Pen, dot, fill, glow, polygon, stroke }
 
 pub fn draw_edge_points(pen: Pen, corners: [Point]) {
   for corner in corners {
     glow(pen, "255 171 145", 0.6, F64(corner.x), F64(corner.y), 16.0)
     dot(pen, "#ffc9b6", F64(corner.x), F64(corner.y), 4.5)
   }
+}
+
+pub fn draw_outline(pen: Pen, corners: [Point]) {
+  fill(pen, "rgb(255 171 145 / 0.07)", polygon(corners))
+  stroke(pen, "rgb(255 171 145 / 0.6)", 2.0, polygon(corners))
+  draw_edge_points(pen, corners)
 }

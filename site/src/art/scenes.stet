@@ -1,0 +1,49 @@
+// Each trick has scenery that stays in sight, and a prop that vanishes.
+import browser
+import ../rules/dive { Lure }
+import ../rules/props { Fitted }
+import ../rules/tricks { Trick, journey }
+import ./angler { draw_angler, draw_halo, draw_lure }
+import ./brush { Pen, at, polygon, within }
+import ./fish { draw_angelfish, draw_clownfish, draw_pufferfish }
+
+// `seconds` is how long the trick has run, and `time` drives the motion that's only for show.
+pub fn draw_trick(pen: Pen, trick: Trick, fitted: Fitted, seconds: F64, time: F64) {
+  pen.save()
+  match trick {
+    :line_up => draw_angler(pen, Lure.at(fitted.pose.center), time)
+    :fish => swim(pen, fitted, journey(seconds))
+  }
+
+  draw_prop(pen, fitted, time)
+  pen.restore()
+}
+
+// Moves the pen along the way that the fish faces, and fades it at each end of its journey.
+fn swim(pen: Pen, fitted: Fitted, progress: F64) {
+  distance = progress * 0.62 * F64(fitted.pose.center.x)
+  angle = F64(fitted.pose.tilt).to_radians()
+  pen.translate(distance * angle.cos(), distance * angle.sin())
+  pen.global_alpha = min(4.0 * (1.0 - progress.abs()), 1.0)
+}
+
+// Every prop is drawn here, clipped to the footprint that's known to fit. So a stray fin would be
+// cut off, and couldn't poke into the margin.
+fn draw_prop(pen: Pen, fitted: Fitted, time: F64) {
+  pose = fitted.pose
+  within(pen, polygon(fitted.footprint), () => {
+    pen.translate(pose.center.x, pose.center.y)
+    pen.rotate(F64(pose.tilt).to_radians())
+    pen.scale(F64(pose.size) / 100.0, F64(pose.size) / 100.0)
+    match fitted.prop {
+      :lure => {
+        draw_halo(pen, Lure { x: 0.0, y: 0.0 }, 70.0)
+        draw_lure(pen, Lure { x: 0.0, y: 0.0 })
+      }
+      :clownfish => draw_clownfish(pen, time)
+      :angelfish => draw_angelfish(pen, time)
+      :pufferfish => draw_pufferfish(pen, time)
+      else => {}
+    }
+  })
+}

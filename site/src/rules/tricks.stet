@@ -1,0 +1,48 @@
+// The tricks that can be staged in a measured patch, and their timing.
+import ./chart { Chart }
+import ./margin
+import ./props { Fitted, Prop, fit }
+
+pub table Trick | label: Str {
+  line_up       | "Line up"
+  fish          | "Swallow a fish"
+}
+
+pub fn Trick.next(self) -> Trick { Trick.all[(Int(self) + 1) % Trick.all.size] }
+
+fn Trick.props(self) -> List<Prop> {
+  match self {
+    :line_up => [:lure]
+    :fish => [:clownfish, :angelfish, :pufferfish]
+  }
+}
+
+// The trick's props that there's room for. One that doesn't fit is left out.
+pub fn Trick.cast(self, chart: Chart) -> List<Fitted> {
+  claim every fitted in result { margin.fits(fitted.footprint, chart.outline()) }
+
+  var cast = List<Fitted>()
+  for prop in @props() {
+    if fit(prop, chart) is some(fitted) { cast.push(fitted) }
+  }
+
+  cast
+}
+
+const swim_seconds = 3.0
+const hidden_seconds = 4.0
+const turn_seconds = swim_seconds + hidden_seconds + swim_seconds
+
+// The props take turns, over and over.
+pub fn on_stage(cast: [Fitted], seconds: F64) -> Fitted? {
+  if cast.is_empty() { return none }
+  cast[(seconds / turn_seconds).to_int_clamped(0) % cast.size]
+}
+
+// How far a fish is through its turn. It swims in from -1, rests in its hiding place at exactly 0,
+// and swims off to 1.
+pub fn journey(seconds: F64) -> F64 {
+  from_middle = seconds.floor_mod(turn_seconds) - turn_seconds / 2.0
+  swum = max(from_middle.abs() - hidden_seconds / 2.0, 0.0) / swim_seconds
+  (swum * swum).copysign(from_middle)
+}

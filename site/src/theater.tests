@@ -1,0 +1,72 @@
+import test_tabs { css, wait }
+import ./player { Player, open_sea }
+import ./rules/chart { Eye }
+import ./rules/samples { chart_of }
+
+with test_tabs
+
+// The patch is a diamond around (750, 75), and reaches 150 each way. The other eye's is larger.
+fn take_seat(eye: Eye) -> Player {
+  tab = open_sea(saved: [chart_of(eye, samples.diamond), chart_of(eye.other(), [260; 12])])
+  tab.click("Watch the tricks with my {eye.name} eye")
+  wait(100ms)
+  Player { tab, eye }
+}
+
+// The water has very little red in it, and the creatures have plenty.
+fn shows_creature(player: Player, x: F64, y: F64) -> Bool { player.color(x, y).r > 120 }
+
+// Looks all round the diamond, 17 units inside its sides.
+fn is_margin_empty(player: Player) -> Bool {
+  for step in -9..=9 {
+    x = 14.0 * F64(step)
+    for y in [126.0 - x.abs(), x.abs() - 126.0] {
+      if shows_creature(player, 750.0 + x, 75.0 + y) { return false }
+    }
+  }
+
+  true
+}
+
+test "lining up shows this eye's outline on this eye's side, with the lure inside it" {
+  player = take_seat(each(Eye.left, Eye.right))
+  expect player.hears()[1].starts_with("Cover your {player.eye.other().name} eye")
+  expect player.sees_light(750.0, 75.0)
+  for (x, y) in [(600.0, 75.0), (900.0, 75.0), (750.0, -75.0), (750.0, 225.0)] {
+    expect player.color(x, y).r == 255
+  }
+}
+
+test "each fish swims in, rests clear of the margin, and swims on" {
+  set_time_limit(2m)
+  player = take_seat(:left)
+  player.tab.press("space")
+  for name in ["clownfish", "angelfish", "pufferfish"] {
+    wait(500ms)
+    expect player.hears() == ["Eye on my pearl", "The {name} is swimming by."]
+    expect not shows_creature(player, 755.0, 75.0)
+    wait(4500ms)
+    expect player.hears() == ["Gulp!", "The {name} is still there. Peek!"]
+    expect shows_creature(player, 755.0, 75.0) and is_margin_empty(player)
+    wait(5s)
+  }
+}
+
+test "the outline only shows during a trick if it's asked for" {
+  player = take_seat(:right)
+  player.tab.click("Swallow a fish")
+  for is_shown in [false, true, false] {
+    wait(100ms)
+    expect (player.color(900.0, 75.0).r == 255) == is_shown
+    player.tab.click("Outline")
+  }
+}
+
+test "a patch with no room says so, and nothing is drawn in it" {
+  player = Player { tab: open_sea(saved: [chart_of(:right, [30; 12])]), eye: :right }
+  player.tab.click("Watch the tricks with my right eye")
+  player.tab.click("Swallow a fish")
+  wait(5s)
+  expect player.hears()[0] == "No room for this one"
+  expect not shows_creature(player, 750.0, 75.0)
+}
