@@ -15,6 +15,8 @@
 
 body { background: var(--abyss) }
 h1, h2 { font-weight: 500 }
+button:not(.primary, .danger, .ghost, [role="tab"]) { background: var(--hairline) }
+button:not(.primary, .danger, [role="tab"]):hover { background: rgb(150 215 255 / 0.26) }
 
 /* The stage. --unit is one sea unit, and the pearl's place follows src/rules/sea.stet. */
 
@@ -88,7 +90,7 @@ h1, h2 { font-weight: 500 }
 .running { touch-action: none; user-select: none }
 
 .bar { position: absolute; inset: 0.7rem 1rem auto; display: flex; align-items: center; gap: 0.5rem }
-.bar h1 { margin-inline: 0.5rem; color: var(--mist); font-size: 1.15rem; letter-spacing: 0 }
+.bar h1 { margin: 0 0.5rem; color: var(--mist); font-size: 1.15rem; letter-spacing: 0 }
 .left-eye .bar { flex-direction: row-reverse }
 
 .briefing {
@@ -148,6 +150,9 @@ h1, h2 { font-weight: 500 }
 
 .screen > [role="tabpanel"] { display: grid; margin: 0; padding: 0 }
 
+/* The words vary in length, and the button below them shouldn't jump. */
+[role="tabpanel"] .caption p { min-height: 4.6em }
+
 .playbill {
   position: absolute;
   z-index: 1;
@@ -155,5 +160,8 @@ h1, h2 { font-weight: 500 }
   left: 50%;
   width: max-content;
   max-width: 96vw;
+  padding: 0 1.2rem;
+  border-radius: var(--radius);
+  background: var(--glass);
   translate: -50%;
 }

@@ -69,6 +69,18 @@ pub fn patter(eye: Eye, prop: Prop?, is_resting: Bool = true) -> Words {
       headline: "There's your blind patch",
       detail: "Cover your {eye.other().name} eye, watch my pearl, and lean until her light is gone.",
     }
+    :kelp_gap => Words {
+      headline: "Is the kelp whole?",
+      detail: "A crab has cut it in two. Watch my pearl, and your brain joins the ends.",
+    }
+    :starfish => Words {
+      headline: "Only minnows?",
+      detail: "A starfish has barged in. Watch my pearl, and the shoal closes over it.",
+    }
+    :jelly_heart => Words {
+      headline: "Gold all through?",
+      detail: "This jelly has a purple heart. Watch my pearl, and your brain paints it over.",
+    }
     _ if is_resting => Words { headline: "Gulp!", detail: "The {star.name} is still there. Peek!" }
     else => Words { headline: "Eye on my pearl", detail: "The {star.name} is swimming by." }
   }

@@ -53,15 +53,15 @@ pub view Theater(chart: Chart, on.leave) {
         <header class="bar">
           <button class="ghost" on.click={on.leave()}><Icon name={icons.house}/>"Home"</button>
           <h1>"Tricks for your {chart.eye.name} eye"</h1>
+          if @trick != :line_up {
+            <label>
+              <input type="checkbox" role="switch" checked={edit @wants_outline}/>"Outline"
+            </label>
+          }
         </header>
         <div class="caption">
           <p role="status"><strong>{@words.headline}</strong><span>{@words.detail}</span></p>
           <div class="choices">
-            if @trick != :line_up {
-              <button aria-pressed={@wants_outline} on.click={@wants_outline = not @wants_outline}>
-                "Outline"
-              </button>
-            }
             <button class="primary" autofocus on.click={choose(@trick.next())}>"Next trick"</button>
           </div>
         </div>

@@ -70,3 +70,40 @@ test "a patch with no room says so, and nothing is drawn in it" {
   expect player.hears()[0] == "No room for this one"
   expect not shows_creature(player, 750.0, 75.0)
 }
+
+test "the kelp is whole through the margin, and only broken well inside the patch" {
+  player = take_seat(:right)
+  player.tab.click("Mend the kelp")
+  wait(100ms)
+  expect player.hears()[0] == "Is the kelp whole?"
+  for dy in [-300.0, -150.0, -122.0, 122.0, 150.0, 300.0] {
+    expect player.color(750.0, 75.0 + dy).g == 0xcf
+  }
+
+  expect player.color(750.0, 15.0).g < 80 and player.color(750.0, 135.0).g < 80
+}
+
+test "the starfish is in the patch, and the minnows are all round it" {
+  player = take_seat(:left)
+  player.tab.click("Close the shoal")
+  wait(100ms)
+  expect player.hears()[0] == "Only minnows?"
+  expect player.color(750.0, 75.0).r == 255
+  for (dx, dy) in [(-160.0, 0.0), (160.0, 0.0), (0.0, -156.0), (0.0, 156.0), (80.0, 52.0)] {
+    expect player.color(750.0 + dx, 75.0 + dy).b == 255
+  }
+}
+
+test "the jelly is gold from the margin to beyond the outline, and the last trick leads to the first" {
+  player = take_seat(:right)
+  player.tab.click("Gild the jelly")
+  wait(100ms)
+  expect player.hears()[0] == "Gold all through?"
+  expect player.color(750.0, 75.0).g == 0x23
+  for (dx, dy) in [(63.0, 63.0), (-63.0, -63.0), (175.0, 0.0), (0.0, -175.0)] {
+    expect player.color(750.0 + dx, 75.0 + dy).g == 0xc9
+  }
+
+  player.tab.click("Next trick")
+  expect player.hears()[0] == "There's your blind patch"
+}

@@ -12,6 +12,7 @@ pub fn draw_edge_points(pen: Pen, corners: [Point]) {
 
 pub fn draw_outline(pen: Pen, corners: [Point]) {
   fill(pen, "rgb(255 171 145 / 0.07)", polygon(corners))
-  stroke(pen, "rgb(255 171 145 / 0.6)", 2.0, polygon(corners))
+  stroke(pen, "rgb(3 10 22 / 0.55)", 6.0, polygon(corners))
+  stroke(pen, "rgb(255 171 145 / 0.8)", 2.0, polygon(corners))
   draw_edge_points(pen, corners)
 }

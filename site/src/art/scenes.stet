@@ -6,6 +6,9 @@ import ../rules/tricks { Trick, journey }
 import ./angler { draw_angler, draw_halo, draw_lure }
 import ./brush { Pen, at, polygon, within }
 import ./fish { draw_angelfish, draw_clownfish, draw_pufferfish }
+import ./jelly { draw_jelly, draw_jelly_heart }
+import ./kelp { draw_kelp, draw_kelp_gap }
+import ./shoal { draw_shoal, draw_starfish }
 
 // `seconds` is how long the trick has run, and `time` drives the motion that's only for show.
 pub fn draw_trick(pen: Pen, trick: Trick, fitted: Fitted, seconds: F64, time: F64) {
@@ -13,10 +16,19 @@ pub fn draw_trick(pen: Pen, trick: Trick, fitted: Fitted, seconds: F64, time: F6
   match trick {
     :line_up => draw_angler(pen, Lure.at(fitted.pose.center), time)
     :fish => swim(pen, fitted, journey(seconds))
+    :kelp => draw_kelp(pen, fitted.pose, time)
+    :shoal => draw_shoal(pen, fitted.pose, 1.9 * patch_radius(fitted), time)
+    :jelly => draw_jelly(pen, fitted.pose.center, 1.3 * patch_radius(fitted), time)
   }
 
   draw_prop(pen, fitted, time)
   pen.restore()
+}
+
+// Scenery has to reach past this on every side, or the brain has nothing to fill the patch with.
+fn patch_radius(fitted: Fitted) -> F64 {
+  distances = fitted.outline.map(corner => corner.distance_to(fitted.pose.center))
+  distances.max() else panic("an outline has corners")
 }
 
 // Moves the pen along the way that the fish faces, and fades it at each end of its journey.
@@ -43,7 +55,9 @@ fn draw_prop(pen: Pen, fitted: Fitted, time: F64) {
       :clownfish => draw_clownfish(pen, time)
       :angelfish => draw_angelfish(pen, time)
       :pufferfish => draw_pufferfish(pen, time)
-      else => {}
+      :kelp_gap => draw_kelp_gap(pen, time)
+      :starfish => draw_starfish(pen, time)
+      :jelly_heart => draw_jelly_heart(pen)
     }
   })
 }

@@ -7,8 +7,10 @@ pub fn draw_water(pen: Pen, time: F64) {
   for i in 0..7 { draw_light_shaft(pen, i, time) }
   fill(pen, "#07192d", ridge(415.0, 70.0, 1))
   for i in 0..46 { draw_sea_pen(pen, i, time) }
-  fill(pen, "#030a16", ridge(475.0, 40.0, 2))
+  draw_sea_floor(pen)
 }
+
+pub fn draw_sea_floor(pen: Pen) { fill(pen, "#030a16", ridge(475.0, 40.0, 2)) }
 
 fn draw_light_shaft(pen: Pen, i: Int, time: F64) {
   x = F64(i) * 290.0 - 320.0 + 110.0 * scatter(i, 3) + 24.0 * (time * 0.2 + F64(i)).sin()
