@@ -84,6 +84,35 @@ button:not(.primary, .danger, [role="tab"]):hover { background: rgb(150 215 255 
   gap: 1rem;
 }
 
+.eye-card {
+  display: grid;
+  flex: 0 1 32rem;
+  grid-template-columns: auto 1fr;
+  align-items: center;
+  gap: 0.3rem 1rem;
+  padding: 0.9rem 1rem;
+  border: 1px solid var(--hairline);
+  border-radius: var(--radius);
+  background: var(--glass);
+}
+
+.eye-card > * { margin: 0 }
+.eye-card h2 { font: 1.35rem/1.1 var(--font-heading) }
+.eye-card p { color: var(--mist) }
+.eye-card .row { --gap: 0.4rem; margin-top: 0.3rem }
+
+.thumbnail { grid-area: 1 / 1 / 4; width: 5.5rem; height: 5.5rem; fill: var(--shrimp) }
+.thumbnail path { fill-opacity: 0.14; stroke: var(--shrimp); stroke-width: 2.5 }
+
+.uncharted {
+  display: grid;
+  place-items: center;
+  border: 2px dashed var(--hairline);
+  border-radius: 50%;
+  color: var(--mist);
+  font: italic 2rem var(--font-heading);
+}
+
 /* A dive. Its controls keep to the shrimp's side, out of the lure's way. */
 
 .screen { display: grid; height: 100dvh; outline: none }

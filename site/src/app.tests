@@ -1,4 +1,6 @@
 import test_tabs { css, open_tab, wait }
+import ./player { open_sea }
+import ./rules/samples { chart_of }
 
 with test_tabs
 
@@ -11,4 +13,53 @@ test "the first screen shows the pearl and the lure, and says that it's a toy" {
   expect tab.color_at(css(".stage canvas"), 808.0, 420.0).g == 255
   expect tab.color_at(css(".stage canvas"), 780.0, 420.0).g < 90
   expect tab.has_text(css("footer"), "Nothing that it shows has any medical meaning.")
+}
+
+const uncharted = "Uncharted. A dive takes about three minutes."
+
+test "each card shows its own eye's outline and figures" {
+  // The kite has half the area of a 300 by 300 diamond, which holds 81 moons. The twelve-sided
+  // patch has one and a half times it.
+  kite = chart_of(:left, [100, 0, 0, 200, 0, 0, 50, 0, 0, 100, 0, 0])
+  tab = open_sea(saved: [kite, chart_of(:right, [150; 12])])
+  expect tab.texts(css(".eye-card p")) == [
+    "4 of 12 edge points, and about 40 full moons in area.",
+    "12 of 12 edge points, and about 120 full moons in area.",
+  ]
+
+  // The left eye's outer side is on the left.
+  expect tab.attribute(css("#card-left .thumbnail path"), "d") == "M-40 0L0 80L20 0L0 -40Z"
+}
+
+test "forgetting an eye asks first, lasts, and leaves the other eye's map in every tab" {
+  tab = open_sea(saved: [chart_of(:left, samples.oval), chart_of(:right, samples.diamond)])
+  other_tab = open_tab("/")
+  tab.click("Forget my left eye's map")
+  tab.click("Cancel")
+  expect tab.count(css("svg.thumbnail")) == 2
+
+  tab.click("Forget my left eye's map")
+  tab.click("Forget")
+  tab.reload()
+  expected: List<Text> = [uncharted, "4 of 12 edge points, and about 80 full moons in area."]
+  expect tab.texts(css(".eye-card p")) == expected
+  expect other_tab.texts(css(".eye-card p")) == expected
+}
+
+test "a remapping that's abandoned keeps the old map" {
+  tab = open_sea(saved: [chart_of(:right, samples.diamond)])
+  before = tab.texts(css(".eye-card p"))
+  tab.click("Remap my right eye")
+  tab.click("Begin")
+  wait(2s)
+  tab.click("Home")
+  expect tab.texts(css(".eye-card p")) == before
+}
+
+test "a saved map that breaks a rule gets no tricks" {
+  tab = open_sea(saved: [chart_of(:right, samples.diamond)])
+  saved = tab.stored(:local, "logbook") else ""
+  tab.store(:local, "logbook", saved.replace(`"answered":"up"`, `"answered":"down"`))
+  tab.reload()
+  expect tab.texts(css(".eye-card p")) == [uncharted, uncharted]
 }

@@ -2,7 +2,7 @@
 import ./art/angler { draw_angler, draw_halo, draw_lure }
 import ./art/shrimp { draw_shrimp }
 import ./art/water { draw_marine_snow, draw_water }
-import ./records
+import ./eye_card { EyeCard }
 import ./rules/chart { Chart, Eye }
 import ./rules/dive { Lure, usual_center }
 import ./stage { Frame, Stage }
@@ -38,10 +38,7 @@ pub view Home(on.dive: Eye, on.watch: Chart) {
     </Stage>
     <div class="eyes">
       for eye in Eye.all {
-        <button class="primary" on.click={on.dive(eye)}>"Map my {eye.name} eye"</button>
-        if records.chart_for(eye) is some(chart) {
-          <button on.click={on.watch(chart)}>"Watch the tricks with my {eye.name} eye"</button>
-        }
+        <EyeCard eye={eye} on.dive={on.dive(eye)} on.watch={on.watch(value)}/>
       }
     </div>
     <footer>"This is a toy. Nothing that it shows has any medical meaning."</footer>

@@ -8,3 +8,5 @@ live saved = storage.slot("logbook", Logbook())
 pub fn chart_for(eye: Eye) -> Chart? { @saved.value.chart(eye) }
 
 pub fn record(chart: Chart) { @saved.change(logbook => logbook.record(chart)) }
+
+pub fn forget(eye: Eye) { @saved.change(logbook => logbook.forget(eye)) }
