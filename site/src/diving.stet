@@ -11,6 +11,7 @@ import ./rules/chart { Chart, Eye, corners }
 import ./rules/dive { Dive }
 import ./rules/passes { Arrow }
 import ./rules/sea { spoke_count }
+import ./sound
 import ./stage { Frame, Stage }
 
 type Move = report | answer(Arrow) | pause
@@ -29,6 +30,13 @@ pub view Diving(eye: Eye, on.finish: Chart, on.leave) {
   var listener = shortcuts.Listener()
   live words = coaching(@dive)
   live kept = @dive.survey.edges().count(edge => edge is not none)
+  live tune = sound.tune_for(@dive)
+
+  task chime {
+    restart on @tune
+
+    sound.play(@tune)
+  }
 
   // A pass means nothing if the player has looked at another window, or the sea has changed size.
   task pause_when_disturbed {
@@ -50,6 +58,11 @@ pub view Diving(eye: Eye, on.finish: Chart, on.leave) {
     // During a pause, Space belongs to whichever button has the focus.
     if not @dive.is_running() { return }
     if @listener.press(event, commands) is some(move) and not event.repeat { make(move) }
+  }
+
+  fn resume() {
+    sound.wake()
+    @dive.resume()
   }
 
   fn finish() {
@@ -91,6 +104,7 @@ pub view Diving(eye: Eye, on.finish: Chart, on.leave) {
       <header class="bar" on.pointerdown={event.stop_propagation()}>
         <button class="ghost" on.click={leave()}><Icon name={icons.house}/>"Home"</button>
         <h1>"Mapping your {eye.name} eye"</h1>
+        <sound.Switch/>
         if @dive.is_running() {
           <button class="ghost" on.click={make(:pause)}><Icon name={icons.pause}/>"Pause"</button>
         }
@@ -108,7 +122,7 @@ pub view Diving(eye: Eye, on.finish: Chart, on.leave) {
         }
         if @dive.phase is :paused(reason) {
           <div class="choices">
-            <button class="primary" autofocus on.click={@dive.resume()}>
+            <button class="primary" autofocus on.click={resume()}>
               if reason == :briefing { "Begin" } else { "Carry on" }
             </button>
             if @dive.survey.chart() is not none {

@@ -122,3 +122,18 @@ test "leaving asks before points are lost, and four points are enough to finish 
   logbook = json.decode<Logbook>(tab.stored(:local, "logbook") else "")
   expect logbook.chart(:right)?.outline().size == 4
 }
+
+test "turning the sound off isn't taken for a report, leaves Space to the dive, and is remembered" {
+  player = Player { tab: open_sea(), eye: :right }
+  player.begin()
+  wait(2s)
+  expect player.tab.is_checked("Sound")
+  player.tab.click("Sound")
+  expect player.hears()[0] == "Press when the light goes"
+  player.tab.press("space")
+  expect player.hears()[0] == "Press when the light is back"
+
+  player.tab.reload()
+  player.begin()
+  expect not player.tab.is_checked("Sound")
+}
