@@ -38,7 +38,7 @@ button:not(.primary, .danger, [role="tab"]):hover { background: rgb(150 215 255 
   position: absolute;
   left: var(--pearl-x);
   top: calc(var(--pearl-y) + 66 * var(--unit));
-  width: calc(420 * var(--unit));
+  width: max(420 * var(--unit), 12.5rem);
   translate: -50%;
   color: var(--mist);
   font-size: clamp(0.75rem, 19 * var(--unit), 1.15rem);
@@ -118,7 +118,16 @@ button:not(.primary, .danger, [role="tab"]):hover { background: rgb(150 215 255 
 .screen { display: grid; height: 100dvh; outline: none }
 .running { touch-action: none; user-select: none }
 
-.bar { position: absolute; inset: 0.7rem 1rem auto; display: flex; align-items: center; gap: 0.5rem }
+.bar {
+  position: absolute;
+  inset: 0.7rem 1rem auto;
+  display: flex;
+  align-items: center;
+  gap: 0.5rem;
+  pointer-events: none;
+}
+
+.bar > * { pointer-events: auto }
 .bar h1 { margin: 0 0.5rem; color: var(--mist); font-size: 1.15rem; letter-spacing: 0 }
 .left-eye .bar { flex-direction: row-reverse }
 
@@ -193,4 +202,37 @@ button:not(.primary, .danger, [role="tab"]):hover { background: rgb(150 215 255 
   border-radius: var(--radius);
   background: var(--glass);
   translate: -50%;
+}
+
+/* Small and upright screens. */
+
+.turn-hint {
+  display: none;
+  position: absolute;
+  inset: auto 0 3.6rem;
+  color: var(--lure);
+  text-align: center;
+}
+
+@media (max-height: 600px), (max-width: 760px), (orientation: portrait) {
+  .home { height: auto; gap: 1rem; padding-bottom: 1rem }
+  .home .stage { height: max(78dvh, 19rem) }
+  .home hgroup { top: 1rem; right: 5vw }
+  .home hgroup p { margin-top: 0.2rem; font-size: 0.85rem }
+  .home > footer, .eyes { position: static; padding-inline: 1rem }
+  .eyes { flex-wrap: wrap }
+  .eye-card { flex: 1 1 20rem }
+  .thumbnail { width: 3.6rem; height: 3.6rem }
+  .bar { inset: 0.2rem 0.3rem auto; flex-wrap: wrap; gap: 0.2rem }
+  .bar h1 { font-size: 1rem }
+  .briefing { bottom: calc(100cqh - var(--pearl-y) + 75 * var(--unit)); gap: 0.4rem }
+  .briefing li { padding: 0.5em 0.8em; font-size: 0.75rem; line-height: 1.3 }
+}
+
+@media (orientation: portrait) {
+  .turn-hint { display: block }
+  .home .turn-hint { bottom: 0 }
+  .caption { left: 50%; top: calc(50cqh + 490 * var(--unit)); width: 90cqw; font-size: 0.95rem }
+  .briefing { grid-template-columns: minmax(0, 30rem) }
+  .home .stage { height: max(66dvh, 30rem) }
 }

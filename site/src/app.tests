@@ -63,3 +63,28 @@ test "a saved map that breaks a rule gets no tricks" {
   tab.reload()
   expect tab.texts(css(".eye-card p")) == [uncharted, uncharted]
 }
+
+test "the controls keep out of each other's way, and the arrow is in the pearl, on any screen" {
+  set_time_limit(2m)
+  (width, height) = each((390, 700), (740, 340), (820, 1100), (1366, 640))
+  tab = open_sea()
+  tab.resize(width, height)
+  expect not tab.overflows_horizontally(css("html"))
+  tab.click(each("Map my left eye", "Map my right eye"))
+  expect not tab.bounding_box(css(".briefing")).overlaps(tab.bounding_box(css(".bar")))
+
+  tab.click("Begin")
+  for _ in 0..2 {
+    wait(1500ms)
+    tab.press("space")
+  }
+
+  arrow = tab.bounding_box(css(".pearl"))
+  (x, y) = (arrow.x + arrow.width / 2.0, arrow.y + arrow.height / 2.0)
+  expect tab.color_at(css(".stage canvas"), x, y).g == 0xf7
+}
+
+test "random clicks and keys don't break the page" {
+  set_time_limit(4m)
+  open_sea(saved: [chart_of(:left, samples.oval)]).run_random_steps(60)
+}

@@ -157,7 +157,7 @@ view Briefing(eye: Eye) {
   <ol class="briefing">
     <li>
       <strong>"Cover your {eye.other().name} eye"</strong>
-      "Keep the other on the shrimp's pearl. It takes about three minutes, and you can pause."
+      "Keep the other on the shrimp's pearl, however tempting the light is."
     </li>
     <li>
       <strong>"Report the light"</strong>
@@ -165,7 +165,7 @@ view Briefing(eye: Eye) {
     </li>
     <li>
       <strong>"Answer the shrimp"</strong>
-      "A tiny arrow flashes in the pearl after each pass. Press that arrow key, or tap it."
+      "An arrow then flashes in the pearl. Press the key or button to match."
     </li>
   </ol>
 }

@@ -29,6 +29,7 @@ pub view Stage(eye: Eye, label: Str, on.frame: Frame, children: view(), ...div) 
   <div class="stage {eye.name}-eye" ...>
     <canvas role="img" aria-label={label} on.mount={await animate(element)}></canvas>
     children()
+    <p class="turn-hint">"This works best with the screen turned sideways."</p>
   </div>
 }
 
