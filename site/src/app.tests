@@ -1,5 +1,5 @@
 import test_tabs { css, open_tab, wait }
-import ./player { open_sea }
+import ./player { logbook_text, open_sea }
 import ./rules/samples { chart_of }
 
 with test_tabs
@@ -44,6 +44,18 @@ test "forgetting an eye asks first, lasts, and leaves the other eye's map in eve
   expected: List<Text> = [uncharted, "4 of 12 edge points, and about 80 full moons in area."]
   expect tab.texts(css(".eye-card p")) == expected
   expect other_tab.texts(css(".eye-card p")) == expected
+}
+
+test "a tab that hasn't heard of the other eye's new map doesn't erase it" {
+  left = chart_of(:left, samples.oval)
+  tab = open_sea(saved: [left])
+  both = logbook_text([left, chart_of(:right, samples.diamond)])
+  tab.store(:local, "logbook", both, is_heard: false)
+  tab.click("Forget my left eye's map")
+  tab.click("Forget")
+  tab.reload()
+  expect tab.count(css("#card-left svg.thumbnail")) == 0
+  expect tab.count(css("#card-right svg.thumbnail")) == 1
 }
 
 test "a remapping that's abandoned keeps the old map" {

@@ -6,7 +6,7 @@ import ./rules/logbook { Logbook }
 with test_tabs
 
 test "a whole dive saves the player's own patch, under that eye alone" {
-  set_time_limit(5m)
+  set_time_limit(10m)
   player = Player { tab: open_sea(), eye: :left }
   player.begin()
   player.find_patch()

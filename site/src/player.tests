@@ -14,12 +14,16 @@ pub const patch_radius = 130.0
 
 const lure_radius = 8.0
 
+pub fn logbook_text(charts: [Chart]) -> Text {
+  var logbook = Logbook()
+  for chart in charts { logbook.record(chart) }
+  json.encode(logbook)
+}
+
 // In this window the sea is drawn at exactly half size.
 pub fn open_sea(saved: [Chart] = []) -> BrowserTab {
-  var logbook = Logbook()
-  for chart in saved { logbook.record(chart) }
   tab = open_blank_tab()
-  if not saved.is_empty() { tab.store(:local, "logbook", json.encode(logbook)) }
+  if not saved.is_empty() { tab.store(:local, "logbook", logbook_text(saved)) }
   tab.resize(800, 450)
   tab.visit("/")
   tab.set_frame_rate(20)

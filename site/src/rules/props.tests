@@ -46,11 +46,10 @@ test "each prop fills a usual patch right up to the margin" {
   expect 19.999 <= tightest_clearance(fitted, chart.outline()) < 22.0
 }
 
-test "a prop keeps the margin in a jagged patch" (prop: Prop, bumps: [u8; 12]) {
+test "a prop fits in a jagged patch, and keeps the margin" (prop: Prop, bumps: [u8; 12]) {
   chart = chart_of(:left, bumps.map(bump => 70 + Int(bump) / 2))
-  if fit(prop, chart) is some(fitted) {
-    expect tightest_clearance(fitted, chart.outline()) >= 19.999
-  }
+  fitted = fit(prop, chart) else panic("it should fit")
+  expect tightest_clearance(fitted, chart.outline()) >= 19.999
 }
 
 test "a long fish turns to lie along a slanted patch" {
