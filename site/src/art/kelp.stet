@@ -15,8 +15,9 @@ pub fn draw_kelp(pen: Pen, gap: Pose, time: F64) {
       draw_blade(pen, i + 13, size + 90.0 + 62.0 * F64(i), time)
     }
 
-    for end in [-0.9 * size, 0.9 * size] {
-      fill(pen, stem_color, "M{-0.12 * size} {end}h{0.24 * size}V{3000.0.copysign(end)}h{-0.24 * size}Z")
+    (half, tip) = (0.12 * size, size + 730.0)
+    for way in [-1.0, 1.0] {
+      fill(pen, stem_color, "M{-half} {0.9 * size * way}H{half}V{tip * way}l{-half} {60.0 * way}L{-half} {tip * way}Z")
     }
   })
 
