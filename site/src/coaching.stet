@@ -67,7 +67,7 @@ pub fn patter(eye: Eye, prop: Prop?, is_resting: Bool = true) -> Words {
   match star {
     :lure => Words {
       headline: "There's your blind patch",
-      detail: "Cover your {eye.other().name} eye, watch my pearl, and lean until her light is gone.",
+      detail: "Cover your {eye.other().name} eye, watch my pearl, and lean until her light goes.",
     }
     :kelp_gap => Words {
       headline: "Is the kelp whole?",

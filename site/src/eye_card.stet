@@ -11,16 +11,25 @@ pub view EyeCard(eye: Eye, on.dive, on.watch: Chart) {
     skip if running
 
     question = "Forget your {eye.name} eye's map?"
-    if await dialog.confirm(question, accept: "Forget", is_destructive: true) { records.forget(eye) }
+    if await dialog.confirm(question, accept: "Forget", is_destructive: true) {
+      records.forget(eye)
+    }
   }
 
   <article class="eye-card" id="card-{eye.name}" tabindex="-1">
     <h2>"Your {eye.name} eye"</h2>
     if records.chart_for(eye) is some(chart) {
+      points = "{chart.outline().size} of {spoke_count} edge points"
       <Thumbnail chart={chart}/>
-      <p>"{chart.outline().size} of {spoke_count} edge points, and about {chart.moons()} full moons in area."</p>
+      <p>"{points}, and about {chart.moons()} full moons in area."</p>
       <div class="row">
-        <button class="primary" aria-label="Watch the tricks with my {eye.name} eye" on.click={on.watch(chart)}>"Watch the tricks"</button>
+        <button
+          class="primary"
+          aria-label="Watch the tricks with my {eye.name} eye"
+          on.click={on.watch(chart)}
+        >
+          "Watch the tricks"
+        </button>
         <button aria-label="Remap my {eye.name} eye" on.click={on.dive()}>"Remap"</button>
         <button class="ghost icon" aria-label="Forget my {eye.name} eye's map" on.click={forget()}>
           <Icon name={icons.trash}/>

@@ -41,7 +41,12 @@ pub fn play(tune: [F64]) {
 
 pub view Switch() {
   <label>
-    <input type="checkbox" role="switch" checked={@setting.value} on.change={@setting.set(checked)}/>
+    <input
+      type="checkbox"
+      role="switch"
+      checked={@setting.value}
+      on.change={@setting.set(checked)}
+    />
     "Sound"
   </label>
 }

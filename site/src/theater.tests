@@ -94,7 +94,7 @@ test "the starfish is in the patch, and the minnows are all round it" {
   }
 }
 
-test "the jelly is gold from the margin to beyond the outline, and the last trick leads to the first" {
+test "the jelly is gold on both sides of the outline, and the last trick leads to the first" {
   player = take_seat(:right)
   player.tab.click("Gild the jelly")
   wait(100ms)

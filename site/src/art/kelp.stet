@@ -15,9 +15,10 @@ pub fn draw_kelp(pen: Pen, gap: Pose, time: F64) {
       draw_blade(pen, i + 13, size + 90.0 + 62.0 * F64(i), time)
     }
 
-    (half, tip) = (0.12 * size, size + 730.0)
+    half = 0.12 * size
     for way in [-1.0, 1.0] {
-      fill(pen, stem_color, "M{-half} {0.9 * size * way}H{half}V{tip * way}l{-half} {60.0 * way}L{-half} {tip * way}Z")
+      (cut, end, tip) = (0.9 * size * way, (size + 730.0) * way, (size + 790.0) * way)
+      fill(pen, stem_color, "M{-half} {cut}H{half}V{end}L0 {tip}L{-half} {end}Z")
     }
   })
 
@@ -38,7 +39,11 @@ fn draw_blade(pen: Pen, i: Int, y: F64, time: F64) {
 
 // This is the part that vanishes: the two torn ends, and the crab between them.
 pub fn draw_kelp_gap(pen: Pen, time: F64) {
-  fill(pen, stem_color, "M-12 -100V-78l6 -7l5 11l6 -12l7 6V-100Z M-12 100V80l7 6l5 -12l6 10l6 -6V100Z")
+  fill(
+    pen,
+    stem_color,
+    "M-12 -100V-78l6 -7l5 11l6 -12l7 6V-100Z M-12 100V80l7 6l5 -12l6 10l6 -6V100Z",
+  )
   for side in [-1.0, 1.0] {
     at(pen, 0.0, 0.0, () => {
       pen.scale(side, 1)
@@ -46,13 +51,23 @@ pub fn draw_kelp_gap(pen: Pen, time: F64) {
     })
   }
 
-  shade(pen, (-10.0, "#ff5d47"), (34.0, "#d42f36"), "M-34 10C-34 -16 34 -16 34 10C30 40 -30 40 -34 10Z")
+  shade(
+    pen,
+    (-10.0, "#ff5d47"),
+    (34.0, "#d42f36"),
+    "M-34 10C-34 -16 34 -16 34 10C30 40 -30 40 -34 10Z",
+  )
   stroke(pen, "#6d1420", 2.0, "M-8 13Q0 20 8 13")
 }
 
 fn draw_crab_limbs(pen: Pen, time: F64) {
   snip = 3.0 * (time * 4.0).sin()
-  stroke(pen, "#e8453f", 4.5, "M28 12l18 0l9 13M26 20l16 6l5 14M20 26l11 9l1 12M26 2l15 -10l0 -12M10 -4v-14")
+  stroke(
+    pen,
+    "#e8453f",
+    4.5,
+    "M28 12l18 0l9 13M26 20l16 6l5 14M20 26l11 9l1 12M26 2l15 -10l0 -12M10 -4v-14",
+  )
   fill(pen, "#ff6a50", "M41 -14Q20 -26 {33.0 + snip} -50L41 -31L{49.0 - snip} -48Q62 -26 41 -14Z")
   dot(pen, "#ffffff", 10.0, -20.0, 6.0)
   dot(pen, "#15101f", 9.0, -20.0, 3.2)

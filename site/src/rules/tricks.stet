@@ -6,9 +6,9 @@ import ./props { Fitted, Prop, fit }
 pub table Trick | label: Str {
   line_up       | "Line up"
   fish          | "Swallow a fish"
-  kelp | "Mend the kelp"
-  shoal | "Close the shoal"
-  jelly | "Gild the jelly"
+  kelp          | "Mend the kelp"
+  shoal         | "Close the shoal"
+  jelly         | "Gild the jelly"
 }
 
 pub fn Trick.next(self) -> Trick { Trick.all[(Int(self) + 1) % Trick.all.size] }
