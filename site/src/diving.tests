@@ -1,7 +1,10 @@
 import json
 import test_tabs { css, wait }
 import ./player { Player, open_sea, patch_radius, patch_x, patch_y }
+import ./rules/dive { Dive }
 import ./rules/logbook { Logbook }
+import ./rules/pretend { oval }
+import ./rules/samples { chart_of }
 
 with test_tabs
 
@@ -23,6 +26,22 @@ test "a whole dive saves the player's own patch, under that eye alone" {
   for corner in outline {
     expect (F64(corner.x) - patch_x).hypot(F64(corner.y) - patch_y).is_near(patch_radius, 4.0)
   }
+}
+
+test "after a slow first press the tricks still open, and the other eye's map is unchanged" {
+  set_time_limit(6m)
+  right = chart_of(:right, samples.diamond)
+  player = Player { tab: open_sea(saved: [right]), eye: :left }
+  player.tab.click("Map my left eye")
+  player.replay(oval.play(Dive(:left), [1.4s]).moves)
+  wait(200ms)
+  expect player.tab.texts(css("h1")) == ["Tricks for your left eye"]
+
+  logbook = json.decode<Logbook>(player.tab.stored(:local, "logbook") else "")
+  expect logbook.chart(:right) == right
+  outline = logbook.chart(:left)?.outline() else []
+  expect outline.size == 12
+  for corner in outline { expect oval.distance_to_edge(corner) <= 8.0 }
 }
 
 test "the briefing says to cover the other eye" {

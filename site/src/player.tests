@@ -4,6 +4,7 @@ import json
 import test_tabs { BrowserTab, TestColor, css, open_blank_tab, wait }
 import ./rules/chart { Chart, Eye }
 import ./rules/logbook { Logbook }
+import ./rules/pretend { Move }
 
 pub data Player { tab: BrowserTab, eye: Eye, uses_touch: Bool = false }
 
@@ -96,6 +97,20 @@ pub fn Player.trace(self, angles: [Int]) {
     for is_inward in [true, false] {
       @report_crossing(F64(degrees), is_inward)
       @answer()
+    }
+  }
+}
+
+// Makes the moves of a dive that was played without the page, which spares reading any pixels.
+pub fn Player.replay(self, moves: [(Duration, Move)]) {
+  var now = 0s
+  for (time, move) in moves {
+    wait(time - now)
+    now = time
+    match move {
+      :carry_on => @tab.click(css(".choices .primary"))
+      :press => @tab.press("space")
+      :answer => @answer()
     }
   }
 }

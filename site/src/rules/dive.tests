@@ -1,25 +1,20 @@
+import ./pretend { Patch, circle, oval, tick }
 import ./props { Prop, fit }
 
-const tick = 0.05
-
-// A pretend player, whose blind patch is an ellipse and who reacts after a delay.
-data Player { center: Point, half_width: F64, half_height: F64, delay: F64 }
+// A pretend player, who reacts after a delay.
+data Player { patch: Patch, delay: F64 }
 
 fn player_at(x: Int, y: Int, delay: F64 = 0.35) -> Player {
-  Player { center: Point { x, y }, half_width: 0.19 * F64(x), half_height: 0.25 * F64(x), delay }
-}
-
-// This is 1 on the patch's true edge, and less inside it.
-fn Player.depth(self, lure: Lure) -> F64 {
-  ((lure.x - F64(@center.x)) / @half_width).hypot((lure.y - F64(@center.y)) / @half_height)
+  patch = Patch { center: Point { x, y }, half_width: 0.19 * F64(x), half_height: 0.25 * F64(x) }
+  Player { patch, delay }
 }
 
 // Plays until the shrimp asks, or the dive stops.
 fn Player.watch(self, edit dive: Dive) {
   while dive.is_running() and dive.phase is not :checking(_, _) {
-    could_see = @depth(dive.lure()) > 1.0
+    could_see = @patch.depth(dive.lure()) > 1.0
     dive.advance(tick)
-    if dive.phase is :drifting(_) and could_see != (@depth(dive.lure()) > 1.0) {
+    if dive.phase is :drifting(_) and could_see != (@patch.depth(dive.lure()) > 1.0) {
       dive.advance(@delay)
       dive.report(:up)
     }
@@ -48,10 +43,13 @@ test "26 passes find the true edge, and every prop then hides in the true patch"
   expect dive.phase is :finished
   chart = dive.survey.chart() else panic("there's no chart")
   expect chart.outline().size == 12
-  for corner in chart.outline() { expect player.depth(Lure.at(corner)).is_near(1.0, 0.04) }
+  for corner in chart.outline() {
+    expect player.patch.depth(Lure.at(corner)).is_near(1.0, 0.04)
+  }
+
   for prop in Prop.all {
     fitted = fit(prop, chart) else panic("it should fit")
-    expect fitted.footprint.all(corner => player.depth(Lure.at(corner)) < 0.95)
+    expect fitted.footprint.all(corner => player.patch.depth(Lure.at(corner)) < 0.95)
   }
 }
 
@@ -97,10 +95,45 @@ test "a pause between a spoke's two passes starts that spoke again" {
 }
 
 test "the dive stops by itself if the player walks away" {
-  var dive = player_at(750, 75).play(4)
+  var dive = each(player_at(750, 75), Player { patch: circle, delay: 0.35 }).play(4)
   idle(edit dive, 60)
   expect dive.phase is :paused(:struggling)
   expect dive.survey.edges().count(edge => edge is not none) == 1
+}
+
+// Every point is within 8 units of the true edge, and every trick has its props.
+fn expect_true_map(dive: Dive, patch: Patch) {
+  expect dive.phase is :finished
+  chart = dive.survey.chart() else panic("there's no chart")
+  for corner in chart.outline() { expect patch.distance_to_edge(corner) <= 8.0 }
+  for prop in Prop.all { expect fit(prop, chart) is not none }
+}
+
+test "one slow press in a sweep still leads to a true map within six minutes" {
+  cases: List<(Patch, List<Duration>)> = [
+    (circle, [1.8s]),
+    (circle, [350ms, 350ms, 1.8s]),
+    (oval, [1.4s]),
+    (oval, [2.4s]),
+  ]
+
+  (patch, first_delays) = cases[each(0..cases.size)]
+  played = patch.play(Dive(:right), first_delays)
+  expect_true_map(played.dive, patch)
+  expect played.dive.survey.chart()?.outline().size == 12
+}
+
+test "a first sweep so late that the second misses is made again after a pause" {
+  played = circle.play(Dive(:right), [2.4s, 2.4s])
+  expect played.pauses == [:briefing, :never_vanished]
+  expect_true_map(played.dive, circle)
+}
+
+test "a dive with no slips takes 26 passes and keeps 12 points" {
+  played = circle.play(Dive(:right))
+  expect played.passes == 26 and played.pauses == [:briefing]
+  expect played.dive.survey.chart()?.outline().size == 12
+  expect_true_map(played.dive, circle)
 }
 
 type Step = wait(u8) | report(Arrow) | answer(Arrow) | pass(u8) | pause | resume
