@@ -136,6 +136,58 @@ test "a dive with no slips takes 26 passes and keeps 12 points" {
   expect_true_map(played.dive, circle)
 }
 
+fn between(low: F64, high: F64, share: u8) -> F64 { low + (high - low) * F64(share) / 255.0 }
+
+// A patch that both sweeps can cross, though the first may only graze it.
+data Shape { out: u8, down: u8, width: u8, height: u8 }
+
+fn Shape.patch(self) -> Patch {
+  x = between(450.0, 950.0, @out)
+  half_width = x * between(0.14, 0.28, @width)
+  half_height = x * between(0.14, 0.25, @height)
+  y = min(x / 10.0 + half_height * between(-0.9, 0.9, @down), 400.0 - half_height)
+  Patch { center: Point { x: x.to_int_clamped(), y: y.to_int_clamped() }, half_width, half_height }
+}
+
+type UsualTicks = Int where 4 <= it <= 11
+type SlowTicks = Int where 4 <= it <= 70
+
+test "however late the sweeps' presses are, a steady player gets a true map" (
+  shape: Shape,
+  first_delays: [SlowTicks; 4],
+  delay: UsualTicks,
+) {
+  set_time_limit(2m)
+  patch = shape.patch()
+  played = patch.play(Dive(:right), first_delays.map(ticks => 50ms * ticks), 50ms * delay, 10m)
+  expect_true_map(played.dive, patch)
+}
+
+test "wherever the sweeps' presses fall, a steady player then gets a true map" (
+  shape: Shape,
+  sweeps: [(u8, u8); 2],
+  delay: UsualTicks,
+) {
+  set_time_limit(2m)
+  var dive = Dive(:right)
+  dive.resume()
+  for (gone, back) in sweeps {
+    dive.advance(approach_seconds)
+    latest = dive.probe().seconds() - 0.1
+    first = between(0.0, latest - 0.6, gone)
+    for seconds in [first, between(0.6, latest - first, back)] {
+      dive.advance(seconds)
+      dive.report(:up)
+    }
+
+    dive.answer(:up)
+  }
+
+  expect dive.survey.stage is :tracing(_)
+  patch = shape.patch()
+  expect_true_map(patch.play(dive, delay: 50ms * delay, patience: 20m).dive, patch)
+}
+
 type Step = wait(u8) | report(Arrow) | answer(Arrow) | pass(u8) | pause | resume
 
 test "whatever the player does, the lure stays in the sea" (steps: List<Step>, passes: u8) {
