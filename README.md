@@ -62,8 +62,10 @@ listens to the chimes.
 - 0.35 seconds are taken off each press, for reaction time.
 - A check fails if it isn't answered in five seconds. The page can't see your eye, so a blind guess
   passes one time in four.
-- A spoke whose passes disagree is tried once more. Then the outline cuts straight across it, unless
-  the outline still has a gap of more than a quarter turn, in which case it's tried again.
+- A spoke whose passes disagree, or get no press, is tried once more. Then the outline cuts straight
+  across it, unless the outline still has a gap of more than a quarter turn, in which case it's
+  tried again.
+- A retry starts well clear of a patch of the usual size, however small the sweeps made yours look.
 - Three wasted passes without a new point pause the dive.
 - The count of full moons compares areas, and assumes that your patch is the usual 15° from your gaze.
 - If the saved logbook is damaged, or edited to break a rule, both eyes show as uncharted.

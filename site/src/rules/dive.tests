@@ -123,6 +123,13 @@ test "one slow press in a sweep still leads to a true map within six minutes" {
   expect played.dive.survey.chart()?.outline().size == 12
 }
 
+test "a patch that the first sweep only grazes is still traced all the way round" {
+  patch = Patch { ..circle, center: Point { x: 700, y: 190 } }
+  played = patch.play(Dive(:right))
+  expect_true_map(played.dive, patch)
+  expect played.dive.survey.chart()?.outline().size == 12
+}
+
 test "a first sweep so late that the second misses is made again after a pause" {
   played = circle.play(Dive(:right), [2.4s, 2.4s])
   expect played.pauses == [:briefing, :never_vanished]

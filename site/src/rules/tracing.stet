@@ -10,6 +10,9 @@ const spoke_order: List<Spoke> = [6, 0, 9, 3, 7, 1, 10, 4, 8, 2, 11, 5]
 
 const tries_per_spoke = 2
 
+// A generous radius for a patch, as a share of its distance from the pearl.
+const generous_radius = 0.3
+
 // What a pass led to.
 pub table Outcome | is_setback: Bool {
   crossed         | false
@@ -54,10 +57,18 @@ pub fn Tracing.probe(self) -> Probe? {
   Attempt { spoke, failures } = try @attempts.first()
   center = @guess.center
 
-  // The run-up differs by spoke, so that a steady rhythm doesn't pass for seeing. It's longer after
-  // a failure, in case the lure began inside the patch.
-  run_up = 1.45 + 0.06 * F64(spoke * 7 % 5) + if failures > 0 { 0.3 } else { 0.0 }
-  far = (@guess.reach(spoke) * run_up).to_int_clamped(0, sea.width)
+  // The run-up differs by spoke, so that a steady rhythm doesn't pass for seeing.
+  var run_up = 1.45 + 0.06 * F64(spoke * 7 % 5)
+  var reach = @guess.reach(spoke)
+
+  // After a failure the lure may have begun inside the patch, and the guess may be far too small.
+  // So a retry starts far enough out to clear a usual patch from anywhere within it.
+  if failures > 0 {
+    run_up += 0.3
+    reach = max(reach, generous_radius * F64(center.x))
+  }
+
+  far = (reach * run_up).to_int_clamped(0, sea.width)
 
   // A patch that's farther out on the screen is larger too, so the lure crosses it faster.
   speed = F64(center.x) / 20.0
