@@ -20,6 +20,11 @@ Two sweeps find the patch, and then its edge is probed inward and outward along 
 Escape pauses, and so does leaving or resizing the window. From a pause you can finish early, once
 the points go all the way round, which takes as few as four.
 
+A slow press in a sweep may cost some extra passes. If the sweeps were too far off to trace from,
+the shrimp says "I've lost the patch". That happens once four retries of spokes have failed, for
+want of a press or of agreement, while the outline still has a gap of more than a quarter turn.
+"Carry on" then drops the dive's points and starts the search again.
+
 Then come the tricks: three fish are swallowed, a cut strand of kelp mends, a shoal closes over a
 starfish, and a jelly loses its heart. Finished maps are saved in your browser. When you come back,
 "Line up" helps you find the same seat.
@@ -53,9 +58,17 @@ is 1,600 wide. The proofs cover calls that return, and don't rule out a panic.
   and that the drawing is where the footprint is. Props are clipped to their footprints. A fish fits
   while it rests, and is meant to be seen as it swims in and out.
 
+**However the sweeps went, a player who then holds still and reports truly can finish.**
+- Proved: the patch is never lost once the points make a map. Carrying on from a pause leaves the
+  survey as it was, unless the patch is lost.
+- Only tested: that the dive finishes, with every point within 8 units of the true edge. The tests
+  draw oval patches, reaction times, and late or stray presses in the sweeps.
+- The patch needs room: each sweep has to be able to cross it from side to side. If one can't, the
+  dive pauses and asks you to lean in or out.
+
 The page tests use a pretend player, who reads the canvas's pixels and presses as the lure crosses
-a known circle. No real eye has tried the page, so its speeds and tolerances are estimates. No test
-listens to the chimes.
+a known circle, or replays a dive that was played on the rules alone. No real eye has tried the
+page, so its speeds and tolerances are estimates. No test listens to the chimes.
 
 ## Choices that the brief left open
 
@@ -64,7 +77,7 @@ listens to the chimes.
   passes one time in four.
 - A spoke whose passes disagree, or get no press, is tried once more. Then the outline cuts straight
   across it, unless the outline still has a gap of more than a quarter turn, in which case it's
-  tried again.
+  tried again, until the patch is lost.
 - A retry starts well clear of a patch of the usual size, however small the sweeps made yours look.
 - Three wasted passes without a new point pause the dive.
 - The count of full moons compares areas, and assumes that your patch is the usual 15° from your gaze.

@@ -45,6 +45,7 @@ table pause_headline(reason: Pause) -> Str {
   :never_vanished => "The light never went"
   :never_returned => "The light never came back"
   :struggling     => "Have a blink"
+  :lost           => "I've lost the patch"
 }
 
 fn advice(dive: Dive, reason: Pause) -> Text {
@@ -54,6 +55,7 @@ fn advice(dive: Dive, reason: Pause) -> Text {
     :never_vanished => "Is your {dive.survey.eye.other().name} eye covered? {line_up}"
     :never_returned => "You may be too far from the screen. {line_up}"
     :struggling => "The last few passes didn't count. {line_up}"
+    :lost => "Keep your head still, and we'll start the search again."
   }
 }
 

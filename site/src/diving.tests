@@ -1,9 +1,9 @@
 import json
-import test_tabs { css, wait }
+import test_tabs { becomes_true, css, wait }
 import ./player { Player, open_sea, patch_radius, patch_x, patch_y }
 import ./rules/dive { Dive }
 import ./rules/logbook { Logbook }
-import ./rules/pretend { oval }
+import ./rules/pretend { circle, oval }
 import ./rules/samples { chart_of }
 
 with test_tabs
@@ -42,6 +42,26 @@ test "after a slow first press the tricks still open, and the other eye's map is
   outline = logbook.chart(:left)?.outline() else []
   expect outline.size == 12
   for corner in outline { expect oval.distance_to_edge(corner) <= 8.0 }
+}
+
+test "the shrimp says when it has lost the patch, and carrying on starts the search again" {
+  set_time_limit(6m)
+  played = circle.play(Dive(:right), [350ms, 350ms, 2.4s, 2.4s])
+  resumptions = played.moves.filter(((_, move)) => move == :carry_on)
+  (lost_at, _) = resumptions[played.pauses.find(:lost) else panic("it should be lost")]
+  player = Player { tab: open_sea(), eye: :right }
+  player.tab.click("Map my right eye")
+  player.replay(played.moves.filter(((time, _)) => time < lost_at))
+  expect becomes_true(60s, () => player.hears()[0] == "I've lost the patch")
+  expect player.hears()[1] == "Keep your head still, and we'll start the search again."
+  expect player.tally() == "3 of 12 edge points kept"
+  expect player.tab.texts(css(".choices button")) == ["Carry on"]
+
+  player.tab.click("Carry on")
+  expect player.tally() == "0 of 12 edge points kept"
+  player.find_patch()
+  player.trace([180])
+  expect player.tally() == "1 of 12 edge points kept"
 }
 
 test "the briefing says to cover the other eye" {

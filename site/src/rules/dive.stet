@@ -20,7 +20,7 @@ const setbacks_before_a_rest = 3
 // Where most people's patch is, at a comfortable distance from the screen.
 pub const usual_center = Point { x: 750, y: 75 }
 
-pub type Pause = briefing | resting | never_vanished | never_returned | struggling
+pub type Pause = briefing | resting | never_vanished | never_returned | struggling | lost
 
 pub type Phase =
   | paused(Pause)
@@ -61,7 +61,12 @@ fn Dive.resting_place(self) -> Point { @survey.center() else usual_center }
 pub fn Dive.is_running(self) -> Bool { not (@phase is :paused(_) | :finished) }
 
 pub fn Dive.resume(edit self) {
+  // Only a survey that has lost the patch starts again, and it keeps nothing but its eye.
+  claim identical(@survey, old @survey)
+    or ((old @survey).is_lost() and identical(@survey, Survey(old @survey.eye)))
+
   if @phase is not :paused(_) { return }
+  if @survey.is_lost() { @survey = Survey(@survey.eye) }
   @setbacks = 0
   @last_outcome = none
   @enter(:approaching(@resting_place()))
@@ -130,6 +135,8 @@ fn Dive.move_on(edit self, outcome: Outcome, from: Point) {
 
   if @survey.probe() is none {
     @enter(:finished)
+  } else if @survey.is_lost() {
+    @pause(:lost)
   } else if @setbacks >= setbacks_before_a_rest {
     @pause(:struggling)
   } else {

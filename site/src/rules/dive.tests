@@ -136,6 +136,25 @@ test "a first sweep so late that the second misses is made again after a pause" 
   expect_true_map(played.dive, circle)
 }
 
+test "sweeps that put the middle outside the patch, or on its edge, lose it and start again" {
+  cases: List<List<Duration>> = [[350ms, 350ms, 2.4s, 2.4s], [350ms, 3.2s]]
+  played = circle.play(Dive(:left), cases[each(0..cases.size)])
+  expect played.pauses.count(pause => pause == :lost) == 1
+  expect_true_map(played.dive, circle)
+  chart = played.dive.survey.chart() else panic("there's no chart")
+  expect chart.eye == :left and chart.outline().size == 12
+}
+
+test "walking away at any time in a dive that began slowly costs no points" {
+  var dive = circle.play(Dive(:right), [1.8s], patience: 5s * each(4..36)).dive
+  edges = dive.survey.edges()
+  idle(edit dive, 60)
+  expect not dive.is_running()
+  dive.resume()
+  expect dive.survey.edges() == edges
+  expect_true_map(circle.play(dive).dive, circle)
+}
+
 test "a dive with no slips takes 26 passes and keeps 12 points" {
   played = circle.play(Dive(:right))
   expect played.passes == 26 and played.pauses == [:briefing]

@@ -95,6 +95,14 @@ pub fn Survey.interrupt(edit self) {
   if edit @stage is :tracing(tracing) { tracing.restart_spoke() }
 }
 
+// Whether the sweeps were so far off that the patch can't be traced from them.
+pub fn Survey.is_lost(self) -> Bool {
+  // Points that already make a map are never given up.
+  claim if result { @chart() is none }
+
+  @stage is :tracing(tracing) and tracing.is_lost()
+}
+
 // The middle of the patch, as far as it's known.
 pub fn Survey.center(self) -> Point? {
   match @stage {

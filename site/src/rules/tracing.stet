@@ -10,6 +10,9 @@ const spoke_order: List<Spoke> = [6, 0, 9, 3, 7, 1, 10, 4, 8, 2, 11, 5]
 
 const tries_per_spoke = 2
 
+// A dive pauses after three wasted passes, so walking away can't use all of these up.
+const failed_retries_before_lost = 4
+
 // A generous radius for a patch, as a share of its distance from the pearl.
 const generous_radius = 0.3
 
@@ -39,6 +42,7 @@ pub type Tracing {
   // The current spoke's inward pass, while it waits for its outward one.
   pub readonly inward: Pass? = none,
   attempts: List<Attempt>,
+  failed_retries: Int = 0,
 }
   claim if @inward is some(pass) { pass.check.is_passed() }
 
@@ -51,6 +55,11 @@ pub fn Tracing.new(guess: Guess) -> Tracing {
 }
 
 pub fn Tracing.spoke(self) -> Spoke? { @attempts.first()?.spoke }
+
+// Retries that keep failing mean that the spokes start outside the patch, or on its very edge.
+pub fn Tracing.is_lost(self) -> Bool {
+  @failed_retries >= failed_retries_before_lost and not is_closed(@edges)
+}
 
 // The next pass, or none when the tracing is over.
 pub fn Tracing.probe(self) -> Probe? {
@@ -114,6 +123,7 @@ pub fn Tracing.postpone_spoke(edit self) {
 
   @inward = none
   attempt = @attempts.remove(0)
+  if attempt.failures > 0 { @failed_retries += 1 }
   failures = attempt.failures + 1
   if failures < tries_per_spoke or not is_closed(@edges) {
     @attempts.push(Attempt { ..attempt, failures })

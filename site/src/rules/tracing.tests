@@ -42,6 +42,17 @@ test "a spoke whose passes disagree gets one more try at the end, and is then le
   expect tracing.probe() is none and tracing.edges[6] is none
 }
 
+test "the patch is lost at the fourth failed retry, unless the outline has closed" {
+  kept = each(0, 3, 4)
+  var tracing = begin()
+  for _ in 0..kept { expect probe_spoke(edit tracing, 100, 100) == :kept }
+  for _ in kept..spoke_count { tracing.postpone_spoke() }
+  for _ in 0..3 { expect probe_spoke(edit tracing, 50, 150) == :disagreed }
+  expect not tracing.is_lost()
+  tracing.postpone_spoke()
+  expect tracing.is_lost() == (kept < 4)
+}
+
 test "the tracing doesn't end while the outline is open" {
   var tracing = begin()
   for _ in 0..50 { expect probe_spoke(edit tracing, 50, 150) == :disagreed }
