@@ -34,7 +34,7 @@ fn Guess.reach(self, spoke: Spoke) -> F64 {
   1.0 / (angle.cos() / @half_width).hypot(angle.sin() / @half_height)
 }
 
-data Attempt { spoke: Spoke, failures: Int = 0 }
+data Attempt { spoke: Spoke, failures: Size = 0 }
 
 pub type Tracing {
   pub readonly guess: Guess,
@@ -46,7 +46,18 @@ pub type Tracing {
 }
   claim if @inward is some(pass) { pass.check.is_passed() }
 
+// At most this many more tries of a spoke can come before the tracing is over or lost. Each try
+// lowers it, however it goes, so no tracing can go on for ever.
+spec fn Tracing.tries_left(self) -> Int {
+  claim result >= 0
+
+  retries_left = max(failed_retries_before_lost - @failed_retries, 0)
+  @attempts.size + @attempts.count(attempt => attempt.failures == 0) + retries_left
+}
+
 pub fn Tracing.new(guess: Guess) -> Tracing {
+  claim result.tries_left() <= 28
+
   Tracing {
     guess,
     edges: List.filled(spoke_count, none),
@@ -92,6 +103,12 @@ pub fn Tracing.probe(self) -> Probe? {
 pub fn Tracing.record(edit self, pass: Pass) -> Outcome {
   claim if not pass.check.is_passed() { identical(self, old self) }
 
+  // A spoke's second pass uses up a try, whether or not the two agree.
+  claim @tries_left() <= (old self).tries_left()
+  claim if pass.check.is_passed() and old @inward is not none and not (old self).is_lost() {
+    @tries_left() < (old self).tries_left()
+  }
+
   // The only point that can change is the current spoke's, to the one that its two passes make.
   claim every spoke in 0..spoke_count {
     @edges[spoke] == (old @edges)[spoke]
@@ -120,6 +137,7 @@ pub fn Tracing.record(edit self, pass: Pass) -> Outcome {
 // A spoke that keeps failing is given up, but only if the outline can do without it.
 pub fn Tracing.postpone_spoke(edit self) {
   claim @edges == old @edges and @inward is none
+  claim if not (old self).is_lost() { @tries_left() < (old self).tries_left() }
 
   @inward = none
   attempt = @attempts.remove(0)
@@ -131,4 +149,8 @@ pub fn Tracing.postpone_spoke(edit self) {
 }
 
 // The player's head may move during a break, so passes on either side of one are never paired.
-pub fn Tracing.restart_spoke(edit self) { @inward = none }
+pub fn Tracing.restart_spoke(edit self) {
+  claim @tries_left() == (old self).tries_left()
+
+  @inward = none
+}
