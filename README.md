@@ -59,9 +59,10 @@ is 1,600 wide. The proofs cover calls that return, and don't rule out a panic.
   while it rests, and is meant to be seen as it swims in and out.
 
 **However the sweeps went, a player who then holds still and reports truly can finish.**
-- Proved: after at most 28 tries of a spoke, a tracing is over or the patch is lost. A pass that's
-  interrupted, or fails its check, uses up no try. The patch is never lost once the points make a
-  map, and carrying on from a pause leaves the survey as it was unless the patch is lost.
+- Proved: the spokes get at most 28 tries in all before the tracing is over or the patch is lost. A
+  pass that's interrupted, or fails its check, uses up no try. The patch is never lost once the
+  points make a map, and carrying on from a pause leaves the survey as it was unless the patch
+  is lost.
 - Only tested: that a lost patch is searched for again, and that the dive finishes with every point
   within 8 units of the true edge. The tests draw oval patches, reaction times, and late or stray
   presses in the sweeps.
