@@ -30,3 +30,24 @@ test "saved text reads back, unless it has been edited to break a rule" {
   )
   expect json.try_decode<Logbook>(saved.replace(honest, edited)) is none
 }
+
+// This is what the first release wrote. A tab that still runs it has to read what's saved today.
+const first_release_text = `{"right":{"eye":"right","center":{"x":700,"y":70},"edges":[`
+  + `{"inward":{"reach":100,"check":{"shown":"up","answered":"up"}},`
+  + `"outward":{"reach":120,"check":{"shown":"left","answered":"left"}}},null,null,`
+  + `{"inward":{"reach":150,"check":{"shown":"down","answered":"down"}},`
+  + `"outward":{"reach":130,"check":{"shown":"up","answered":"up"}}},null,null,`
+  + `{"inward":{"reach":90,"check":{"shown":"right","answered":"right"}},`
+  + `"outward":{"reach":90,"check":{"shown":"down","answered":"down"}}},null,null,`
+  + `{"inward":{"reach":160,"check":{"shown":"left","answered":"left"}},`
+  + `"outward":{"reach":180,"check":{"shown":"right","answered":"right"}}},null,null]}}`
+
+test "a map from the first release is read as it was measured, and written as it was" {
+  logbook = json.decode_saved<Logbook>(first_release_text)
+  expect json.encode(logbook) == first_release_text
+
+  chart = logbook.chart(:right) else panic("there's no chart")
+  expect chart.outline().map(corner => (corner.x, corner.y))
+    == [(810, 70), (700, 210), (610, 70), (700, -100)]
+  expect chart.edges[3]?.inward.reach == 150 and chart.edges[3]?.outward.reach == 130
+}
