@@ -1,5 +1,5 @@
 // A probe is the straight path that the lure takes in one pass.
-import ./sea { Point }
+import ./sea { Point, Spoke }
 
 // A sweep goes right through the patch, so the player reports twice: when the lure goes, and when
 // it's back. The other passes cross the edge once.
@@ -11,6 +11,36 @@ pub table Heading | reports: Int {
 
 // The speed is in sea units a second.
 pub data Probe { heading: Heading, from: Point, to: Point, speed: F64 }
+
+// Whether both ends are on this spoke, and in the order that the heading says. They're the same
+// place if the center is on the shore, and the spoke points out of the sea.
+pub spec fn Probe.runs_along(self, center: Point, spoke: Spoke) -> Bool {
+  any start: Size {
+    any end: Size {
+      @from == center.along(spoke, start)
+        and @to == center.along(spoke, end)
+        and ((@heading == :inward and start >= end) or (@heading == :outward and start <= end))
+    }
+  }
+}
+
+// A pass between two distances along a spoke, which is cut short at the shore.
+pub fn Probe.along(
+  center: Point,
+  spoke: Spoke,
+  heading: Heading,
+  near: Size,
+  far: Size,
+  speed: F64,
+) -> Probe {
+  proved require heading != :sweep and near <= far
+  claim result.heading == heading and result.runs_along(center, spoke)
+
+  inner = center.along(spoke, center.room_along(spoke, near))
+  outer = center.along(spoke, center.room_along(spoke, far))
+  (from, to) = if heading == :inward { (outer, inner) } else { (inner, outer) }
+  Probe { heading, from, to, speed }
+}
 
 pub fn Probe.seconds(self) -> F64 { @from.distance_to(@to) / @speed }
 

@@ -37,14 +37,22 @@ pub fn Point.along(self, spoke: Spoke, distance: Int) -> Point {
   }
 }
 
+// How much of this distance the sea has room for, along the spoke.
+pub fn Point.room_along(self, spoke: Spoke, distance: Int) -> Int {
+  claim 0 <= result <= max(distance, 0)
+  claim result == 0 or @along(spoke, result).is_in_sea()
+  claim every farther in result + 1..=distance { not @along(spoke, farther).is_in_sea() }
+
+  for shortened in reverse 0..=distance {
+    if @along(spoke, shortened).is_in_sea() { return shortened }
+  }
+
+  0
+}
+
 // Goes as far along the spoke as it's asked to, or else as far as the sea allows.
 pub fn Point.along_in_sea(self, spoke: Spoke, distance: Int) -> Point {
   claim if @is_in_sea() { result.is_in_sea() }
 
-  for shortened in reverse 0..=distance {
-    point = @along(spoke, shortened)
-    if point.is_in_sea() { return point }
-  }
-
-  self
+  @along(spoke, @room_along(spoke, distance))
 }

@@ -1,7 +1,7 @@
 // Once the patch has been found, its edge is traced a spoke at a time, inward and then outward.
 import ./chart { Edges, is_closed }
 import ./passes { EdgePoint, Pass }
-import ./probe { Probe }
+import ./probe { Heading, Probe }
 import ./sea { Point, Spoke, spoke_count }
 
 // The first four spokes make a rough outline, so a player who tires can stop early. After that they
@@ -67,6 +67,10 @@ pub fn Tracing.new(guess: Guess) -> Tracing {
 
 pub fn Tracing.spoke(self) -> Spoke? { @attempts.first()?.spoke }
 
+pub fn Tracing.heading(self) -> Heading {
+  if @inward is none { :inward } else { :outward }
+}
+
 // Retries that keep failing mean that the spokes start outside the patch, or on its very edge.
 pub fn Tracing.is_lost(self) -> Bool {
   @failed_retries >= failed_retries_before_lost and not is_closed(@edges)
@@ -74,6 +78,11 @@ pub fn Tracing.is_lost(self) -> Bool {
 
 // The next pass, or none when the tracing is over.
 pub fn Tracing.probe(self) -> Probe? {
+  claim (result is none) == (@spoke() is none)
+  claim if result is some(probe) and @spoke() is some(current) {
+    probe.heading == @heading() and probe.runs_along(@guess.center, current)
+  }
+
   Attempt { spoke, failures } = try @attempts.first()
   center = @guess.center
 
@@ -93,10 +102,9 @@ pub fn Tracing.probe(self) -> Probe? {
   // A patch that's farther out on the screen is larger too, so the lure crosses it faster.
   speed = F64(center.x) / 20.0
   if @inward is some(pass) {
-    from = center.along_in_sea(spoke, pass.reach / 4)
-    Probe { heading: :outward, from, to: center.along_in_sea(spoke, far * 5 / 4), speed }
+    Probe.along(center, spoke, :outward, min(pass.reach, far) / 4, far * 5 / 4, speed)
   } else {
-    Probe { heading: :inward, from: center.along_in_sea(spoke, far), to: center, speed }
+    Probe.along(center, spoke, :inward, 0, far, speed)
   }
 }
 
