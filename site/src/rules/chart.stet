@@ -1,6 +1,6 @@
 // A chart is the measured outline of one eye's blind patch.
-import json { Json }
 import ./passes { EdgePoint }
+import ./saved { SavedChart }
 import ./sea { Point, spoke_count }
 
 pub type Eye = left | right
@@ -12,6 +12,19 @@ pub table Eye.other(self) -> Eye {
 
 // The point that was kept on each spoke, if any was.
 pub type Edges = List<EdgePoint?> where it.size == spoke_count
+
+// Whether each point is kept under the spoke that its passes ran along.
+pub fn are_in_place(edges: Edges) -> Bool {
+  claim result == every spoke, edge in edges {
+    if edge is some(point) { point.inward.spoke == spoke and point.outward.spoke == spoke }
+  }
+
+  for spoke, edge in edges {
+    if edge is some(point) and point.spoke() != spoke { return false }
+  }
+
+  true
+}
 
 // Whether the points go all the way round, with no gap of more than a quarter turn.
 pub fn is_closed(edges: Edges) -> Bool {
@@ -42,17 +55,23 @@ pub fn corners(center: Point, edges: Edges) -> List<Point> {
 
 pub type Chart { pub readonly eye: Eye, pub readonly center: Point, pub readonly edges: Edges }
   claim is_closed(@edges)
+  claim are_in_place(@edges)
   claim @center.is_in_sea() and @center.x > 0
 
-pub Chart is Json
+pub Chart is StandIn {
+  fn stand_in(self) -> SavedChart { SavedChart.of(self) }
+  fn from_stand_in(take saved: SavedChart) -> Chart? { saved.chart() }
+}
 
 pub fn Chart.from_edges(eye: Eye, center: Point, edges: Edges) -> Chart? {
-  claim (result is not none) == (is_closed(edges) and center.is_in_sea() and center.x > 0)
+  claim (result is not none)
+    == (is_closed(edges) and are_in_place(edges) and center.is_in_sea() and center.x > 0)
   claim if result is some(chart) {
     chart.eye == eye and chart.center == center and chart.edges == edges
   }
 
-  if not is_closed(edges) or not center.is_in_sea() or center.x <= 0 { return none }
+  if not is_closed(edges) or not are_in_place(edges) { return none }
+  if not center.is_in_sea() or center.x <= 0 { return none }
   Chart { eye, center, edges }
 }
 

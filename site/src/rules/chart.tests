@@ -21,6 +21,12 @@ test "three empty spokes in a row leave the outline open, wherever they are" {
   expect Chart.from_edges(:left, samples.center, edges) is none
 }
 
+test "a point can't be kept under another spoke" {
+  var edges = edges_of(samples.oval)
+  edges.swap(0, each(1..spoke_count))
+  expect Chart.from_edges(:left, samples.center, edges) is none
+}
+
 // Seen from 2,799 units away, this diamond is 5.73 by 5.93 degrees, or 17 square degrees. The moon
 // is 0.21 of one, and goes into that 81 times.
 expect chart_of(:right, samples.diamond).moons() == 80

@@ -1,6 +1,7 @@
 // A pass is one drift of the lure across the edge of the blind patch. This file decides which
 // passes count, and when two of them make a point of the outline.
-import json { Json }
+import ./probe { Heading }
+import ./sea { Spoke }
 
 // A distance from the middle of the patch, in sea units. Nothing is longer than the sea is wide.
 pub type Reach = Int where 0 <= it <= 1600
@@ -13,7 +14,11 @@ pub data Check { shown: Arrow, answered: Arrow? }
 
 pub fn Check.is_passed(self) -> Bool { @answered == some(@shown) }
 
-pub data Pass { reach: Reach, check: Check }
+pub data Pass { spoke: Spoke, heading: Heading, reach: Reach, check: Check }
+
+fn are_there_and_back(first: Pass, second: Pass) -> Bool {
+  first.heading == :inward and second.heading == :outward and first.spoke == second.spoke
+}
 
 // Eyes wobble and reactions vary, so two passes never match exactly. They roughly agree if they
 // differ by no more than a third of the longer one.
@@ -21,21 +26,25 @@ fn roughly_agree(a: Reach, b: Reach) -> Bool { 3 * (a - b).abs() <= max(a, b) }
 
 // An edge point carries the two passes that it came from, so none can exist without its evidence.
 pub type EdgePoint { pub readonly inward: Pass, pub readonly outward: Pass }
+  claim @inward.heading == :inward and @outward.heading == :outward
+  claim @inward.spoke == @outward.spoke
   claim @inward.check.answered == some(@inward.check.shown)
   claim @outward.check.answered == some(@outward.check.shown)
   claim 2 * @inward.reach <= 3 * @outward.reach and 2 * @outward.reach <= 3 * @inward.reach
 
-pub EdgePoint is Json
-
 pub fn EdgePoint.from_passes(inward: Pass, outward: Pass) -> EdgePoint? {
   spec were_watched = inward.check.is_passed() and outward.check.is_passed()
-  claim (result is not none) == (were_watched and roughly_agree(inward.reach, outward.reach))
+  spec do_match = are_there_and_back(inward, outward) and roughly_agree(inward.reach, outward.reach)
+  claim (result is not none) == (were_watched and do_match)
   claim if result is some(point) { point.inward == inward and point.outward == outward }
 
   if not inward.check.is_passed() or not outward.check.is_passed() { return none }
+  if not are_there_and_back(inward, outward) { return none }
   if not roughly_agree(inward.reach, outward.reach) { return none }
   EdgePoint { inward, outward }
 }
+
+pub fn EdgePoint.spoke(self) -> Spoke { @inward.spoke }
 
 // The edge lies halfway between the two reports, where a quick or slow hand cancels out.
 pub fn EdgePoint.reach(self) -> Reach {

@@ -13,9 +13,11 @@ pub const diamond = [150, 0, 0, 150, 0, 0, 150, 0, 0, 150, 0, 0]
 
 // A reach of 0 stands for a spoke that has no point.
 pub fn edges_of(reaches: [Int]) -> Edges {
-  reaches.map(reach => {
-    pass = Pass { reach, check: Check { shown: :up, answered: some(:up) } }
-    if reach == 0 { none } else { EdgePoint.from_passes(pass, pass) }
+  check = Check { shown: :up, answered: some(:up) }
+  List.filled_by(reaches.size, spoke => {
+    if reaches[spoke] == 0 { return none }
+    inward = Pass { spoke, heading: :inward, reach: reaches[spoke], check }
+    EdgePoint.from_passes(inward, Pass { ..inward, heading: :outward })
   })
 }
 

@@ -1,6 +1,6 @@
 // A survey of one eye finds the patch with two sweeps, one across and one down, and then traces it.
 import ./chart { Chart, Edges, Eye }
-import ./passes { Check, Pass }
+import ./passes { Check, Pass, Reach }
 import ./probe { Probe }
 import ./sea { Point, spoke_count }
 import ./tracing { Guess, Outcome, Tracing }
@@ -55,6 +55,11 @@ fn crossing_of(probe: Probe, reports: [F64]) -> Crossing {
   }
 }
 
+// How far the lure was from the center when the player saw what they then reported.
+fn reach_of(probe: Probe, report: F64, center: Point) -> Reach {
+  center.distance_to(probe.point(report - reaction_seconds)).round().to_int_clamped(0, sea.width)
+}
+
 // Takes the result of the current pass. Each report is a time in seconds since it began.
 pub fn Survey.record(edit self, reports: [F64], check: Check) -> Outcome {
   claim if check.answered != some(check.shown) {
@@ -73,8 +78,9 @@ pub fn Survey.record(edit self, reports: [F64], check: Check) -> Outcome {
       @stage = :tracing(Tracing(Guess { center: down.middle, half_width, half_height }))
     }
     :tracing(tracing) => {
-      reach = tracing.guess.center.distance_to(probe.point(reports[0] - reaction_seconds))
-      return tracing.record(Pass { reach: reach.round().to_int_clamped(0, sea.width), check })
+      spoke = tracing.spoke() else panic("a tracing that has a probe has a spoke")
+      reach = reach_of(probe, reports[0], tracing.guess.center)
+      return tracing.record(Pass { spoke, heading: probe.heading, reach, check })
     }
   }
 

@@ -1,5 +1,5 @@
 // Once the patch has been found, its edge is traced a spoke at a time, inward and then outward.
-import ./chart { Edges, is_closed }
+import ./chart { Edges, are_in_place, is_closed }
 import ./passes { EdgePoint, Pass }
 import ./probe { Heading, Probe }
 import ./sea { Point, Spoke, spoke_count }
@@ -44,7 +44,10 @@ pub type Tracing {
   attempts: List<Attempt>,
   failed_retries: Int = 0,
 }
-  claim if @inward is some(pass) { pass.check.is_passed() }
+  claim are_in_place(@edges)
+  claim if @inward is some(pass) {
+    pass.check.is_passed() and pass.heading == :inward and @attempts.first()?.spoke == pass.spoke
+  }
 
 // At most this many more tries of a spoke can come before the tracing is over or lost. Each try
 // lowers it, however it goes, so no tracing can go on for ever.
@@ -109,6 +112,9 @@ pub fn Tracing.probe(self) -> Probe? {
 }
 
 pub fn Tracing.record(edit self, pass: Pass) -> Outcome {
+  // The pass has to be the one that `probe` asked for.
+  proved require @spoke() == some(pass.spoke) and @heading() == pass.heading
+
   claim if not pass.check.is_passed() { identical(self, old self) }
 
   // A spoke's second pass uses up a try, whether or not the two agree.

@@ -4,32 +4,35 @@ fn begin() -> Tracing {
   Tracing(Guess { center: Point { x: 800, y: 80 }, half_width: 100.0, half_height: 200.0 })
 }
 
-fn pass_at(reach: Int, answered: Arrow = :up) -> Pass {
-  Pass { reach, check: Check { shown: :up, answered } }
+// Makes the pass that the tracing asks for.
+fn pass_at(edit tracing: Tracing, reach: Int, answered: Arrow = :up) -> Outcome {
+  spoke = tracing.spoke() else panic("the tracing is over")
+  check = Check { shown: :up, answered }
+  tracing.record(Pass { spoke, heading: tracing.heading(), reach, check })
 }
 
 fn probe_spoke(edit tracing: Tracing, inward: Int, outward: Int) -> Outcome {
-  expect tracing.record(pass_at(inward)) == :half_traced
-  tracing.record(pass_at(outward))
+  expect pass_at(edit tracing, inward) == :half_traced
+  pass_at(edit tracing, outward)
 }
 
 test "a spoke is probed inward from beyond the guess, and then outward from well inside" {
   var tracing = begin()
   expect tracing.probe()
     is some(Probe { heading: :inward, from: Point { x: 640..=645, y: 80 }, .. })
-  expect tracing.record(pass_at(100)) == :half_traced
+  expect pass_at(edit tracing, 100) == :half_traced
   expect tracing.probe() is some(Probe { heading: :outward, from: Point { x: 775, y: 80 }, .. })
-  expect tracing.record(pass_at(120)) == :kept
+  expect pass_at(edit tracing, 120) == :kept
   expect tracing.edges[6]?.reach() == 110
   expect tracing.spoke() == 0
 }
 
 test "a pass whose check failed is run again, and leaves no trace" {
   var tracing = begin()
-  expect tracing.record(pass_at(90, answered: :left)) == :check_failed
-  expect tracing.record(pass_at(100)) == :half_traced
-  expect tracing.record(pass_at(100, answered: :down)) == :check_failed
-  expect tracing.record(pass_at(140)) == :kept
+  expect pass_at(edit tracing, 90, answered: :left) == :check_failed
+  expect pass_at(edit tracing, 100) == :half_traced
+  expect pass_at(edit tracing, 100, answered: :down) == :check_failed
+  expect pass_at(edit tracing, 140) == :kept
   expect tracing.edges[6]?.reach() == 120
 }
 
