@@ -43,10 +43,18 @@ pub type Dive {
   // How many passes have been wasted since the survey last gained anything.
   setbacks: Int = 0,
 }
+  // The player's head may move during a pause, so no pass waits through one to be paired.
+  claim if @phase is :paused(_) { @survey.waiting() is none }
 
-pub fn Dive.new(eye: Eye) -> Dive { Dive { survey: Survey(eye) } }
+pub fn Dive.new(eye: Eye) -> Dive {
+  claim result.survey.eye == eye
+
+  Dive { survey: Survey(eye) }
+}
 
 fn Dive.enter(edit self, take phase: Phase) {
+  proved require if phase is :paused(_) { @survey.waiting() is none }
+
   @phase = phase
   @elapsed = 0.0
 }
@@ -73,7 +81,7 @@ pub fn Dive.resume(edit self) {
 }
 
 pub fn Dive.pause(edit self, reason: Pause) {
-  claim @survey.edges() == (old @survey).edges()
+  claim @survey.edges() == (old @survey).edges() and @survey.eye == old @survey.eye
 
   if not @is_running() { return }
   @survey.interrupt()
@@ -83,6 +91,7 @@ pub fn Dive.pause(edit self, reason: Pause) {
 pub fn Dive.advance(edit self, seconds: F64) {
   // Waiting never earns a point, even if a check runs out of time.
   claim @survey.edges() == (old @survey).edges()
+  claim @survey.eye == old @survey.eye
 
   @elapsed += seconds
   match @phase {
@@ -112,6 +121,14 @@ pub fn Dive.answer(edit self, answered: Arrow?) {
   // Nothing but naming the arrow that was shown can change the outline.
   claim @survey.edges() == (old @survey).edges()
     or (old @phase is :checking(_, arrow) and answered == some(arrow))
+
+  // Nor is a pass with any other answer kept for later, or a sweep taken in.
+  claim if old @phase is :checking(_, arrow) and answered != some(arrow) {
+    @survey.center() == (old @survey).center()
+      and (@survey.waiting() == (old @survey).waiting() or @survey.waiting() is none)
+  }
+
+  claim @survey.eye == old @survey.eye
 
   :checking(reports, shown) = @phase else return
   stop = @probe().point(reports[reports.size - 1])

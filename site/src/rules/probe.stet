@@ -15,6 +15,8 @@ pub data Probe { heading: Heading, from: Point, to: Point, speed: F64 }
 // Whether both ends are on this spoke, and in the order that the heading says. They're the same
 // place if the center is on the shore, and the spoke points out of the sea.
 pub spec fn Probe.runs_along(self, center: Point, spoke: Spoke) -> Bool {
+  opaque
+
   any start: Size {
     any end: Size {
       @from == center.along(spoke, start)

@@ -1,8 +1,8 @@
 // A survey of one eye finds the patch with two sweeps, one across and one down, and then traces it.
 import ./chart { Chart, Edges, Eye }
 import ./passes { Check, Pass, Reach }
-import ./probe { Probe }
-import ./sea { Point, spoke_count }
+import ./probe { Heading, Probe }
+import ./sea { Point, Spoke, spoke_count }
 import ./tracing { Guess, Outcome, Tracing }
 
 // The first sweep slopes a little, since the patch lies just below the line of sight.
@@ -30,6 +30,13 @@ pub fn Survey.new(eye: Eye) -> Survey { Survey { eye } }
 
 // The next pass, or none when the survey is over.
 pub fn Survey.probe(self) -> Probe? {
+  claim if @course() is some((heading, spoke)) {
+    result is some(probe)
+      and probe.heading == heading
+      and @center() is some(center)
+      and probe.runs_along(center, spoke)
+  }
+
   match @stage {
     :across => first_sweep
     :down(crossing) => sweep_down_through(crossing.middle)
@@ -60,6 +67,20 @@ fn reach_of(probe: Probe, report: F64, center: Point) -> Reach {
   center.distance_to(probe.point(report - reaction_seconds)).round().to_int_clamped(0, sea.width)
 }
 
+// The way that the lure is being sent, and the spoke. `probe` claims that its path is just that.
+spec fn Survey.course(self) -> (Heading, Spoke)? {
+  if @stage is :tracing(tracing) and tracing.spoke() is some(spoke) {
+    (tracing.heading(), spoke)
+  } else {
+    none
+  }
+}
+
+// The inward pass that's waiting for its outward one, if there is one.
+pub spec fn Survey.waiting(self) -> Pass? {
+  if @stage is :tracing(tracing) { tracing.inward } else { none }
+}
+
 // Takes the result of the current pass. Each report is a time in seconds since it began.
 pub fn Survey.record(edit self, reports: [F64], check: Check) -> Outcome {
   claim if check.answered != some(check.shown) {
@@ -67,6 +88,22 @@ pub fn Survey.record(edit self, reports: [F64], check: Check) -> Outcome {
   }
 
   claim @eye == old @eye
+
+  // The only pass that's taken in is the one that the lure has just made, with its own check.
+  claim if @waiting() is some(pass) and @waiting() != (old self).waiting() {
+    (old self).course() == some((Heading.inward, pass.spoke)) and pass.check == check
+  }
+
+  claim every spoke in 0..spoke_count {
+    @edges()[spoke] == (old self).edges()[spoke]
+      or (@edges()[spoke] is some(point)
+        and (old self).waiting() == some(point.inward)
+        and (old self).course() == some((Heading.outward, spoke))
+        and point.outward.check == check)
+  }
+
+  // The spokes stay where they are.
+  claim if old @stage is :tracing(_) { @center() == (old self).center() }
 
   if not check.is_passed() { return :check_failed }
   probe = @probe() else panic("the survey is over")
@@ -90,13 +127,15 @@ pub fn Survey.record(edit self, reports: [F64], check: Check) -> Outcome {
 // The lure got to the end of the pass without the reports that it needed. After a sweep the player
 // is asked to shift their seat, so the search starts again.
 pub fn Survey.miss(edit self) {
-  claim @edges() == (old self).edges() and @eye == old @eye
+  claim @edges() == (old self).edges() and @eye == old @eye and @waiting() is none
+  claim if old @stage is :tracing(_) { @center() == (old self).center() }
 
   if edit @stage is :tracing(tracing) { tracing.postpone_spoke() } else { @stage = :across }
 }
 
 pub fn Survey.interrupt(edit self) {
-  claim @edges() == (old self).edges() and @eye == old @eye
+  claim @edges() == (old self).edges() and @eye == old @eye and @waiting() is none
+  claim @center() == (old self).center()
 
   if edit @stage is :tracing(tracing) { tracing.restart_spoke() }
 }
@@ -124,7 +163,9 @@ pub fn Survey.edges(self) -> Edges {
 
 // The chart that the points so far make, once they go all the way round.
 pub fn Survey.chart(self) -> Chart? {
-  claim if result is some(chart) { chart.eye == @eye and chart.edges == @edges() }
+  claim if result is some(chart) {
+    chart.eye == @eye and chart.edges == @edges() and some(chart.center) == @center()
+  }
 
   Chart.from_edges(@eye, try @center(), @edges())
 }

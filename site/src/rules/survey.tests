@@ -27,3 +27,22 @@ test "a downward sweep that finds nothing starts the search again" {
   survey.miss()
   expect survey.stage is :across
 }
+
+test "a press counts where the lure was 0.35 seconds before, on every spoke and both ways" {
+  var survey = Survey(:left)
+  _ = survey.record([5.35, 7.35], passed)
+  _ = survey.record([3.35, 7.35], passed)
+  center = Point { x: 687, y: 121 }
+  for _ in 0..2 * spoke_count {
+    probe = survey.probe() else panic("the survey is over")
+    reach = if probe.heading == :inward { 90.0 } else { 110.0 }
+    drifted = (center.distance_to(probe.from) - reach).abs()
+    _ = survey.record([drifted / probe.speed + 0.35], passed)
+  }
+
+  // The lure's place is rounded to whole units.
+  for edge in survey.edges() {
+    point = edge else panic("every spoke should have a point")
+    expect 89 <= point.inward.reach <= 91 and 109 <= point.outward.reach <= 111
+  }
+}

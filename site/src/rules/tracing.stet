@@ -116,6 +116,7 @@ pub fn Tracing.record(edit self, pass: Pass) -> Outcome {
   proved require @spoke() == some(pass.spoke) and @heading() == pass.heading
 
   claim if not pass.check.is_passed() { identical(self, old self) }
+  claim @inward is none or @inward == old @inward or @inward == some(pass)
 
   // A spoke's second pass uses up a try, whether or not the two agree.
   claim @tries_left() <= (old self).tries_left()
@@ -123,12 +124,20 @@ pub fn Tracing.record(edit self, pass: Pass) -> Outcome {
     @tries_left() < (old self).tries_left()
   }
 
+  // Passes that agree are kept, so that refusing them all wouldn't do.
+  claim if old @inward is some(first) and EdgePoint.from_passes(first, pass) is some(made) {
+    result == :kept and @edges[pass.spoke] == some(made)
+  }
+
   // The only point that can change is the current spoke's, to the one that its two passes make.
   claim every spoke in 0..spoke_count {
     @edges[spoke] == (old @edges)[spoke]
       or ((old self).spoke() == some(spoke)
         and old @inward is some(first)
-        and @edges[spoke] == EdgePoint.from_passes(first, pass))
+        and @edges[spoke] == EdgePoint.from_passes(first, pass)
+        and @edges[spoke] is some(made)
+        and made.inward == first
+        and made.outward == pass)
   }
 
   if not pass.check.is_passed() { return :check_failed }
