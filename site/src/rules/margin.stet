@@ -1,6 +1,8 @@
 // What it means for a prop to fit inside an outline with a margin.
 import ./sea { Point }
 
+part proofs/margin
+
 // At the usual distance this is about 0.4 degrees, which allows for a steady eye's wobble.
 pub const margin = 20
 
@@ -60,18 +62,56 @@ pub proof fn keeps_away_from_sight(corner: Point, from: Point, to: Point, seen: 
   factor_cancels(squared_distance(from, to), margin * margin, squared_distance(corner, seen))
 }
 
-proof fn squaring_keeps_order(small: Int, large: Int) {
-  require 0 <= small <= large
-  claim small * small <= large * large
+// A place between whole units, at x / per and y / per. A drawing can reach any of these.
+pub spec data Place { x: Int, y: Int, per: Int }
+
+// How much of each of three corners goes into a place that lies between them. Every place in a
+// polygon, on a side or within, lies between some three of its corners.
+pub spec data Mix { first: Int, second: Int, third: Int }
+
+pub spec fn Mix.is_valid(self) -> Bool {
+  @first >= 0 and @second >= 0 and @third >= 0 and @first + @second + @third > 0
 }
 
-proof fn cauchy_schwarz(a: Int, b: Int, x: Int, y: Int) {
-  claim (a * y - b * x) * (a * y - b * x) <= (a * a + b * b) * (x * x + y * y)
-
-  prove (a * x + b * y) * (a * x + b * y) >= 0
+pub spec fn Mix.of(self, a: Point, b: Point, c: Point) -> Place {
+  Place {
+    x: @first * a.x + @second * b.x + @third * c.x,
+    y: @first * a.y + @second * b.y + @third * c.y,
+    per: @first + @second + @third,
+  }
 }
 
-proof fn factor_cancels(factor: Int, small: Int, large: Int) {
-  require factor > 0 and factor * small <= factor * large
-  claim small <= large
+// This is `side`, times the place's `per`.
+pub spec fn Place.side(self, from: Point, to: Point) -> Int {
+  (to.x - from.x) * (@y - @per * from.y) - (to.y - from.y) * (@x - @per * from.x)
+}
+
+// Both have to have the same `per`, which any two places can be given.
+pub spec fn Place.is_apart_from(self, other: Place, distance: Int) -> Bool {
+  (dx, dy, least) = (@x - other.x, @y - other.y, distance * @per)
+  dx * dx + dy * dy >= least * least
+}
+
+// The same goes for the whole of a shape that fits, and not just its corners: no place in it is
+// within 20 units of any place that's on an edge of the outline, or beyond one.
+pub proof fn whole_shape_keeps_away_from_sight(
+  corners: [Point],
+  outline: [Point],
+  a: Point,
+  b: Point,
+  c: Point,
+  mix: Mix,
+  edge: Int,
+  seen: Place,
+) {
+  require fits(corners, outline)
+  require corners.has(a) and corners.has(b) and corners.has(c) and mix.is_valid()
+  require 0 <= edge < outline.size and seen.per == mix.of(a, b, c).per
+  require seen.side(outline[edge], outline[(edge + 1) % outline.size]) <= 0
+  claim mix.of(a, b, c).is_apart_from(seen, 20)
+
+  (from, to) = (outline[edge], outline[(edge + 1) % outline.size])
+  prove is_clear(a, from, to) and is_clear(b, from, to) and is_clear(c, from, to)
+  mix_is_clear(a, b, c, mix, from, to)
+  clear_place_is_apart(mix.of(a, b, c), from, to, seen)
 }
