@@ -1,24 +1,26 @@
 // A strand of kelp that a crab has cut. Both ends run into the patch, and the brain joins them.
 import browser
-import ../rules/props { Pose }
+import ../rules/props { Fitted }
+import ../rules/scenery { kelp_cut }
 import ./brush { Pen, at, dot, fill, scatter, shade, stroke }
 import ./water { draw_sea_floor }
 
 const stem_color = "#8fcf4e"
 
 // The stem is straight and plain, since that's the easiest kind of line to fill in.
-pub fn draw_kelp(pen: Pen, gap: Pose, time: F64) {
-  size = F64(gap.size)
-  at(pen, F64(gap.center.x), F64(gap.center.y), () => {
+pub fn draw_kelp(pen: Pen, gap: Fitted, time: F64) {
+  size = F64(gap.pose.size)
+  cut = kelp_cut(gap)
+  at(pen, F64(cut.center.x), F64(cut.center.y), () => {
     for i in 0..12 {
       draw_blade(pen, i, -size - 30.0 - 62.0 * F64(i), time)
       draw_blade(pen, i + 13, size + 90.0 + 62.0 * F64(i), time)
     }
 
-    half = 0.12 * size
+    half = cut.half_width
     for way in [-1.0, 1.0] {
-      (cut, end, tip) = (0.9 * size * way, (size + 730.0) * way, (size + 790.0) * way)
-      fill(pen, stem_color, "M{-half} {cut}H{half}V{end}L0 {tip}L{-half} {end}Z")
+      (start, end, tip) = (F64(cut.half_height) * way, (size + 730.0) * way, (size + 790.0) * way)
+      fill(pen, stem_color, "M{-half} {start}H{half}V{end}L0 {tip}L{-half} {end}Z")
     }
   })
 

@@ -16,8 +16,8 @@ pub fn draw_trick(pen: Pen, trick: Trick, fitted: Fitted, seconds: F64, time: F6
   match trick {
     :line_up => draw_angler(pen, Lure.at(fitted.pose.center), time)
     :fish => swim(pen, fitted, journey(seconds))
-    :kelp => draw_kelp(pen, fitted.pose, time)
-    :shoal => draw_shoal(pen, fitted.pose, 1.9 * patch_radius(fitted), time)
+    :kelp => draw_kelp(pen, fitted, time)
+    :shoal => draw_shoal(pen, fitted, 1.9 * patch_radius(fitted), time)
     :jelly => draw_jelly(pen, fitted.pose.center, 1.3 * patch_radius(fitted), time)
   }
 

@@ -1,27 +1,22 @@
 // A shoal with a starfish in its middle. The brain patches the hole with more of the shoal.
 import browser
 import math { tau }
-import ../rules/props { Pose }
+import ../rules/props { Fitted }
+import ../rules/scenery { parted_shoal, whole_shoal }
 import ./brush { Pen, at, dot, fill }
 
-const minnow_radius = 18.0
+// This keeps within `minnow_bounds` in rules/scenery.stet.
 const minnow = "M16 0Q5 -11 -9 -2L-16 -7V7L-9 2Q5 11 16 0Z"
 
-pub fn draw_shoal(pen: Pen, hole: Pose, radius: F64, time: F64) {
-  for row in -20..=20 {
-    for column in -13..=13 {
-      (x, y) = (40.0 * F64(column) + 20.0 * F64(row.floor_mod(2)), 26.0 * F64(row))
-      distance = x.hypot(y)
-
-      // The hole has to vanish too, so a minnow is only left out if it's wholly in the footprint.
-      if distance + minnow_radius < 0.97 * F64(hole.size) or distance > radius { continue }
-      at(pen, F64(hole.center.x) + x, F64(hole.center.y) + y, () => {
-        pen.global_alpha = min((radius - distance) / 70.0, 1.0)
-        pen.rotate(0.16 * (time * 2.0 - x / 90.0).sin())
-        fill(pen, "#8fd8ff", minnow)
-        dot(pen, "#0a2238", 9.0, -1.0, 1.6)
-      })
-    }
+pub fn draw_shoal(pen: Pen, starfish: Fitted, radius: F64, time: F64) {
+  center = starfish.pose.center
+  for place in parted_shoal(whole_shoal(center, radius), starfish) {
+    at(pen, F64(place.x), F64(place.y), () => {
+      pen.global_alpha = min((radius - center.distance_to(place)) / 70.0, 1.0)
+      pen.rotate(0.16 * (time * 2.0 - F64(place.x - center.x) / 90.0).sin())
+      fill(pen, "#8fd8ff", minnow)
+      dot(pen, "#0a2238", 9.0, -1.0, 1.6)
+    })
   }
 }
 

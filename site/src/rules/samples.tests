@@ -11,6 +11,13 @@ pub const oval = [140, 149, 173, 190, 173, 149, 140, 149, 173, 190, 173, 149]
 // A square that stands on its corner, with the fewest points that an outline can have.
 pub const diamond = [150, 0, 0, 150, 0, 0, 150, 0, 0, 150, 0, 0]
 
+// A nearly round patch whose spokes start 12 units from its edge, as they may after a slow press.
+// It lies on the side of the center that this spoke points to.
+pub fn lopsided(spoke: Int) -> List<Int> {
+  reaches = [270, 240, 150, 70, 25, 14, 12, 14, 25, 70, 150, 240]
+  List.filled_by(12, i => reaches[(i - spoke).floor_mod(12)])
+}
+
 // A reach of 0 stands for a spoke that has no point.
 pub fn edges_of(reaches: [Int]) -> Edges {
   check = Check { shown: :up, answered: some(:up) }

@@ -26,6 +26,7 @@ fn Trick.props(self) -> List<Prop> {
 // The trick's props that there's room for. One that doesn't fit is left out.
 pub fn Trick.cast(self, chart: Chart) -> List<Fitted> {
   claim every fitted in result { margin.fits(fitted.footprint, chart.outline()) }
+  claim every fitted in result { fitted.outline == chart.outline() }
 
   var cast = List<Fitted>()
   for prop in @props() {
