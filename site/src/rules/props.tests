@@ -33,8 +33,7 @@ test "in any outline at all, a prop keeps the margin or is left out" (
 }
 
 test "a long fish turns to lie along a slanted patch" {
-  slanted = chart_of(:right, [130, 220, 130, 85, 75, 85, 130, 220, 130, 85, 75, 85])
-  expect fit(:clownfish, slanted)?.pose.tilt == 30
+  expect fit(:clownfish, chart_of(:right, samples.slanted))?.pose.tilt == 30
 }
 
 test "nothing is squeezed into a patch that's hardly wider than the margin" (prop: Prop) {

@@ -11,6 +11,9 @@ pub const oval = [140, 149, 173, 190, 173, 149, 140, 149, 173, 190, 173, 149]
 // A square that stands on its corner, with the fewest points that an outline can have.
 pub const diamond = [150, 0, 0, 150, 0, 0, 150, 0, 0, 150, 0, 0]
 
+// A long patch that slopes at 30 degrees.
+pub const slanted = [130, 220, 130, 85, 75, 85, 130, 220, 130, 85, 75, 85]
+
 // A nearly round patch whose spokes start 12 units from its edge, as they may after a slow press.
 // It lies on the side of the center that this spoke points to.
 pub fn lopsided(spoke: Int) -> List<Int> {
