@@ -102,8 +102,6 @@ button:not(.primary, .danger, [role="tab"]):hover { background: rgb(150 215 255 
 .eye-card .row { --gap: 0.4rem; margin-top: 0.3rem }
 
 .thumbnail { grid-area: 1 / 1 / 4; width: 5.5rem; height: 5.5rem; fill: var(--shrimp) }
-/* An outline that was traced from near its edge reaches past the box on the far side. */
-svg.thumbnail { overflow: visible }
 .thumbnail path { fill-opacity: 0.14; stroke: var(--shrimp); stroke-width: 2.5 }
 
 .uncharted {

@@ -1,6 +1,6 @@
-import test_tabs { css, open_tab, wait }
+import test_tabs { BoundingBox, css, open_tab, wait }
 import ./player { logbook_text, open_sea }
-import ./rules/samples { chart_of }
+import ./rules/samples { chart_of, lopsided }
 
 with test_tabs
 
@@ -29,6 +29,34 @@ test "each card shows its own eye's outline and figures" {
 
   // The left eye's outer side is on the left.
   expect tab.attribute(css("#card-left .thumbnail path"), "d") == "M-40 0L0 80L20 0L0 -40Z"
+}
+
+fn is_within(inner: BoundingBox, outer: BoundingBox) -> Bool {
+  outer.x <= inner.x
+    and inner.x + inner.width <= outer.x + outer.width
+    and outer.y <= inner.y
+    and inner.y + inner.height <= outer.y + outer.height
+}
+
+test "a card shows the whole of a lopsided outline, clear of its words, on any screen" {
+  set_time_limit(2m)
+  spoke = each(0, 3, 6, 9)
+  wide = lopsided(spoke).map(reach => 2 * reach)
+  tab = open_sea(saved: [chart_of(:left, lopsided(spoke)), chart_of(:right, wide)])
+  for (width, height) in [(390, 700), (1366, 640)] {
+    tab.resize(width, height)
+    for card in ["#card-left", "#card-right"] {
+      picture = tab.bounding_box(css("{card} svg.thumbnail"))
+      expect is_within(picture, tab.bounding_box(css(card)))
+      words = tab.bounding_boxes(css("{card} :is(h2, p, button)"))
+      expect not words.any(box => box.overlaps(picture))
+
+      // There's the outline and a dot for each point, and they aren't shrunk to a speck.
+      marks = tab.bounding_boxes(css("{card} svg.thumbnail > *"))
+      expect marks.size == 13 and marks.all(mark => is_within(mark, picture))
+      expect max(marks[0].width, marks[0].height) > picture.width / 2.0
+    }
+  }
 }
 
 test "forgetting an eye asks first, lasts, and leaves the other eye's map in every tab" {

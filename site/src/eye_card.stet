@@ -4,7 +4,8 @@ import widgets/dialog
 import ./art/brush { polygon }
 import ./records
 import ./rules/chart { Chart, Eye }
-import ./rules/sea { Point, spoke_count }
+import ./rules/sea { spoke_count }
+import ./rules/thumbnail { dot_radius, frame_around, sketch }
 
 pub view EyeCard(eye: Eye, on.dive, on.watch: Chart) {
   action forget() {
@@ -45,18 +46,17 @@ pub view EyeCard(eye: Eye, on.dive, on.watch: Chart) {
   </article>
 }
 
-// The outline, the same way round as the player saw it. Its scale follows the patch's distance from
-// the shrimp, so two eyes compare fairly even if they were mapped from different seats.
 view Thumbnail(chart: Chart) {
-  center = chart.center
-  outward = if chart.eye == :right { 1 } else { -1 }
-  corners = chart.outline().map(corner => Point {
-    x: outward * (corner.x - center.x) * 300 / center.x,
-    y: (corner.y - center.y) * 300 / center.x,
-  })
+  corners = sketch(chart)
+  frame = frame_around(corners)
 
-  <svg class="thumbnail" viewBox="-100 -100 200 200" role="img" aria-label="The patch's outline">
+  <svg
+    class="thumbnail"
+    viewBox="{frame.left} {frame.top} {frame.side} {frame.side}"
+    role="img"
+    aria-label="The patch's outline"
+  >
     <path d={polygon(corners)}/>
-    for i, corner in corners key i { <circle cx={corner.x} cy={corner.y} r="5"/> }
+    for i, corner in corners key i { <circle cx={corner.x} cy={corner.y} r={dot_radius}/> }
   </svg>
 }
