@@ -1,0 +1,110 @@
+import json
+import test_tabs { BrowserTab, css, open_tab, wait }
+import ./player { Player, logbook_text, open_sea }
+import ./rules/chart { Chart, Eye }
+import ./rules/dive { Dive }
+import ./rules/logbook { Logbook }
+import ./rules/pretend { circle }
+import ./rules/samples { chart_of }
+
+with test_tabs
+
+const unsaved_notice = "Your changes couldn't be saved on this device."
+
+// On the shrimp's side, this map ends at (490, 75), and the player's true patch at (570, 70).
+fn old_map(eye: Eye) -> Chart { chart_of(eye, [260; 12]) }
+
+fn saved_chart(tab: BrowserTab, eye: Eye) -> Chart? {
+  json.decode<Logbook>(tab.stored(:local, "logbook") else "").chart(eye)
+}
+
+fn point_counts(tab: BrowserTab) -> List<Int> {
+  Eye.all.map(eye => tab.count(css("#card-{eye.name} circle")))
+}
+
+// Plays two sweeps and four spokes, and pauses where the dive can be finished early.
+fn trace_four_points(player: Player) {
+  moves = circle.play(Dive(player.eye)).moves
+  (tenth_answer, _) = moves.filter(((_, move)) => move == :answer)[9]
+  player.replay(moves.filter(((time, _)) => time <= tenth_answer))
+  player.tab.press("escape")
+}
+
+fn expect_tricks_in_new_map(player: Player) {
+  wait(200ms)
+  expect player.tab.texts(css("h1")) == ["Tricks for your {player.eye.name} eye"]
+  expect player.color(570.0, 70.0).r == 255 and player.color(490.0, 75.0).r < 100
+}
+
+test "a remap that runs to its end replaces that eye's map, in every tab, and no other" {
+  set_time_limit(6m)
+  left = chart_of(:left, samples.oval)
+  player = Player { tab: open_sea(saved: [left, chart_of(:right, samples.diamond)]), eye: :right }
+  tab = player.tab
+  tab.click("Remap my right eye")
+  player.replay(circle.play(Dive(:right)).moves)
+  expect_tricks_in_new_map(player)
+
+  expect saved_chart(tab, :left) == left
+  outline = saved_chart(tab, :right)?.outline() else []
+  expect outline.size == 12 and outline.all(corner => circle.distance_to_edge(corner) <= 8.0)
+  expect point_counts(open_tab("/")) == [12, 12]
+  tab.click("Home")
+  expect point_counts(tab) == [12, 12]
+}
+
+test "a remap that's finished early keeps no old point, nor erases what another tab has saved" {
+  set_time_limit(4m)
+  player = Player { tab: open_sea(saved: [old_map(:left)]), eye: :left }
+  tab = player.tab
+  tab.click("Remap my left eye")
+  trace_four_points(player)
+  expect saved_chart(tab, :left) == old_map(:left)
+
+  right = chart_of(:right, samples.oval)
+  tab.store(:local, "logbook", logbook_text([old_map(:left), right]), is_heard: false)
+  tab.click("Finish with 4 points")
+  expect_tricks_in_new_map(player)
+  expect not tab.is_visible(unsaved_notice)
+
+  expect saved_chart(tab, :right) == right
+  outline = saved_chart(tab, :left)?.outline() else []
+  expect outline.size == 4 and outline.all(corner => circle.distance_to_edge(corner) <= 8.0)
+  tab.reload()
+  expect point_counts(tab) == [4, 12]
+}
+
+test "with storage full, a new map gets its tricks and a warning, and the saved maps are unharmed" {
+  set_time_limit(4m)
+  player = Player { tab: open_sea(saved: [old_map(:left), old_map(:right)]), eye: :right }
+  tab = player.tab
+  before = tab.stored(:local, "logbook")
+  tab.set_storage_full(true)
+  tab.click("Remap my right eye")
+  trace_four_points(player)
+  tab.click("Finish with 4 points")
+  expect_tricks_in_new_map(player)
+  expect tab.is_visible(unsaved_notice)
+  expect tab.stored(:local, "logbook") == before
+
+  // The new map stays in this tab, and is saved with the next change that has room.
+  tab.click("Home")
+  expect point_counts(tab) == [12, 4]
+  expect point_counts(open_tab("/")) == [12, 12]
+  tab.set_storage_full(false)
+  tab.click("Forget my left eye's map")
+  tab.click("Forget")
+  tab.reload()
+  expect point_counts(tab) == [0, 4]
+}
+
+test "with storage full, forgetting a map warns that it wasn't saved, and spares the other eye" {
+  tab = open_sea(saved: [old_map(:left), chart_of(:right, samples.diamond)])
+  tab.set_storage_full(true)
+  tab.click("Forget my left eye's map")
+  tab.click("Forget")
+  expect tab.is_visible(unsaved_notice)
+  expect point_counts(tab) == [0, 4]
+  tab.reload()
+  expect point_counts(tab) == [12, 4]
+}
