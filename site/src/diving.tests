@@ -1,5 +1,5 @@
 import json
-import test_tabs { becomes_true, css, wait }
+import test_tabs { BrowserTab, becomes_true, css, wait }
 import ./player { Player, open_sea, patch_radius, patch_x, patch_y }
 import ./rules/dive { Dive }
 import ./rules/logbook { Logbook }
@@ -92,6 +92,40 @@ test "a wrong arrow discards the pass, and passes that disagree keep no point" {
   player.trace([0])
   expect player.hears()[1] == "Those two agreed. Point kept."
   expect player.tally() == "1 of 12 edge points kept"
+}
+
+// Which way an arrow's icon points, going by the stroke that draws its shaft from tail to tip.
+fn drawn_direction(tab: BrowserTab, icon: Text) -> List<Text> {
+  shafts = [("M12 19V5", "up"), ("M5 12h14", "right"), ("M12 5v14", "down"), ("M19 12H5", "left")]
+  path = tab.attribute(css("{icon} path"), "d") else ""
+  shafts.filter(((shaft, _)) => path.contains(shaft)).map(((_, direction)) => "{direction}")
+}
+
+test "the pearl shows all four arrows, each drawn the way that it has to be answered" {
+  set_time_limit(4m)
+  player = Player { tab: open_sea(), eye: :left }
+  tab = player.tab
+  player.begin()
+  var seen = Set<Text>()
+  for _ in 0..40 {
+    for _ in 0..2 {
+      wait(1400ms)
+      tab.press("space")
+    }
+
+    arrow = player.read_arrow()
+    expect drawn_direction(tab, ".pearl") == [arrow]
+    seen.add(arrow)
+    wait(600ms)
+    expect drawn_direction(tab, "button[aria-label={arrow}]") == [arrow]
+    if seen.size == 4 { break }
+
+    // A pause drops the sweep, so the same one comes again with another arrow.
+    tab.press("escape")
+    tab.click("Carry on")
+  }
+
+  expect seen.size == 4
 }
 
 test "a held key reports once, and a sweep that's left unfinished gets advice" {
