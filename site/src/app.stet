@@ -5,6 +5,9 @@ import ./records
 import ./rules/chart { Chart, Eye }
 import ./theater { Theater }
 
+// No screen forgets a map unless the player has just agreed to it.
+claim before records.forget(_) { dialog.confirm returned true }
+
 type Screen = home | diving(Eye) | theater(Chart)
 
 var screen = Screen.home
