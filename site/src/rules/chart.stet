@@ -28,6 +28,10 @@ pub fn are_in_place(edges: Edges) -> Bool {
 
 // Whether the points go all the way round, with no gap of more than a quarter turn.
 pub fn is_closed(edges: Edges) -> Bool {
+  claim result == every spoke in 0..spoke_count {
+    any ahead in 0..3 { edges[(spoke + ahead) % spoke_count] is not none }
+  }
+
   for spoke in 0..spoke_count {
     (second, third) = ((spoke + 1) % spoke_count, (spoke + 2) % spoke_count)
     if edges[spoke] is none and edges[second] is none and edges[third] is none { return false }
@@ -43,6 +47,10 @@ pub fn corners(center: Point, edges: Edges) -> List<Point> {
     any spoke in 0..spoke_count {
       edges[spoke] is some(edge) and corner == center.along(spoke, edge.reach())
     }
+  }
+
+  claim every spoke, edge in edges {
+    if edge is some(point) { result.has(center.along(spoke, point.reach())) }
   }
 
   var found = List<Point>()

@@ -45,6 +45,10 @@ pub type Tracing {
   failed_retries: Int = 0,
 }
   claim are_in_place(@edges)
+  // No spoke is given up while the outline is open, so a tracing that's over has closed it.
+  claim is_closed(@edges) or every spoke in 0..spoke_count {
+    @edges[spoke] is not none or @attempts.any(attempt => attempt.spoke == spoke)
+  }
   claim if @inward is some(pass) {
     pass.check.is_passed() and pass.heading == :inward and @attempts.first()?.spoke == pass.spoke
   }
@@ -82,6 +86,7 @@ pub fn Tracing.is_lost(self) -> Bool {
 // The next pass, or none when the tracing is over.
 pub fn Tracing.probe(self) -> Probe? {
   claim (result is none) == (@spoke() is none)
+  claim if result is none { is_closed(@edges) }
   claim if result is some(probe) and @spoke() is some(current) {
     probe.heading == @heading() and probe.runs_along(@guess.center, current)
   }
