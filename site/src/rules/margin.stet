@@ -111,7 +111,6 @@ pub proof fn whole_shape_keeps_away_from_sight(
   claim mix.of(a, b, c).is_apart_from(seen, 20)
 
   (from, to) = (outline[edge], outline[(edge + 1) % outline.size])
-  prove is_clear(a, from, to) and is_clear(b, from, to) and is_clear(c, from, to)
   mix_is_clear(a, b, c, mix, from, to)
   clear_place_is_apart(mix.of(a, b, c), from, to, seen)
 }

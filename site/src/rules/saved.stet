@@ -42,7 +42,6 @@ pub fn SavedChart.chart(self) -> Chart? {
 
   var edges = List<EdgePoint?>()
   for spoke, edge in @edges {
-    invariant edges.size == spoke
     invariant every chart: Chart {
       if self == SavedChart.of(chart) { edges == chart.edges[..spoke] }
     }

@@ -16,15 +16,7 @@ proof fn mix_is_clear(a: Point, b: Point, c: Point, mix: Mix, from: Point, to: P
   (depth_a, depth_b, depth_c) = (side(a, from, to), side(b, from, to), side(c, from, to))
   shallowest = min(depth_a, min(depth_b, depth_c))
   prove place.side(from, to) == mix.first * depth_a + mix.second * depth_b + mix.third * depth_c
-  factor_keeps_order(mix.first, shallowest, depth_a)
-  factor_keeps_order(mix.second, shallowest, depth_b)
-  factor_keeps_order(mix.third, shallowest, depth_c)
   squaring_keeps_order(place.per * shallowest, place.side(from, to))
-  factor_keeps_order(
-    place.per * place.per,
-    margin * margin * squared_distance(from, to),
-    shallowest * shallowest,
-  )
 }
 
 proof fn clear_place_is_apart(place: Place, from: Point, to: Point, seen: Place) {
@@ -36,11 +28,6 @@ proof fn clear_place_is_apart(place: Place, from: Point, to: Point, seen: Place)
   squaring_keeps_order(place.side(from, to), run * dy - rise * dx)
   cauchy_schwarz(run, rise, dx, dy)
   factor_cancels(squared_distance(from, to), least * least, dx * dx + dy * dy)
-}
-
-proof fn factor_keeps_order(factor: Int, small: Int, large: Int) {
-  require factor >= 0 and small <= large
-  claim factor * small <= factor * large
 }
 
 proof fn squaring_keeps_order(small: Int, large: Int) {
