@@ -35,34 +35,55 @@ The rules are in site/src/rules, which has no vars or views. Distances are in se
 is 1,600 wide. The proofs cover calls that return, and don't rule out a panic.
 
 **An edge point is kept only when its inward and outward passes roughly agree.**
-- Proved: every edge point holds two passes, of which the shorter is at least two thirds of the
-  longer, and lies halfway between them. An outline's corners all come from such points.
-- Only tested: that the two passes run in opposite directions along one spoke, and that a press is
-  turned into the right distance.
+- Proved: every edge point holds an inward and an outward pass of one spoke, and a chart keeps it
+  under that spoke. The shorter pass is at least two thirds of the longer, and the point lies
+  halfway between them. An outline has a corner for each such point, and no others.
+- Proved: a pass is recorded with the spoke and heading that the lure was given. That path starts
+  and ends on the spoke, and never runs the wrong way, though the shore may cut it to nothing. The
+  spokes don't move during a tracing. Two passes that agree are kept, but none waits through a pause.
+- Only tested: that the spokes are 30° apart, that the lure is drawn along its path, that a press is
+  turned into the right distance, and that the corners are joined in order.
 
 **A pass with a failed check on the shrimp is discarded.**
 - Proved: both passes of every edge point had their arrow named correctly. Recording a pass with a
   wrong or missing answer leaves the survey exactly as it was, in the opening sweeps too.
-- Only tested: that the page shows the arrow, and passes on the answer that was given.
+- Only tested: that the page shows all four arrows, each pointing the way that it's judged, and
+  passes on the answer that was given.
 
 **The two eyes keep separate records.**
-- Proved: a survey's chart carries that survey's eye, and the logbook can hold it under no other.
-  Recording or forgetting one eye's chart leaves the other's unchanged.
-- Only tested: saving in the browser, and showing each chart for its own eye, on its own side.
+- Proved: a dive never changes its eye, its chart carries that eye, and the logbook can hold it
+  under no other. Recording or forgetting one eye's chart leaves the other's unchanged. Putting a
+  chart in the form that's saved, and taking it out again, gives the same chart.
+- Proved, by Stet's experimental model of a page: no screen forgets a map until the player has said
+  yes to a question. That it's the eye that they were asked about is only tested.
+- Checked at each load: a saved map keeps the rules above.
+- Only tested: the saved text, and saving it in the browser, including over an older map, beside
+  another tab, and with the storage full. Also showing each chart for its own eye, on its own side.
 
 **Every vanishing prop fits inside the measured outline, with a margin.**
 - Proved: each corner of a staged prop's footprint is on the inner side of every edge of that
   chart's outline, by at least 20 units. This is checked on every call: a search proposes a pose,
   and a prop that fails the check is left out. If that leaves a trick with none, the page says so.
-- Only tested: that the search finds a snug pose, that the footprint's sides keep the margin too,
-  and that the drawing is where the footprint is. Props are clipped to their footprints. A fish fits
-  while it rests, and is meant to be seen as it swims in and out.
+- Proved: the kelp's cut, and the room that each missing minnow took up, pass the same check. That's
+  checked on every call too, and a hole that fails isn't made.
+- Proved: in a shape that passes, no place between its corners, on a side or within, comes nearer
+  than 20 units to an edge of the outline, or to anywhere beyond one.
+- Only tested: that the search finds a snug pose, that the holes do get made, and that the drawing
+  follows the shapes. Props are clipped to their footprints. For each trick, page tests read pixels
+  all round the margin of a diamond, a slanted outline and two lopsided ones. They look 17 units in
+  and 8 apart, so they could miss a stray of a few units.
+- A fish fits while it rests, and is meant to be seen as it swims in and out. The kelp has no
+  blades near its cut, which doesn't count as a hole.
+
+**A card shows the whole of its outline.**
+- Proved: the picture's frame holds every point's dot, however lopsided the outline is.
+- Only tested: that the card draws that frame, clear of its words, on a phone and on a laptop.
 
 **However the sweeps went, a player who then holds still and reports truly can finish.**
 - Proved: the spokes get at most 28 tries in all before the tracing is over or the patch is lost. A
   pass that's interrupted, or fails its check, uses up no try. The patch is never lost once the
   points make a map, and carrying on from a pause leaves the survey as it was unless the patch
-  is lost.
+  is lost. A tracing that's over has points all the way round.
 - Only tested: that a lost patch is searched for again, and that the dive finishes with every point
   within 8 units of the true edge. The tests draw oval patches, reaction times, and late or stray
   presses in the sweeps.
@@ -84,6 +105,11 @@ page, so its speeds and tolerances are estimates. No test listens to the chimes.
 - A retry starts well clear of a patch of the usual size, however small the sweeps made yours look.
 - Three wasted passes without a new point pause the dive.
 - The count of full moons compares areas, and assumes that your patch is the usual 15° from your gaze.
+- A card's picture is centered on the outline. Both cards have the same scale, unless an outline is
+  too large for it.
+- A remap replaces that eye's map when it finishes, and keeps none of the old points.
+- If the browser's storage is full, the page says that it couldn't save. The tab goes on with the
+  new map, but what was saved before comes back after a reload, unless a later save has worked.
 - If the saved logbook is damaged, or edited to break a rule, both eyes show as uncharted.
 
 ## The code
