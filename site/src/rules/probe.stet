@@ -37,6 +37,7 @@ pub fn Probe.along(
 ) -> Probe {
   proved require heading != :sweep and near <= far
   claim result.heading == heading and result.runs_along(center, spoke)
+  claim if center.is_in_sea() { result.from.is_in_sea() and result.to.is_in_sea() }
 
   inner = center.along(spoke, center.room_along(spoke, near))
   outer = center.along(spoke, center.room_along(spoke, far))
