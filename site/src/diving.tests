@@ -146,6 +146,21 @@ test "a held key reports once, and a sweep that's left unfinished gets advice" {
   expect player.hears()[1].starts_with("Is your left eye covered?")
 }
 
+test "a press as the light comes back to its resting place doesn't dismiss the shrimp's advice" {
+  set_time_limit(2m)
+  player = Player { tab: open_sea(), eye: :right }
+  player.begin()
+
+  // This player sits so far back that the sweep ends inside their patch.
+  wait(12s)
+  player.tab.press("space")
+  expect player.hears()[0] == "Press when the light is back"
+  expect becomes_true(5s, () => player.sees_light(750.0, 75.0))
+  wait(350ms)
+  player.tab.press("space")
+  expect player.hears()[0] == "The light never came back"
+}
+
 test "a pass that's interrupted is dropped, and starts again from its beginning" {
   set_time_limit(2m)
   player = Player { tab: open_sea(), eye: :right }
