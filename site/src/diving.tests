@@ -1,7 +1,7 @@
 import json
 import test_tabs { BrowserTab, becomes_true, css, wait }
 import ./player { Player, open_sea, patch_radius, patch_x, patch_y }
-import ./rules/dive { Dive }
+import ./rules/dive { Dive, Pause }
 import ./rules/logbook { Logbook }
 import ./rules/pretend { circle, oval }
 import ./rules/samples { chart_of }
@@ -47,11 +47,9 @@ test "after a slow first press the tricks still open, and the other eye's map is
 test "the shrimp says when it has lost the patch, and carrying on starts the search again" {
   set_time_limit(6m)
   played = circle.play(Dive(:right), [350ms, 350ms, 2.4s, 2.4s])
-  resumptions = played.moves.filter(((_, move)) => move == :carry_on)
-  (lost_at, _) = resumptions[played.pauses.find(:lost) else panic("it should be lost")]
   player = Player { tab: open_sea(), eye: :right }
   player.tab.click("Map my right eye")
-  player.replay(played.moves.filter(((time, _)) => time < lost_at))
+  player.replay(played.moves_before(:lost))
   expect becomes_true(60s, () => player.hears()[0] == "I've lost the patch")
   expect player.hears()[1] == "Keep your head still, and we'll start the search again."
   expect player.tally() == "3 of 12 edge points kept"
@@ -159,6 +157,55 @@ test "a press as the light comes back to its resting place doesn't dismiss the s
   wait(350ms)
   player.tab.press("space")
   expect player.hears()[0] == "The light never came back"
+}
+
+// Plays up to the moment at which the dive pauses by itself for this reason.
+fn play_until_paused(player: Player, reason: Pause) {
+  tab = player.tab
+  tab.click("Map my {player.eye.name} eye")
+  if reason == :lost {
+    player.replay(circle.play(Dive(player.eye), [350ms, 350ms, 2.4s, 2.4s]).moves_before(:lost))
+  } else {
+    tab.click("Begin")
+    presses = match reason {
+      :never_vanished => 0
+      :never_returned => 1
+      else => 6
+    }
+
+    // No arrow is answered, so each second press wastes a sweep.
+    for press in 0..presses {
+      wait(if press % 2 == 0 { 8s } else { 1s })
+      tab.press("space")
+    }
+  }
+
+  expect becomes_true(60s, () => not tab.is_visible("Pause"))
+}
+
+test "when a dive pauses by itself, no key or tap that was meant for the pass can end the pause" {
+  set_time_limit(6m)
+  (reason, headline) = each(
+    (Pause.never_vanished, "The light never went"),
+    (Pause.never_returned, "The light never came back"),
+    (Pause.struggling, "Have a blink"),
+    (Pause.lost, "I've lost the patch"),
+  )
+  player = Player { tab: open_sea(), eye: :right }
+  tab = player.tab
+  play_until_paused(player, reason)
+  for _ in 0..7 {
+    tab.press("space")
+    expect player.hears()[0] == headline
+
+    // A finger may be on its way to the arrow buttons, which were just here.
+    expect tab.count(css(".caption button")) == 0
+    wait(250ms)
+  }
+
+  wait(500ms)
+  tab.press("space")
+  expect player.hears()[0] == "Press when the light goes"
 }
 
 test "a pass that's interrupted is dropped, and starts again from its beginning" {

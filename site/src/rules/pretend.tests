@@ -31,6 +31,13 @@ pub data Played {
   moves: List<(Duration, Move)> = [],
 }
 
+// The moves up to the first pause that had this reason.
+pub fn Played.moves_before(self, reason: Pause) -> List<(Duration, Move)> {
+  resumptions = @moves.filter(((_, move)) => move == :carry_on)
+  (resumed_at, _) = resumptions[@pauses.find(reason) else panic("there was no such pause")]
+  @moves.filter(((time, _)) => time < resumed_at)
+}
+
 // Plays until the dive finishes, or the player's patience runs out. Their first presses take
 // `first_delays`, and all the rest take `delay`. Each has to be a whole number of ticks.
 pub fn Patch.play(
