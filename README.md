@@ -104,6 +104,8 @@ page, so its speeds and tolerances are estimates. No test listens to the chimes.
   tried again, until the patch is lost.
 - A retry starts well clear of a patch of the usual size, however small the sweeps made yours look.
 - Three wasted passes without a new point pause the dive.
+- When the dive pauses by itself, its buttons take two seconds to appear, so that a late press for
+  the pass can't choose one.
 - The count of full moons compares areas, and assumes that your patch is the usual 15° from your gaze.
 - A card's picture is centered on the outline. Both cards have the same scale, unless an outline is
   too large for it.

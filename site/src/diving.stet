@@ -120,7 +120,7 @@ pub view Diving(eye: Eye, on.finish: Chart, on.leave) {
         if @dive.phase is :checking(_, _) and @dive.arrow() is none {
           <AnswerPad on.answer={make(:answer(value))}/>
         }
-        if @dive.phase is :paused(reason) {
+        if @dive.phase is :paused(reason) and @dive.offers_choices() {
           <div class="choices">
             <button class="primary" autofocus on.click={resume()}>
               if reason == :briefing { "Begin" } else { "Carry on" }

@@ -53,6 +53,7 @@ test "the shrimp says when it has lost the patch, and carrying on starts the sea
   expect becomes_true(60s, () => player.hears()[0] == "I've lost the patch")
   expect player.hears()[1] == "Keep your head still, and we'll start the search again."
   expect player.tally() == "3 of 12 edge points kept"
+  wait(2100ms)
   expect player.tab.texts(css(".choices button")) == ["Carry on"]
 
   player.tab.click("Carry on")
@@ -135,7 +136,7 @@ test "a held key reports once, and a sweep that's left unfinished gets advice" {
   wait(1s)
   player.tab.key_repeat("space")
   player.tab.key_up("space")
-  wait(11s)
+  wait(12s)
   expect player.hears()[0] == "The light never came back"
 
   player.tab.press("space")

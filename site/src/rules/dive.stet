@@ -17,6 +17,9 @@ const double_press_seconds = 0.5
 
 const setbacks_before_a_rest = 3
 
+// A press that was meant for a pass may come this long after the pass has ended.
+const late_press_seconds = 2.0
+
 // Where most people's patch is, at a comfortable distance from the screen.
 pub const usual_center = Point { x: 750, y: 75 }
 
@@ -67,6 +70,16 @@ fn Dive.probe(self) -> Probe {
 fn Dive.resting_place(self) -> Point { @survey.center() else usual_center }
 
 pub fn Dive.is_running(self) -> Bool { not (@phase is :paused(_) | :finished) }
+
+// Whether to offer the ways out of a pause. One that the dive makes itself takes the player by
+// surprise, so it waits until a late press can't be taken for their choice.
+pub fn Dive.offers_choices(self) -> Bool {
+  match @phase {
+    :paused(:briefing | :resting) => true
+    :paused(_) => @elapsed >= late_press_seconds
+    else => false
+  }
+}
 
 pub fn Dive.resume(edit self) {
   // Only a survey that has lost the patch starts again, and it keeps nothing but its eye.

@@ -53,7 +53,7 @@ pub fn Patch.play(
   while now < patience and played.dive.phase is not :finished {
     // A dive that pauses or asks for the arrow has to wait a moment for the player.
     if played.dive.phase is :paused(reason) {
-      now += 500ms
+      now += if played.dive.offers_choices() { 500ms } else { 2500ms }
       played.pauses.push(reason)
       played.moves.push((now, :carry_on))
       played.dive.resume()
