@@ -49,14 +49,16 @@ table pause_headline(reason: Pause) -> Str {
 }
 
 fn advice(dive: Dive, reason: Pause) -> Text {
-  line_up = "Lean in or out until her light is gone, then hold your head still."
-  match reason {
-    :briefing | :resting => line_up
-    :never_vanished => "Is your {dive.survey.eye.other().name} eye covered? {line_up}"
-    :never_returned => "You may be too far from the screen. {line_up}"
-    :struggling => "The last few passes didn't count. {line_up}"
+  remark = match reason {
+    :briefing | :resting => ""
+    :never_vanished => "Is your {dive.survey.eye.other().name} eye covered?"
+    :never_returned => "You may be too far from the screen."
+    :struggling => "The last few passes didn't count."
     :lost => "Keep your head still, and we'll start the search again."
   }
+
+  if not reason.asks_to_lean { return remark }
+  "{remark} Lean in or out until her light is gone, then hold your head still.".trim()
 }
 
 // `prop` is none if the patch had no room for any of the trick's props.

@@ -23,7 +23,15 @@ const late_press_seconds = 2.0
 // Where most people's patch is, at a comfortable distance from the screen.
 pub const usual_center = Point { x: 750, y: 75 }
 
-pub type Pause = briefing | resting | never_vanished | never_returned | struggling | lost
+// Why a dive is paused, and whether the shrimp then tells the player to lean in or out.
+pub table Pause  | asks_to_lean: Bool {
+  briefing       | true
+  resting        | true
+  never_vanished | true
+  never_returned | true
+  struggling     | true
+  lost           | false
+}
 
 pub type Phase =
   | paused(Pause)
@@ -48,6 +56,8 @@ pub type Dive {
 }
   // The player's head may move during a pause, so no pass waits through one to be paired.
   claim if @phase is :paused(_) { @survey.waiting() is none }
+  // Points that were measured from two seats make no true outline.
+  claim if @phase is :paused(reason) and reason.asks_to_lean { @survey.has_no_points() }
 
 pub fn Dive.new(eye: Eye) -> Dive {
   claim result.survey.eye == eye
@@ -57,6 +67,7 @@ pub fn Dive.new(eye: Eye) -> Dive {
 
 fn Dive.enter(edit self, take phase: Phase) {
   proved require if phase is :paused(_) { @survey.waiting() is none }
+  proved require if phase is :paused(reason) and reason.asks_to_lean { @survey.has_no_points() }
 
   @phase = phase
   @elapsed = 0.0
@@ -94,6 +105,7 @@ pub fn Dive.resume(edit self) {
 }
 
 pub fn Dive.pause(edit self, reason: Pause) {
+  proved require if reason.asks_to_lean { @survey.has_no_points() }
   claim @survey.edges() == (old @survey).edges() and @survey.eye == old @survey.eye
 
   if not @is_running() { return }
