@@ -50,10 +50,11 @@ table pause_headline(reason: Pause) -> Str {
 
 fn advice(dive: Dive, reason: Pause) -> Text {
   remark = match reason {
-    :briefing | :resting => ""
+    :briefing => ""
+    :resting => "Keep your head still. Only if it has moved, lean until her light is gone."
     :never_vanished => "Is your {dive.survey.eye.other().name} eye covered?"
     :never_returned => "You may be too far from the screen."
-    :struggling => "The last few passes didn't count."
+    :struggling => "The last few passes didn't count. Keep your head still."
     :lost => "Keep your head still, and we'll start the search again."
   }
 

@@ -26,10 +26,10 @@ pub const usual_center = Point { x: 750, y: 75 }
 // Why a dive is paused, and whether the shrimp then tells the player to lean in or out.
 pub table Pause  | asks_to_lean: Bool {
   briefing       | true
-  resting        | true
+  resting        | false
   never_vanished | true
   never_returned | true
-  struggling     | true
+  struggling     | false
   lost           | false
 }
 
@@ -56,7 +56,8 @@ pub type Dive {
 }
   // The player's head may move during a pause, so no pass waits through one to be paired.
   claim if @phase is :paused(_) { @survey.waiting() is none }
-  // Points that were measured from two seats make no true outline.
+  // Nobody is sent away from their points, since those from two seats make no true outline. The
+  // resting lure can't settle it: after a slow sweep, it may show to someone who hasn't moved.
   claim if @phase is :paused(reason) and reason.asks_to_lean { @survey.has_no_points() }
 
 pub fn Dive.new(eye: Eye) -> Dive {
