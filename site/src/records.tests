@@ -108,3 +108,15 @@ test "with storage full, forgetting a map warns that it wasn't saved, and spares
   tab.reload()
   expect point_counts(tab) == [12, 4]
 }
+
+test "a second save that fails is warned of too, after the first warning was dismissed" {
+  tab = open_sea(saved: [old_map(:left), old_map(:right)])
+  tab.set_storage_full(true)
+  for eye in Eye.all {
+    tab.click("Forget my {eye.name} eye's map")
+    tab.click("Forget")
+    expect tab.is_visible(unsaved_notice)
+    tab.click("Dismiss")
+    expect not tab.is_visible(unsaved_notice)
+  }
+}
