@@ -120,3 +120,36 @@ test "a second save that fails is warned of too, after the first warning was dis
     expect not tab.is_visible(unsaved_notice)
   }
 }
+
+type Meanwhile = still_full | room_made | saved_elsewhere
+
+test "after a failed save, the next change warns exactly when it isn't saved, and erases nothing" {
+  set_time_limit(6m)
+  player = Player { tab: open_sea(saved: [old_map(:left), old_map(:right)]), eye: :right }
+  tab = player.tab
+  tab.set_storage_full(true)
+  tab.click("Forget my left eye's map")
+  tab.click("Forget")
+  tab.click("Dismiss")
+
+  meanwhile = Meanwhile.all[each(0..Meanwhile.all.size)]
+  elsewhere = chart_of(:left, samples.oval)
+  if meanwhile != :still_full { tab.set_storage_full(false) }
+  if meanwhile == :saved_elsewhere {
+    tab.store(:local, "logbook", logbook_text([elsewhere, old_map(:right)]))
+  }
+
+  if each("remap", "forget") == "remap" {
+    tab.click("Remap my right eye")
+    trace_four_points(player)
+    tab.click("Finish with 4 points")
+  } else {
+    tab.click("Forget my right eye's map")
+    tab.click("Forget")
+  }
+
+  is_saved = saved_chart(tab, :right) != old_map(:right)
+  expect tab.is_visible(unsaved_notice) == not is_saved
+  expect is_saved == (meanwhile == :room_made)
+  if meanwhile == :saved_elsewhere { expect saved_chart(tab, :left) == elsewhere }
+}
