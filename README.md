@@ -110,8 +110,9 @@ page, so its speeds and tolerances are estimates. No test listens to the chimes.
 - A card's picture is centered on the outline. Both cards have the same scale, unless an outline is
   too large for it.
 - A remap replaces that eye's map when it finishes, and keeps none of the old points.
-- If the browser's storage is full, the page says that it couldn't save. The tab goes on with the
-  new map, but what was saved before comes back after a reload, unless a later save has worked.
+- If the browser's storage is full, the page says each time that it couldn't save. The tab goes on
+  with the new map, but what was saved before comes back after a reload, unless a later save has
+  worked. If another tab saves meanwhile, this one can't save again until it's reloaded.
 - If the saved logbook is damaged, or edited to break a rule, both eyes show as uncharted.
 
 ## The code

@@ -105,6 +105,8 @@ test "with storage full, forgetting a map warns that it wasn't saved, and spares
   tab.click("Forget")
   expect tab.is_visible(unsaved_notice)
   expect point_counts(tab) == [0, 4]
+  tab.click("Remap my right eye")
+  expect not tab.is_visible(unsaved_notice)
   tab.reload()
   expect point_counts(tab) == [12, 4]
 }
