@@ -111,6 +111,24 @@ test "with storage full, forgetting a map warns that it wasn't saved, and spares
   expect point_counts(tab) == [12, 4]
 }
 
+test "the browser asks before a reload loses a dive's points or an unsaved map, and only then" {
+  set_time_limit(6m)
+  player = Player { tab: open_sea(), eye: :right }
+  tab = player.tab
+  moment = each("no points", "points", "unsaved", "saved")
+  if moment == "no points" {
+    player.begin()
+  } else {
+    tab.click("Map my right eye")
+    trace_four_points(player)
+    tab.set_storage_full(moment == "unsaved")
+    if moment != "points" { tab.click("Finish with 4 points") }
+  }
+
+  tab.reload()
+  expect tab.browser_messages().has("Leave site?") == (moment is "points" | "unsaved")
+}
+
 test "a second save that fails is warned of too, after the first warning was dismissed" {
   tab = open_sea(saved: [old_map(:left), old_map(:right)])
   tab.set_storage_full(true)
