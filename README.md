@@ -109,6 +109,8 @@ page, so its speeds and tolerances are estimates. No test listens to the chimes.
 - The count of full moons compares areas, and assumes that your patch is the usual 15° from your gaze.
 - A card's picture is centered on the outline. Both cards have the same scale, unless an outline is
   too large for it.
+- A dive isn't saved until it finishes. The browser asks before you reload or leave with points
+  kept, or with a change that couldn't be saved.
 - A remap replaces that eye's map when it finishes, and keeps none of the old points.
 - If the browser's storage is full, the page says each time that it couldn't save. The tab goes on
   with the new map, but what was saved before comes back after a reload, unless a later save has

@@ -1,5 +1,6 @@
 // The screen on which one eye is mapped.
 import icons { Icon }
+import router
 import widgets/dialog
 import widgets/shortcuts { Command, KeyCaps }
 import ./art/angler { draw_angler, draw_angler_shadow, draw_lure }
@@ -44,6 +45,12 @@ pub view Diving(eye: Eye, on.finish: Chart, on.leave) {
       await Window.wait_for(["blur", "resize", "visibilitychange"])
       make(:pause)
     }
+  }
+
+  task guard_points {
+    run while @kept > 0
+
+    await router.ask_before_leaving("Leave this dive?")
   }
 
   fn make(move: Move) {

@@ -1,4 +1,5 @@
 // The logbook, as it's kept in this browser.
+import router
 import storage
 import ./rules/chart { Chart, Eye }
 import ./rules/logbook { Logbook }
@@ -7,6 +8,12 @@ import ./rules/logbook { Logbook }
 live saved = storage.slot("logbook", Logbook(), shows_notice: false)
 
 var is_warning = false
+
+task guard_unsaved_changes {
+  run while @saved.has_failed
+
+  await router.ask_before_leaving("Leave without saving?")
+}
 
 pub fn chart_for(eye: Eye) -> Chart? { @saved.value.chart(eye) }
 
