@@ -1,3 +1,5 @@
+import ./dive { Dive }
+import ./pretend { circle }
 import ./samples { chart_of, edges_of }
 
 test "the outline joins the kept points, and skips the spokes that have none" {
@@ -30,3 +32,8 @@ test "a point can't be kept under another spoke" {
 // Seen from 2,799 units away, this diamond is 5.73 by 5.93 degrees, or 17 square degrees. The moon
 // is 0.21 of one, and goes into that 81 times.
 expect chart_of(:right, samples.diamond).moons() == 80
+
+test "a slow press in the first sweep doesn't change how many moons a patch holds" {
+  delay = each(350ms, 1.8s, 2.4s)
+  expect circle.play(Dive(:right), [delay]).dive.survey.chart()?.moons() == 100
+}
