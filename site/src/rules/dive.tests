@@ -1,5 +1,7 @@
 import ./pretend { Patch, circle, oval, tick }
 import ./props { Prop, fit }
+import ./ruler
+import ./thumbnail { sketch }
 
 // A pretend player, who reacts after a delay.
 data Player { patch: Patch, delay: F64 }
@@ -187,6 +189,38 @@ test "however late the sweeps' presses are, a steady player gets a true map" (
   patch = shape.patch()
   played = patch.play(Dive(:right), first_delays.map(ticks => 50ms * ticks), 50ms * delay, 10m)
   expect_true_map(played.dive, patch)
+}
+
+fn width_of(corners: [Point]) -> F64 {
+  (some(left), some(right)) =
+    (corners.min_by(it => it.x), corners.max_by(it => it.x)) else panic("there are no corners")
+  F64(right.x - left.x)
+}
+
+// The sweeps only say where to start the spokes, so nothing that's shown should follow them.
+test "however late the sweeps' presses are, what's shown goes by where the patch really is" (
+  shape: Shape,
+  first_delays: [SlowTicks; 4],
+) {
+  set_time_limit(2m)
+  patch = shape.patch()
+  dive = patch.play(Dive(:right), first_delays.map(ticks => 50ms * ticks), patience: 10m).dive
+  chart = dive.survey.chart() else panic("there's no chart")
+  outline = chart.outline()
+  distance = F64(patch.center.x)
+
+  // The patch is 15 degrees out, where a moon covers this many square units of the screen.
+  moon = 0.00099 * distance * distance
+  moons = ruler.area(outline) / moon
+  expect F64(chart.moons()).is_near(moons, 5.0 + 0.06 * moons)
+
+  width = width_of(outline) * 300.0 / distance
+  expect width_of(sketch(chart)).is_near(width, 2.0 + 0.03 * width)
+
+  // The player lines up by these two, so they have to be deep inside the patch.
+  expect patch.depth(dive.lure()) < 0.3
+  lure = fit(:lure, chart) else panic("it should fit")
+  expect patch.depth(Lure.at(lure.pose.center)) < 0.5
 }
 
 test "wherever the sweeps' presses fall, a steady player then gets a true map" (

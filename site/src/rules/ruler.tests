@@ -12,6 +12,18 @@ pub fn is_inside(x: F64, y: F64, outline: [Point]) -> Bool {
   crossings % 2 == 1
 }
 
+// Counts the squares of a grid that are inside.
+pub fn area(outline: [Point]) -> F64 {
+  var squares = 0
+  for x in 0..1400 by 8 {
+    for y in -400..500 by 8 {
+      if is_inside(F64(x), F64(y), outline) { squares += 1 }
+    }
+  }
+
+  64.0 * F64(squares)
+}
+
 pub fn clearance(x: F64, y: F64, outline: [Point]) -> F64 {
   var nearest = F64.infinity()
   for i, a in outline {
