@@ -106,7 +106,8 @@ page, so its speeds and tolerances are estimates. No test listens to the chimes.
 - Three wasted passes without a new point pause the dive.
 - When the dive pauses by itself, its buttons take two seconds to appear, so that a late press for
   the pass can't choose one.
-- The count of full moons compares areas, and assumes that your patch is the usual 15° from your gaze.
+- The count of full moons compares areas, and assumes that the middle of your outline is the usual
+  15° from your gaze.
 - A card's picture is centered on the outline. Both cards have the same scale, unless an outline is
   too large for it.
 - A dive isn't saved until it finishes. The browser asks before you reload or leave with points

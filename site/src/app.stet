@@ -23,6 +23,7 @@ view Page() {
     :diving(eye) => <Diving eye={eye} on.finish={finish_dive(value)} on.leave={@screen = :home}/>
     :theater(chart) => <Theater chart={chart} on.leave={@screen = :home}/>
   }
+
   // In a dive, the lure could vanish behind it.
   if @screen is not :diving(_) { <records.UnsavedWarning/> }
   <dialog.ConfirmDialog/>

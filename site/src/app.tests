@@ -27,8 +27,8 @@ test "each card shows its own eye's outline and figures" {
     "12 of 12 edge points, and about 120 full moons in area.",
   ]
 
-  // The left eye's outer side is on the left.
-  expect tab.attribute(css("#card-left .thumbnail path"), "d") == "M-40 0L0 80L20 0L0 -40Z"
+  // The left eye's outer side is on the left. The kite's middle is 775 out, which sets its scale.
+  expect tab.attribute(css("#card-left .thumbnail path"), "d") == "M-38 0L0 77L19 0L0 -38Z"
 }
 
 fn is_within(inner: BoundingBox, outer: BoundingBox) -> Bool {
@@ -54,7 +54,7 @@ test "a card shows the whole of a lopsided outline, clear of its words, on any s
       // There's the outline and a dot for each point, and they aren't shrunk to a speck.
       marks = tab.bounding_boxes(css("{card} svg.thumbnail > *"))
       expect marks.size == 13 and marks.all(mark => is_within(mark, picture))
-      expect max(marks[0].width, marks[0].height) > picture.width / 2.0
+      expect max(marks[0].width, marks[0].height) > 0.45 * picture.width
     }
   }
 }

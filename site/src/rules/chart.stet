@@ -85,6 +85,23 @@ pub fn Chart.from_edges(eye: Eye, center: Point, edges: Edges) -> Chart? {
 
 pub fn Chart.outline(self) -> List<Point> { corners(@center, @edges) }
 
+// The middle of the outline. `center` is only where the spokes start, which a slow press in a sweep
+// can put at its very edge.
+pub fn Chart.middle(self) -> Point {
+  outline = @outline()
+  (left, right) = range_of(outline.map(corner => corner.x))
+  (top, bottom) = range_of(outline.map(corner => corner.y))
+  Point { x: (left + right) / 2, y: (top + bottom) / 2 }
+}
+
+// How far out from the pearl the patch is. A map that's edited by hand can put it behind the pearl.
+pub fn Chart.distance_out(self) -> Int { max(@middle().x, 1) }
+
+pub fn range_of(numbers: [Int]) -> (Int, Int) {
+  (some(least), some(most)) = (numbers.min(), numbers.max()) else panic("an outline has corners")
+  (least, most)
+}
+
 fn Chart.area(self) -> F64 {
   outline = @outline()
   var doubled = 0
@@ -103,7 +120,7 @@ const moon_steradians = 0.000064
 // About how many full moons have the same area as the patch, to the nearest ten.
 pub fn Chart.moons(self) -> Int {
   angle = usual_degrees_from_gaze.to_radians()
-  eye_distance = F64(@center.x) / angle.tan()
+  eye_distance = F64(@distance_out()) / angle.tan()
   steradians = @area() * angle.cos().powi(3) / eye_distance.powi(2)
   10 * (steradians / moon_steradians / 10.0).round().to_int_clamped()
 }

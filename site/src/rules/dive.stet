@@ -79,7 +79,9 @@ fn Dive.probe(self) -> Probe {
 }
 
 // During a pause the lure waits in the patch, so that the player can find their place again.
-fn Dive.resting_place(self) -> Point { @survey.center() else usual_center }
+fn Dive.resting_place(self) -> Point {
+  if @survey.chart() is some(chart) { chart.middle() } else { @survey.center() else usual_center }
+}
 
 pub fn Dive.is_running(self) -> Bool { not (@phase is :paused(_) | :finished) }
 

@@ -64,17 +64,18 @@ pub fn fit(prop: Prop, chart: Chart) -> Fitted? {
   }
 
   outline = chart.outline()
-  pose = try roomiest_pose(prop, outline)
+  pose = try roomiest_pose(prop, chart)
   footprint = prop.footprint(pose)
   if not fits(footprint, outline) { return none }
   Fitted { prop, pose, footprint, outline }
 }
 
-fn roomiest_pose(prop: Prop, outline: [Point]) -> Pose? {
+fn roomiest_pose(prop: Prop, chart: Chart) -> Pose? {
+  outline = chart.outline()
   var best: Pose? = none
   var size = smallest_size
   for tilt in prop.tilts() {
-    for center in likely_centers(outline) {
+    for center in likely_centers(chart) {
       while size <= largest_size and fits(prop.footprint(Pose { center, size, tilt }), outline) {
         best = Pose { center, size, tilt }
         size += 1
@@ -85,10 +86,16 @@ fn roomiest_pose(prop: Prop, outline: [Point]) -> Pose? {
   best
 }
 
-// A grid of places around the average of the outline's corners.
-fn likely_centers(outline: [Point]) -> List<Point> {
+// A dent can rule out the outline's middle, so the average of its corners is tried too. That lies
+// toward where the spokes start, which no dent can rule out.
+fn likely_centers(chart: Chart) -> List<Point> {
+  outline = chart.outline()
   x = outline.sum(corner => corner.x) / outline.size
   y = outline.sum(corner => corner.y) / outline.size
+  grid_around(Point { x, y }) + grid_around(chart.middle())
+}
+
+fn grid_around(place: Point) -> List<Point> {
   offsets = [0, -8, 8, -20, 20, -40, 40]
-  offsets.flat_map(dx => offsets.map(dy => Point { x: x + dx, y: y + dy }))
+  offsets.flat_map(dx => offsets.map(dy => Point { x: place.x + dx, y: place.y + dy }))
 }

@@ -1,5 +1,5 @@
 // The small picture of an outline that an eye's card shows.
-import ./chart { Chart }
+import ./chart { Chart, range_of }
 import ./sea { Point }
 
 pub const dot_radius = 5
@@ -16,11 +16,11 @@ pub data Frame { left: Int, top: Int, side: Int }
 // The outline, the same way round as the player saw it. Its scale follows the patch's distance from
 // the shrimp, so two eyes compare fairly even if they were mapped from different seats.
 pub fn sketch(chart: Chart) -> List<Point> {
-  center = chart.center
+  (center, distance) = (chart.center, chart.distance_out())
   outward = if chart.eye == :right { 1 } else { -1 }
   chart.outline().map(corner => Point {
-    x: outward * (corner.x - center.x) * 300 / center.x,
-    y: (corner.y - center.y) * 300 / center.x,
+    x: outward * (corner.x - center.x) * 300 / distance,
+    y: (corner.y - center.y) * 300 / distance,
   })
 }
 
@@ -35,9 +35,4 @@ pub fn frame_around(corners: [Point]) -> Frame {
   (top, bottom) = range_of(corners.map(corner => corner.y))
   side = max(usual_side, max(right - left, bottom - top) + 2 * padding)
   Frame { left: (left + right - side) / 2, top: (top + bottom - side) / 2, side }
-}
-
-fn range_of(numbers: [Int]) -> (Int, Int) {
-  (some(least), some(most)) = (numbers.min(), numbers.max()) else panic("an outline has corners")
-  (least, most)
 }

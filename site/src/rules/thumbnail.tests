@@ -4,12 +4,18 @@ test "a lopsided outline is centered at the usual scale, and only a huge one is 
   expect frame_around(sketch(chart_of(:right, samples.oval)))
     == Frame { left: -100, top: -100, side: 200 }
 
-  // This one runs from -4 to 108, or from -108 to 4 for the left eye.
+  // This one runs from -4 to 92, or from -92 to 4 for the left eye.
   expect frame_around(sketch(chart_of(:right, lopsided(0))))
-    == Frame { left: -48, top: -100, side: 200 }
+    == Frame { left: -56, top: -100, side: 200 }
   expect frame_around(sketch(chart_of(:left, lopsided(0))))
-    == Frame { left: -152, top: -100, side: 200 }
+    == Frame { left: -144, top: -100, side: 200 }
 
   expect frame_around(sketch(chart_of(:right, [300; 12])))
     == Frame { left: -128, top: -128, side: 256 }
+}
+
+test "a map that's been edited to lie on the pearl, or behind it, still gets a picture" {
+  var reaches = [50; 12]
+  reaches[6] = each(1550, 1600)
+  expect sketch(chart_of(:right, reaches)).size == 12
 }
