@@ -104,6 +104,15 @@ test "a saved map that breaks a rule gets no tricks" {
   expect tab.texts(css(".eye-card p")) == [uncharted, uncharted]
 }
 
+test "a damaged map doesn't take the other eye's with it" {
+  tab = open_sea(saved: [chart_of(:left, samples.oval), chart_of(:right, samples.diamond)])
+  saved = tab.stored(:local, "logbook") else ""
+  tab.store(:local, "logbook", saved.replace(`"inward":{"reach":150`, `"inward":{"reach":15`))
+  tab.reload()
+  expect tab.count(css("#card-left circle")) == 12
+  expect tab.texts(css("#card-right p")) == [uncharted]
+}
+
 test "the controls keep out of each other's way, and the arrow is in the pearl, on any screen" {
   set_time_limit(2m)
   (width, height) = each((390, 700), (740, 340), (820, 1100), (1366, 640))
