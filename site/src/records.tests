@@ -173,3 +173,29 @@ test "after a failed save, the next change warns exactly when it isn't saved, an
   expect is_saved == (meanwhile == :room_made)
   if meanwhile == :saved_elsewhere { expect saved_chart(tab, :left) == elsewhere }
 }
+
+test "whatever is wrong with one eye's saved map, the other's is shown, and saving still works" {
+  set_time_limit(2m)
+  eye = each(Eye.left, Eye.right)
+  honest = json.encode(chart_of(eye, samples.diamond))
+  damaged: Text = each(
+    honest.replace(eye.name, eye.other().name),
+    honest.replace(`"answered":"up"`, `"answered":"down"`),
+    honest.replace(`"reach":150`, `"reach":-1`),
+    honest.replace("null,null,", ""),
+    honest.replace("center", "middle"),
+    "[7]",
+  )
+  both = logbook_text([chart_of(eye, samples.diamond), chart_of(eye.other(), samples.oval)])
+  text = both.replace(honest, damaged)
+  tab = open_sea()
+  tab.store(:local, "logbook", text)
+  tab.reload()
+  expect point_counts(tab) == Eye.all.map(it => if it == eye { 0 } else { 12 })
+
+  // The damaged text is set aside, in case a later release can read it.
+  tab.click("Forget my {eye.other().name} eye's map")
+  tab.click("Forget")
+  expect tab.stored(:local, "logbook") == logbook_text([])
+  expect tab.stored_keys(:local).any(key => tab.stored(:local, key) == text)
+}
