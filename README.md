@@ -116,7 +116,8 @@ page, so its speeds and tolerances are estimates. No test listens to the chimes.
 - If the browser's storage is full, the page says each time that it couldn't save. The tab goes on
   with the new map, but what was saved before comes back after a reload, unless a later save has
   worked. If another tab saves meanwhile, this one can't save again until it's reloaded.
-- If the saved logbook is damaged, or edited to break a rule, both eyes show as uncharted.
+- If an eye's saved map is damaged, or edited to break a rule, that eye shows as uncharted. Both do
+  if the saved text is no longer JSON. The next save sets the damaged text aside.
 
 ## The code
 

@@ -5,7 +5,8 @@ import ./rules/chart { Chart, Eye }
 import ./rules/logbook { Logbook }
 
 // Stet's own notice only shows for the first of several saves that fail, so this file draws one.
-live saved = storage.slot("logbook", Logbook(), shows_notice: false)
+live saved =
+  storage.slot("logbook", Logbook(), from_text: Logbook.from_saved_text, shows_notice: false)
 
 var is_warning = false
 

@@ -11,6 +11,22 @@ pub Logbook is Json
 
 pub fn Logbook.new() -> Logbook { Logbook {} }
 
+data SavedRecords is Json { left: json.RawJson? = none, right: json.RawJson? = none }
+
+pub fn Logbook.from_saved_text(text: Str) -> Logbook? {
+  if json.try_decode<Logbook>(text) is some(whole) { return whole }
+
+  // Each eye's record is read by itself, so that a damaged one doesn't take the other with it.
+  records = try json.try_decode<SavedRecords>(text)
+  left = SavedRecords { left: records.left }.logbook()?.left
+  right = SavedRecords { right: records.right }.logbook()?.right
+  Logbook { left, right }
+}
+
+fn SavedRecords.logbook(self) -> Logbook? {
+  json.decode_saved<Logbook>(json.encode(self)) catch _ { none }
+}
+
 pub fn Logbook.chart(self, eye: Eye) -> Chart? {
   claim if result is some(chart) { chart.eye == eye }
 

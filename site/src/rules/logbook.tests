@@ -45,6 +45,7 @@ const first_release_text = `{"right":{"eye":"right","center":{"x":700,"y":70},"e
 test "a map from the first release is read as it was measured, and written as it was" {
   logbook = json.decode_saved<Logbook>(first_release_text)
   expect json.encode(logbook) == first_release_text
+  expect Logbook.from_saved_text(first_release_text) == logbook
 
   chart = logbook.chart(:right) else panic("there's no chart")
   expect chart.outline().map(corner => (corner.x, corner.y))
