@@ -115,7 +115,7 @@ test "a damaged map doesn't take the other eye's with it" {
 
 test "the controls keep out of each other's way, and the arrow is in the pearl, on any screen" {
   set_time_limit(2m)
-  (width, height) = each((390, 700), (740, 340), (820, 1100), (1366, 640))
+  (width, height) = each((390, 700), (667, 320), (740, 340), (820, 1100), (1366, 640))
   tab = open_sea()
   tab.resize(width, height)
   expect not tab.overflows_horizontally(css("html"))
