@@ -133,6 +133,21 @@ test "the controls keep out of each other's way, and the arrow is in the pearl, 
   expect tab.color_at(css(".stage canvas"), x, y).g == 0xf7
 }
 
+test "the briefing leaves the bar, the pearl and Begin in reach, in a window of any usual size" {
+  set_time_limit(4m)
+  tab = open_sea()
+  tab.click("Map my right eye")
+  for width in [568, 640, 667, 740, 761, 844, 932, 1280] {
+    for height in [300, 320, 360, 430, 560, 601, 720] {
+      tab.resize(width, height)
+      (briefing, bar) = (tab.bounding_box(css(".briefing")), tab.bounding_box(css(".bar")))
+      pearl_top = F64(height) / 2.0 - 63.0 * min(F64(width) / 1600.0, F64(height) / 900.0)
+      expect bar.y + bar.height <= briefing.y and briefing.y + briefing.height <= pearl_top
+      expect is_within(tab.bounding_box("Begin"), tab.bounding_box(css(".stage")))
+    }
+  }
+}
+
 test "random clicks and keys don't break the page" {
   set_time_limit(4m)
   open_sea(saved: [chart_of(:left, samples.oval)]).run_random_steps(60)
