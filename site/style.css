@@ -245,6 +245,13 @@ button:not(.primary, .danger, [role="tab"]):hover { background: rgb(150 215 255 
   .briefing li { padding: 0.5em 0.8em; font-size: 0.75rem; line-height: 1.3 }
 }
 
+/* There's little room above the shrimp, so the briefing hangs from the bar. */
+@media (max-height: 400px) and (orientation: landscape) {
+  .briefing { inset: 2.4rem 0.3rem auto; margin: 0 }
+  .briefing li { padding: 0.3em 0.6em; line-height: 1.2 }
+  .briefing strong { margin-bottom: 0.1em; font-size: 1.15em }
+}
+
 @media (orientation: portrait) {
   .turn-hint { display: block }
   .home .turn-hint { bottom: 0 }
