@@ -9,6 +9,22 @@ It's written in Stet, whose pages are experimental, and has only been run in Chr
     stet prove          # proves the claims
     stet test           # takes a few minutes, since it plays whole dives in Chromium
 
+## Open questions for the owner
+
+The spec's rules allow each of these, and no real eye has tried the page to settle them.
+
+1. **Should passes have to agree more closely?** One may be half as long again as the other. So one
+   press that's two seconds late, or one just as the lure sets off, can keep a point 30 to 40 units
+   outside the true patch. That can use up the whole margin, and a few such presses let a prop show
+   by up to 6 units. Pressing to a steady beat, without looking, keeps all twelve points. A limit of
+   40 units between passes would be safer, but would turn away players who always react slowly.
+2. **Should the seat be checked after a pause, and before the tricks?** The player only leans until
+   the lure is gone, which allows about 15% of their distance either way, while the margin allows
+   3%. Points from before and after a pause are joined, even if the window was resized. Lining up
+   with a light that fills the outline would be tighter, but harder to do.
+3. **Should a remap ask before it replaces a map?** It doesn't, even if the new map has four points
+   and the old had twelve, or has no room for any trick. There's no undo.
+
 ## How to play
 
 1. Choose an eye, cover the other, and stare at the shrimp's pearl. Lean in or out until the lure
@@ -54,11 +70,13 @@ is 1,600 wide. The proofs cover calls that return, and don't rule out a panic.
 - Proved: a dive never changes its eye, its chart carries that eye, and the logbook can hold it
   under no other. Recording or forgetting one eye's chart leaves the other's unchanged. Putting a
   chart in the form that's saved, and taking it out again, gives the same chart.
-- Proved, by Stet's experimental model of a page: no screen forgets a map until the player has said
-  yes to a question. That it's the eye that they were asked about is only tested.
+- Proved, by Stet's experimental model of a page: "Forget" does nothing until the player has said
+  yes to a question. That it's the eye that they were asked about is only tested. A remap replaces
+  a map without asking.
 - Checked at each load: a saved map keeps the rules above.
 - Only tested: the saved text, and saving it in the browser, including over an older map, beside
-  another tab, and with the storage full. Also showing each chart for its own eye, on its own side.
+  another tab, and with the storage full. Also showing each chart for its own eye, on its own side,
+  and that damage to one eye's saved map spares the other's.
 
 **Every vanishing prop fits inside the measured outline, with a margin.**
 - Proved: each corner of a staged prop's footprint is on the inner side of every edge of that
@@ -77,13 +95,16 @@ is 1,600 wide. The proofs cover calls that return, and don't rule out a panic.
 
 **A card shows the whole of its outline.**
 - Proved: the picture's frame holds every point's dot, however lopsided the outline is.
-- Only tested: that the card draws that frame, clear of its words, on a phone and on a laptop.
+- Only tested: that the card draws that frame, clear of its words, on a phone and on a laptop, and
+  that its scale and its count of moons don't depend on how the sweeps went.
 
 **However the sweeps went, a player who then holds still and reports truly can finish.**
 - Proved: the spokes get at most 28 tries in all before the tracing is over or the patch is lost. A
   pass that's interrupted, or fails its check, uses up no try. The patch is never lost once the
   points make a map, and carrying on from a pause leaves the survey as it was unless the patch
   is lost. A tracing that's over has points all the way round.
+- Proved: the pauses that tell you to lean only come while no point is kept. No claim covers the
+  shrimp's words. A pause that you make yourself says to lean only if your head has moved.
 - Only tested: that a lost patch is searched for again, and that the dive finishes with every point
   within 8 units of the true edge. The tests draw oval patches, reaction times, and late or stray
   presses in the sweeps.
@@ -123,4 +144,5 @@ page, so its speeds and tolerances are estimates. No test listens to the chimes.
 
 In site/src, rules/ has the logic, art/ draws on the canvas, and the files beside them are the
 screens. The page uses Stet's look, icons, dialog, tabs and shortcuts. It leaves out toasts, since
-a notice in a corner would pull the eye off the pearl, and the shrimp speaks instead.
+a notice in a corner would pull the eye off the pearl, and the shrimp speaks instead. It draws its
+own warning that a map wasn't saved, since Stet's only shows for the first failure in a row.

@@ -94,7 +94,7 @@ pub fn Tracing.probe(self) -> Probe? {
   Attempt { spoke, failures } = try @attempts.first()
   center = @guess.center
 
-  // The run-up differs by spoke, so that a steady rhythm doesn't pass for seeing.
+  // The run-up differs by spoke, so that the lure doesn't always go at the same moment.
   var run_up = 1.45 + 0.06 * F64(spoke * 7 % 5)
   var reach = @guess.reach(spoke)
 
