@@ -143,6 +143,6 @@ page, so its speeds and tolerances are estimates. No test listens to the chimes.
 ## The code
 
 In site/src, rules/ has the logic, art/ draws on the canvas, and the files beside them are the
-screens. The page uses Stet's look, icons, dialog, tabs and shortcuts. It leaves out toasts, since
-a notice in a corner would pull the eye off the pearl, and the shrimp speaks instead. It draws its
-own warning that a map wasn't saved, since Stet's only shows for the first failure in a row.
+screens. The page uses Stet's look, icons, dialog, tabs, shortcuts and toasts. The only toast says
+that a save failed. The shrimp says all the rest, since a notice in a corner would pull the eye off
+the pearl.

@@ -18,22 +18,6 @@ h1, h2 { font-weight: 500 }
 button:not(.primary, .danger, .ghost, [role="tab"]) { background: var(--hairline) }
 button:not(.primary, .danger, [role="tab"]):hover { background: rgb(150 215 255 / 0.26) }
 
-/* The warning that a save failed sits just below the top bar. */
-.unsaved {
-  position: fixed;
-  z-index: 2;
-  inset: 3.4rem 1rem auto;
-  display: flex;
-  align-items: center;
-  gap: 0.8rem;
-  width: fit-content;
-  margin-inline: auto;
-  padding: 0.5rem 0.9rem;
-  border: 1px solid var(--shrimp);
-  border-radius: var(--radius);
-  background: var(--abyss);
-}
-
 /* The stage. --unit is one sea unit, and the pearl's place follows src/rules/sea.stet. */
 
 .stage {

@@ -1,4 +1,5 @@
 import widgets/dialog
+import widgets/toasts
 import ./diving { Diving }
 import ./home { Home }
 import ./records
@@ -24,7 +25,7 @@ view Page() {
     :theater(chart) => <Theater chart={chart} on.leave={@screen = :home}/>
   }
 
-  // In a dive, the lure could vanish behind it.
-  if @screen is not :diving(_) { <records.UnsavedWarning/> }
+  // In a dive, the lure could vanish behind a toast.
+  if @screen is not :diving(_) { <toasts.ToastList/> }
   <dialog.ConfirmDialog/>
 }

@@ -1,14 +1,22 @@
 // The logbook, as it's kept in this browser.
 import router
 import storage
+import widgets/toasts
 import ./rules/chart { Chart, Eye }
 import ./rules/logbook { Logbook }
 
-// Stet's own notice only shows for the first of several saves that fail, so this file draws one.
+// Stet's own notice only shows for the first of several saves that fail, so a toast replaces it.
 live saved =
   storage.slot("logbook", Logbook(), from_text: Logbook.from_saved_text, shows_notice: false)
 
-var is_warning = false
+// A toast that has a button goes when its action does, so each save takes back the last warning.
+action warn_if_unsaved() {
+  restart if running
+
+  if not @saved.has_failed { return }
+  warning = "Your changes couldn't be saved on this device."
+  _ = await toasts.show_with_button(warning, "OK", kind: :error, duration: 0s)
+}
 
 task guard_unsaved_changes {
   run while @saved.has_failed
@@ -20,19 +28,10 @@ pub fn chart_for(eye: Eye) -> Chart? { @saved.value.chart(eye) }
 
 pub fn record(chart: Chart) {
   @saved.change(logbook => logbook.record(chart))
-  @is_warning = @saved.has_failed
+  warn_if_unsaved()
 }
 
 pub fn forget(eye: Eye) {
   @saved.change(logbook => logbook.forget(eye))
-  @is_warning = @saved.has_failed
-}
-
-pub view UnsavedWarning() {
-  if @is_warning {
-    <div class="unsaved" role="alert">
-      <span>"Your changes couldn't be saved on this device."</span>
-      <button class="small" on.click={@is_warning = false}>"Dismiss"</button>
-    </div>
-  }
+  warn_if_unsaved()
 }

@@ -94,6 +94,7 @@ test "with storage full, a new map gets its tricks and a warning, and the saved 
   tab.set_storage_full(false)
   tab.click("Forget my left eye's map")
   tab.click("Forget")
+  expect not tab.is_visible(unsaved_notice)
   tab.reload()
   expect point_counts(tab) == [0, 4]
 }
