@@ -15,9 +15,9 @@ The spec's rules allow each of these, and no real eye has tried the page to sett
 
 1. **Should passes have to agree more closely?** One may be half as long again as the other. So one
    press that's two seconds late, or one just as the lure sets off, can keep a point 30 to 40 units
-   outside the true patch. That can use up the whole margin, and a few such presses let a prop show
-   by up to 6 units. Pressing to a steady beat, without looking, keeps all twelve points. A limit of
-   40 units between passes would be safer, but would turn away players who always react slowly.
+   outside the true patch. That can use up the whole margin, and if every outward press is late, a
+   prop can show by 8 units. Pressing to a steady beat, without looking, keeps all twelve points. A
+   limit of 40 units between passes would be safer, but would turn away players who react slowly.
 2. **Should the seat be checked after a pause, and before the tricks?** The player only leans until
    the lure is gone, which allows about 15% of their distance either way, while the margin allows
    3%. Points from before and after a pause are joined, even if the window was resized. Lining up
