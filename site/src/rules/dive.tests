@@ -164,6 +164,12 @@ test "a dive with no slips takes 26 passes and keeps 12 points" {
   expect_true_map(played.dive, circle)
 }
 
+test "one outward press that takes two seconds keeps no false point" {
+  played = circle.play(Dive(:right), List.filled(5, 350ms) + [2s])
+  expect_true_map(played.dive, circle)
+  expect played.passes == 28 and played.dive.survey.chart()?.outline().size == 12
+}
+
 fn between(low: F64, high: F64, share: u8) -> F64 { low + (high - low) * F64(share) / 255.0 }
 
 // A patch that both sweeps can cross, though the first may only graze it.
