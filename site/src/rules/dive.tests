@@ -197,6 +197,23 @@ test "however late the sweeps' presses are, a steady player gets a true map" (
   expect_true_map(played.dive, patch)
 }
 
+type SpokePress = Int where 4 <= it < 28
+
+test "whichever press on a spoke is late, and however late, no point is off by more than the margin" (
+  shape: Shape,
+  late_press: SpokePress,
+  delay: SlowTicks,
+) {
+  set_time_limit(2m)
+  patch = shape.patch()
+  dive = patch.play(Dive(:right), List.filled(late_press, 350ms) + [50ms * delay]).dive
+  expect dive.phase is :finished
+  chart = dive.survey.chart() else panic("there's no chart")
+
+  // The player only looks once a tick, in which the lure drifts up to 3 units.
+  for corner in chart.outline() { expect patch.distance_to_edge(corner) <= 20.0 + 3.0 }
+}
+
 fn width_of(corners: [Point]) -> F64 {
   (some(left), some(right)) =
     (corners.min_by(it => it.x), corners.max_by(it => it.x)) else panic("there are no corners")

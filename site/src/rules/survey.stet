@@ -171,5 +171,15 @@ pub fn Survey.chart(self) -> Chart? {
     chart.eye == @eye and chart.edges == @edges() and some(chart.center) == @center()
   }
 
+  // One bad press can't move a point of a new map by more than the margin from its other pass.
+  claim if result is some(chart) {
+    every edge in chart.edges {
+      if edge is some(point) {
+        (point.reach() - point.inward.reach).abs() <= 20
+          and (point.reach() - point.outward.reach).abs() <= 20
+      }
+    }
+  }
+
   Chart.from_edges(@eye, try @center(), @edges())
 }

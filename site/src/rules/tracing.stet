@@ -45,6 +45,9 @@ pub type Tracing {
   failed_retries: Int = 0,
 }
   claim are_in_place(@edges)
+  claim every edge in @edges {
+    if edge is some(point) { (point.inward.reach - point.outward.reach).abs() <= 40 }
+  }
   // No spoke is given up while the outline is open, so a tracing that's over has closed it.
   claim is_closed(@edges) or every spoke in 0..spoke_count {
     @edges[spoke] is not none or @attempts.any(attempt => attempt.spoke == spoke)
