@@ -13,16 +13,11 @@ It's written in Stet, whose pages are experimental, and has only been run in Chr
 
 The spec's rules allow each of these, and no real eye has tried the page to settle them.
 
-1. **Should passes have to agree more closely?** One may be half as long again as the other. So one
-   press that's two seconds late, or one just as the lure sets off, can keep a point 30 to 40 units
-   outside the true patch. That can use up the whole margin, and if every outward press is late, a
-   prop can show by 8 units. Pressing to a steady beat, without looking, keeps all twelve points. A
-   limit of 40 units between passes would be safer, but would turn away players who react slowly.
-2. **Should the seat be checked after a pause, and before the tricks?** The player only leans until
+1. **Should the seat be checked after a pause, and before the tricks?** The player only leans until
    the lure is gone, which allows about 15% of their distance either way, while the margin allows
    3%. Points from before and after a pause are joined, even if the window was resized. Lining up
    with a light that fills the outline would be tighter, but harder to do.
-3. **Should a remap ask before it replaces a map?** It doesn't, even if the new map has four points
+2. **Should a remap ask before it replaces a map?** It doesn't, even if the new map has four points
    and the old had twelve, or has no room for any trick. There's no undo.
 
 ## How to play
@@ -54,6 +49,8 @@ is 1,600 wide. The proofs cover calls that return, and don't rule out a panic.
 - Proved: every edge point holds an inward and an outward pass of one spoke, and a chart keeps it
   under that spoke. The shorter pass is at least two thirds of the longer, and the point lies
   halfway between them. An outline has a corner for each such point, and no others.
+- Proved: in a new map, each point's passes are also at most 40 units apart, so it's within 20 units
+  of both. A map that was saved before that rule still opens with its outline unchanged.
 - Proved: a pass is recorded with the spoke and heading that the lure was given. That path starts
   and ends on the spoke, and never runs the wrong way, though the shore may cut it to nothing. The
   spokes don't move during a tracing. Two passes that agree are kept, but none waits through a pause.
@@ -73,7 +70,7 @@ is 1,600 wide. The proofs cover calls that return, and don't rule out a panic.
 - Proved, by Stet's experimental model of a page: "Forget" does nothing until the player has said
   yes to a question. That it's the eye that they were asked about is only tested. A remap replaces
   a map without asking.
-- Checked at each load: a saved map keeps the rules above.
+- Checked at each load: a saved map keeps the rules above, apart from the 40 units.
 - Only tested: the saved text, and saving it in the browser, including over an older map, beside
   another tab, and with the storage full. Also showing each chart for its own eye, on its own side,
   and that damage to one eye's saved map spares the other's.

@@ -63,6 +63,16 @@ test "the shrimp says when it has lost the patch, and carrying on starts the sea
   expect player.tally() == "1 of 12 edge points kept"
 }
 
+test "the shrimp says that two passes disagreed if the outward press took two seconds" {
+  set_time_limit(2m)
+  moves = circle.play(Dive(:right), List.filled(5, 350ms) + [2s]).moves_through_pass(4)
+  player = Player { tab: open_sea(), eye: :right }
+  player.tab.click("Map my right eye")
+  player.replay(moves)
+  expect player.hears()[1] == "Those two disagreed, so no point."
+  expect player.tally() == "0 of 12 edge points kept"
+}
+
 test "the briefing says to cover the other eye" {
   tab = open_sea()
   tab.click("Map my right eye")

@@ -24,9 +24,7 @@ fn point_counts(tab: BrowserTab) -> List<Int> {
 
 // Plays two sweeps and four spokes, and pauses where the dive can be finished early.
 fn trace_four_points(player: Player) {
-  moves = circle.play(Dive(player.eye)).moves
-  (tenth_answer, _) = moves.filter(((_, move)) => move == :answer)[9]
-  player.replay(moves.filter(((time, _)) => time <= tenth_answer))
+  player.replay(circle.play(Dive(player.eye)).moves_through_pass(10))
   player.tab.press("escape")
 }
 
@@ -72,6 +70,27 @@ test "a remap that's finished early keeps no old point, nor erases what another 
   expect outline.size == 4 and outline.all(corner => circle.distance_to_edge(corner) <= 8.0)
   tab.reload()
   expect point_counts(tab) == [4, 12]
+}
+
+test "an older map whose passes are far apart still opens, and outlasts the other eye's dive" {
+  set_time_limit(4m)
+  text = logbook_text([chart_of(:left, samples.oval)])
+    .replace(`"inward":{"reach":173`, `"inward":{"reach":141`)
+    .replace(`"outward":{"reach":173`, `"outward":{"reach":206`)
+  player = Player { tab: open_sea(), eye: :right }
+  tab = player.tab
+  tab.store(:local, "logbook", text)
+  tab.reload()
+  older = saved_chart(tab, :left) else panic("it should be read")
+  expect older.edges[2]?.inward.reach == 141 and older.edges[2]?.outward.reach == 206
+  expect older.outline() == chart_of(:left, samples.oval).outline()
+
+  tab.click("Map my right eye")
+  trace_four_points(player)
+  tab.click("Finish with 4 points")
+  tab.reload()
+  expect point_counts(tab) == [12, 4]
+  expect saved_chart(tab, :left) == older
 }
 
 test "with storage full, a new map gets its tricks and a warning, and the saved maps are unharmed" {

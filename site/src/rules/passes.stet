@@ -44,6 +44,18 @@ pub fn EdgePoint.from_passes(inward: Pass, outward: Pass) -> EdgePoint? {
   EdgePoint { inward, outward }
 }
 
+// A point lies halfway between its passes, so one bad press can move it by half of this.
+pub const widest_gap = 40
+
+// A dive asks more of its passes than `from_passes` does, which also has to read older maps.
+pub fn EdgePoint.from_new_passes(inward: Pass, outward: Pass) -> EdgePoint? {
+  spec are_close = -40 <= inward.reach - outward.reach <= 40
+  claim result == if are_close { EdgePoint.from_passes(inward, outward) } else { none }
+
+  if (inward.reach - outward.reach).abs() > widest_gap { return none }
+  EdgePoint.from_passes(inward, outward)
+}
+
 pub fn EdgePoint.spoke(self) -> Spoke { @inward.spoke }
 
 // The edge lies halfway between the two reports, where a quick or slow hand cancels out.

@@ -38,6 +38,12 @@ pub fn Played.moves_before(self, reason: Pause) -> List<(Duration, Move)> {
   @moves.filter(((time, _)) => time < resumed_at)
 }
 
+// The moves up to the answer that ends this many passes.
+pub fn Played.moves_through_pass(self, passes: Int) -> List<(Duration, Move)> {
+  (answered_at, _) = @moves.filter(((_, move)) => move == :answer)[passes - 1]
+  @moves.filter(((time, _)) => time <= answered_at)
+}
+
 // Plays until the dive finishes, or the player's patience runs out. Their first presses take
 // `first_delays`, and all the rest take `delay`. Each has to be a whole number of ticks.
 pub fn Patch.play(

@@ -133,7 +133,7 @@ pub fn Tracing.record(edit self, pass: Pass) -> Outcome {
   }
 
   // Passes that agree are kept, so that refusing them all wouldn't do.
-  claim if old @inward is some(first) and EdgePoint.from_passes(first, pass) is some(made) {
+  claim if old @inward is some(first) and EdgePoint.from_new_passes(first, pass) is some(made) {
     result == :kept and @edges[pass.spoke] == some(made)
   }
 
@@ -142,7 +142,7 @@ pub fn Tracing.record(edit self, pass: Pass) -> Outcome {
     @edges[spoke] == (old @edges)[spoke]
       or ((old self).spoke() == some(spoke)
         and old @inward is some(first)
-        and @edges[spoke] == EdgePoint.from_passes(first, pass)
+        and @edges[spoke] == EdgePoint.from_new_passes(first, pass)
         and @edges[spoke] is some(made)
         and made.inward == first
         and made.outward == pass)
@@ -154,7 +154,7 @@ pub fn Tracing.record(edit self, pass: Pass) -> Outcome {
     return :half_traced
   }
 
-  point = EdgePoint.from_passes(inward, pass) else {
+  point = EdgePoint.from_new_passes(inward, pass) else {
     @postpone_spoke()
     return :disagreed
   }

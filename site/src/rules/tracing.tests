@@ -27,6 +27,16 @@ test "a spoke is probed inward from beyond the guess, and then outward from well
   expect tracing.spoke() == 0
 }
 
+test "a pair is kept if it's at most 40 units apart, and the shorter is two thirds of the longer" {
+  (shorter, longer, point) =
+    each((150, 190, some(170)), (150, 191, none), (60, 90, some(75)), (60, 91, none))
+  (inward, outward) = each((shorter, longer), (longer, shorter))
+  var tracing = begin()
+  expect probe_spoke(edit tracing, inward, outward)
+    == if point is none { :disagreed } else { :kept }
+  expect tracing.edges[6]?.reach() == point
+}
+
 test "a pass whose check failed is run again, and leaves no trace" {
   var tracing = begin()
   expect pass_at(edit tracing, 90, answered: :left) == :check_failed
