@@ -170,6 +170,13 @@ test "one outward press that takes two seconds keeps no false point" {
   expect played.passes == 28 and played.dive.survey.chart()?.outline().size == 12
 }
 
+test "a player whose every press is slow finishes within ten minutes" {
+  (patch, delay) = each((circle, 800ms), (circle, 1s), (oval, 1s))
+  played = patch.play(Dive(:right), delay: delay, patience: 10m)
+  expect_true_map(played.dive, patch)
+  expect not played.pauses.has(:lost)
+}
+
 fn between(low: F64, high: F64, share: u8) -> F64 { low + (high - low) * F64(share) / 255.0 }
 
 // A patch that both sweeps can cross, though the first may only graze it.
