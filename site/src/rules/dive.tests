@@ -204,6 +204,19 @@ test "however late the sweeps' presses are, a steady player gets a true map" (
   expect_true_map(played.dive, patch)
 }
 
+type SteadyTicks = Int where 4 <= it <= 20
+
+test "at any steady pace from 0.2 to 1 second, a player gets a true map within ten minutes" (
+  shape: Shape,
+  delay: SteadyTicks,
+) {
+  set_time_limit(2m)
+  patch = shape.patch()
+  for pace in [50ms * delay, 1s] {
+    expect_true_map(patch.play(Dive(:right), delay: pace, patience: 10m).dive, patch)
+  }
+}
+
 type SpokePress = Int where 4 <= it < 28
 
 test "whichever press on a spoke is late, and however late, no point is off by more than the margin" (
