@@ -36,6 +36,20 @@ the shrimp says "I've lost the patch". That happens once four retries of spokes 
 want of a press or of agreement, while the outline still has a gap of more than a quarter turn.
 "Carry on" then drops the dive's points and starts the search again.
 
+**The lure drifts more slowly for a slow hand.** Each pair of passes shows how long your presses
+take, since a late press makes the inward pass short and the outward one long. While the median of
+two pairs or more is over half a second:
+- The lure slows on the spokes, just enough that your passes should use 85% of the gap that they're
+  allowed. One late press doesn't slow it.
+- One failed retry loses the patch, if the sweeps were made before your pace was known. The next
+  sweeps allow for that pace.
+
+The sweeps themselves slow to 35% of their speed once two searches have failed, because the patch
+was lost, the second sweep missed it, or the light never came back. All of this lasts for one dive.
+
+**The limit is one second a press.** The lure slows no further, so at 1.2 seconds you may never
+finish. At one second, a dive takes about five minutes.
+
 Then come the tricks: three fish are swallowed, a cut strand of kelp mends, a shoal closes over a
 starfish, and a jelly loses its heart. Finished maps are saved in your browser. When you come back,
 "Line up" helps you find the same seat.
@@ -95,7 +109,8 @@ is 1,600 wide. The proofs cover calls that return, and don't rule out a panic.
 - Only tested: that the card draws that frame, clear of its words, on a phone and on a laptop, and
   that its scale and its count of moons don't depend on how the sweeps went.
 
-**However the sweeps went, a player who then holds still and reports truly can finish.**
+**However the sweeps went, a player who then holds still and reports truly can finish,** at any
+steady pace from 0.2 to 1 second a press.
 - Proved: the spokes get at most 28 tries in all before the tracing is over or the patch is lost. A
   pass that's interrupted, or fails its check, uses up no try. The patch is never lost once the
   points make a map, and carrying on from a pause leaves the survey as it was unless the patch
@@ -105,8 +120,11 @@ is 1,600 wide. The proofs cover calls that return, and don't rule out a panic.
 - Only tested: that a lost patch is searched for again, and that the dive finishes with every point
   within 8 units of the true edge. The tests draw oval patches, reaction times, and late or stray
   presses in the sweeps.
-- The patch needs room: each sweep has to be able to cross it from side to side. If one can't, the
-  dive pauses and asks you to lean in or out.
+- Only tested: all that's said above of a slow hand, and that a steady player finishes within ten
+  minutes. The tests' patches are 450 to 950 units out, and at least 28% of that across. With a
+  smaller one, a slow player can take longer.
+- The patch needs room: each sweep has to be able to cross it from side to side, with time left for
+  the press. If one can't, the dive pauses and asks you to lean in or out.
 
 The page tests use a pretend player, who reads the canvas's pixels and presses as the lure crosses
 a known circle, or replays a dive that was played on the rules alone. No real eye has tried the
@@ -114,7 +132,8 @@ page, so its speeds and tolerances are estimates. No test listens to the chimes.
 
 ## Choices that the brief left open
 
-- 0.35 seconds are taken off each press, for reaction time.
+- 0.35 seconds are taken off each press, for reaction time. In a slow player's sweeps, it's their own
+  time instead.
 - A check fails if it isn't answered in five seconds. The page can't see your eye, so a blind guess
   passes one time in four.
 - A spoke whose passes disagree, or get no press, is tried once more. Then the outline cuts straight

@@ -44,6 +44,20 @@ test "after a slow first press the tricks still open, and the other eye's map is
   for corner in outline { expect oval.distance_to_edge(corner) <= 8.0 }
 }
 
+test "a player who takes a second over every press gets to the tricks within ten minutes" {
+  set_time_limit(10m)
+  player = Player { tab: open_sea(), eye: :right }
+  player.tab.click("Map my right eye")
+  player.replay(circle.play(Dive(:right), delay: 1s, patience: 10m).moves)
+  wait(200ms)
+  expect player.tab.texts(css("h1")) == ["Tricks for your right eye"]
+
+  logbook = json.decode<Logbook>(player.tab.stored(:local, "logbook") else "")
+  outline = logbook.chart(:right)?.outline() else []
+  expect outline.size == 12
+  for corner in outline { expect circle.distance_to_edge(corner) <= 8.0 }
+}
+
 test "the shrimp says when it has lost the patch, and carrying on starts the search again" {
   set_time_limit(6m)
   played = circle.play(Dive(:right), [350ms, 350ms, 2.4s, 2.4s])

@@ -96,12 +96,12 @@ pub fn Dive.offers_choices(self) -> Bool {
 }
 
 pub fn Dive.resume(edit self) {
-  // Only a survey that has lost the patch starts again, and it keeps nothing but its eye.
+  // Only a survey that has lost the patch starts again, and it keeps only its eye and pace.
   claim identical(@survey, old @survey)
-    or ((old @survey).is_lost() and identical(@survey, Survey(old @survey.eye)))
+    or ((old @survey).is_lost() and @survey.stage is :across and @survey.eye == old @survey.eye)
 
   if @phase is not :paused(_) { return }
-  if @survey.is_lost() { @survey = Survey(@survey.eye) }
+  if @survey.is_lost() { @survey.start_again() }
   @setbacks = 0
   @last_outcome = none
   @enter(:approaching(@resting_place()))
@@ -166,7 +166,7 @@ pub fn Dive.answer(edit self, answered: Arrow?) {
 
 fn Dive.miss(edit self, report_count: Int) {
   probe = @probe()
-  @survey.miss()
+  @survey.miss(report_count)
   if probe.heading == :sweep {
     @pause(if report_count == 0 { :never_vanished } else { :never_returned })
   } else {

@@ -174,7 +174,20 @@ test "a player whose every press is slow finishes within ten minutes" {
   (patch, delay) = each((circle, 800ms), (circle, 1s), (oval, 1s))
   played = patch.play(Dive(:right), delay: delay, patience: 10m)
   expect_true_map(played.dive, patch)
-  expect not played.pauses.has(:lost)
+  expect not played.pauses.has(:lost) and played.dive.survey.chart()?.outline().size == 12
+}
+
+test "a slow player finishes even if their first sweeps miss the patch, or end too soon" {
+  (x, y, radius) = each((450, -11, 63.0), (400, 40, 40.0), (700, 70, 70.0), (1050, 105, 210.0))
+  patch = Patch { center: Point { x, y }, half_width: radius, half_height: radius }
+  expect_true_map(patch.play(Dive(:right), delay: 1s, patience: 10m).dive, patch)
+}
+
+test "a player whose every outward press takes two seconds gets no point" {
+  outward_late =
+    List.filled_by(200, press => if press >= 4 and press % 2 == 1 { 2s } else { 350ms })
+  played = circle.play(Dive(:right), outward_late, patience: 3m)
+  expect played.passes > 26 and played.dive.survey.edges().all(edge => edge is none)
 }
 
 fn between(low: F64, high: F64, share: u8) -> F64 { low + (high - low) * F64(share) / 255.0 }

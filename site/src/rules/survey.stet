@@ -1,5 +1,6 @@
 // A survey of one eye finds the patch with two sweeps, one across and one down, and then traces it.
 import ./chart { Chart, Edges, Eye }
+import ./pace { Pace, reaction_seconds }
 import ./passes { Check, Pass, Reach }
 import ./probe { Heading, Probe }
 import ./sea { Point, Spoke, spoke_count }
@@ -13,9 +14,6 @@ const first_sweep = Probe {
   speed: 85.0,
 }
 
-// The lure drifts on while the player reacts, so a usual delay is taken off every report.
-const reaction_seconds = 0.35
-
 const spoke_down = 3
 const spoke_up = 9
 
@@ -24,7 +22,13 @@ pub data Crossing { middle: Point, length: F64 }
 
 pub type Stage = across | down(Crossing) | tracing(Tracing)
 
-pub type Survey { pub readonly eye: Eye, pub readonly stage: Stage = :across }
+pub type Survey {
+  pub readonly eye: Eye,
+  pub readonly stage: Stage = :across,
+  pace: Pace = Pace(),
+  // Whether the player was known to be slow when the sweeps were read.
+  were_sweeps_paced: Bool = false,
+}
 
 pub fn Survey.new(eye: Eye) -> Survey { Survey { eye } }
 
@@ -38,10 +42,14 @@ pub fn Survey.probe(self) -> Probe? {
   }
 
   match @stage {
-    :across => first_sweep
-    :down(crossing) => sweep_down_through(crossing.middle)
-    :tracing(tracing) => tracing.probe()
+    :across => @paced(first_sweep)
+    :down(crossing) => @paced(sweep_down_through(crossing.middle))
+    :tracing(tracing) => tracing.probe(@pace)
   }
+}
+
+fn Survey.paced(self, sweep: Probe) -> Probe {
+  Probe { ..sweep, speed: @pace.sweep_speed(sweep.speed) }
 }
 
 fn sweep_down_through(middle: Point) -> Probe {
@@ -54,10 +62,10 @@ fn sweep_down_through(middle: Point) -> Probe {
   }
 }
 
-fn crossing_of(probe: Probe, reports: [F64]) -> Crossing {
+fn crossing_of(probe: Probe, reports: [F64], pace: Pace) -> Crossing {
   (gone, back) = (reports[0], reports[1])
   Crossing {
-    middle: probe.point((gone + back) / 2.0 - reaction_seconds),
+    middle: probe.point((gone + back) / 2.0 - pace.seconds()),
     length: (back - gone) * probe.speed,
   }
 }
@@ -108,15 +116,17 @@ pub fn Survey.record(edit self, reports: [F64], check: Check) -> Outcome {
   if not check.is_passed() { return :check_failed }
   probe = @probe() else panic("the survey is over")
   match edit @stage {
-    :across => @stage = :down(crossing_of(probe, reports))
+    :across => @stage = :down(crossing_of(probe, reports, @pace))
     :down(across) => {
-      down = crossing_of(probe, reports)
+      down = crossing_of(probe, reports, @pace)
+      @were_sweeps_paced = @pace.is_slow()
       (half_width, half_height) = (across.length / 2.0, down.length / 2.0)
       @stage = :tracing(Tracing(Guess { center: down.middle, half_width, half_height }))
     }
     :tracing(tracing) => {
       spoke = tracing.spoke() else panic("a tracing that has a probe has a spoke")
       reach = reach_of(probe, reports[0], tracing.guess.center)
+      if tracing.inward is some(inward) { @pace.note_pair(inward.reach, reach, probe.speed) }
       return tracing.record(Pass { spoke, heading: probe.heading, reach, check })
     }
   }
@@ -126,11 +136,21 @@ pub fn Survey.record(edit self, reports: [F64], check: Check) -> Outcome {
 
 // The lure got to the end of the pass without the reports that it needed. After a sweep the player
 // is asked to shift their seat, so the search starts again.
-pub fn Survey.miss(edit self) {
+pub fn Survey.miss(edit self, report_count: Int) {
   claim @edges() == (old self).edges() and @eye == old @eye and @waiting() is none
   claim if old @stage is :tracing(_) { @center() == (old self).center() }
 
+  // If the first sweep got no press at all, that's not down to a slow hand.
+  if @stage is :down(_) or (@stage is :across and report_count > 0) { @pace.note_failed_search() }
   if edit @stage is :tracing(tracing) { tracing.postpone_spoke() } else { @stage = :across }
+}
+
+// Drops the sweeps and the points, but keeps what's known of the player's pace.
+pub fn Survey.start_again(edit self) {
+  claim @stage is :across and @eye == old @eye
+
+  if @is_lost() { @pace.note_failed_search() }
+  @stage = :across
 }
 
 pub fn Survey.interrupt(edit self) {
@@ -145,7 +165,10 @@ pub fn Survey.is_lost(self) -> Bool {
   // Points that already make a map are never given up.
   claim if result { @chart() is none }
 
-  @stage is :tracing(tracing) and tracing.is_lost()
+  :tracing(tracing) = @stage else return false
+
+  // Sweeps that didn't allow for a slow hand are known to be off, so they're given up sooner.
+  tracing.is_lost() or (@pace.is_slow() and not @were_sweeps_paced and tracing.is_in_doubt())
 }
 
 // The middle of the patch, as far as it's known.

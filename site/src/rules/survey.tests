@@ -24,7 +24,7 @@ test "a sweep is discarded too if its check fails" {
 test "a downward sweep that finds nothing starts the search again" {
   var survey = Survey(:right)
   _ = survey.record([5.0, 7.0], passed)
-  survey.miss()
+  survey.miss(0)
   expect survey.stage is :across
 }
 

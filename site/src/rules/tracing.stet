@@ -1,5 +1,6 @@
 // Once the patch has been found, its edge is traced a spoke at a time, inward and then outward.
 import ./chart { Edges, are_in_place, is_closed }
+import ./pace { Pace }
 import ./passes { EdgePoint, Pass }
 import ./probe { Heading, Probe }
 import ./sea { Point, Spoke, spoke_count }
@@ -34,7 +35,8 @@ fn Guess.reach(self, spoke: Spoke) -> F64 {
   1.0 / (angle.cos() / @half_width).hypot(angle.sin() / @half_height)
 }
 
-data Attempt { spoke: Spoke, failures: Size = 0 }
+// `halfway` is where the last try put the edge, if its passes were apart as a slow hand's are.
+data Attempt { spoke: Spoke, failures: Size = 0, halfway: F64? = none }
 
 pub type Tracing {
   pub readonly guess: Guess,
@@ -86,15 +88,18 @@ pub fn Tracing.is_lost(self) -> Bool {
   @failed_retries >= failed_retries_before_lost and not is_closed(@edges)
 }
 
+// The first sign of that.
+pub fn Tracing.is_in_doubt(self) -> Bool { @failed_retries > 0 and not is_closed(@edges) }
+
 // The next pass, or none when the tracing is over.
-pub fn Tracing.probe(self) -> Probe? {
+pub fn Tracing.probe(self, pace: Pace) -> Probe? {
   claim (result is none) == (@spoke() is none)
   claim if result is none { is_closed(@edges) }
   claim if result is some(probe) and @spoke() is some(current) {
     probe.heading == @heading() and probe.runs_along(@guess.center, current)
   }
 
-  Attempt { spoke, failures } = try @attempts.first()
+  Attempt { spoke, failures, halfway } = try @attempts.first()
   center = @guess.center
 
   // The run-up differs by spoke, so that the lure doesn't always go at the same moment.
@@ -108,10 +113,16 @@ pub fn Tracing.probe(self) -> Probe? {
     reach = max(reach, generous_radius * F64(center.x))
   }
 
+  // A slow player's speed has to suit the edge, so it goes by the last try if that found one. If
+  // not, the patch is taken to be round, in case a sweep only grazed it.
+  if pace.is_slow() {
+    reach = halfway else max(reach, max(@guess.half_width, @guess.half_height))
+  }
+
   far = (reach * run_up).to_int_clamped(0, sea.width)
 
   // A patch that's farther out on the screen is larger too, so the lure crosses it faster.
-  speed = F64(center.x) / 20.0
+  speed = pace.spoke_speed(F64(center.x) / 20.0, reach)
   if @inward is some(pass) {
     Probe.along(center, spoke, :outward, min(pass.reach, far) / 4, far * 5 / 4, speed)
   } else {
@@ -155,7 +166,8 @@ pub fn Tracing.record(edit self, pass: Pass) -> Outcome {
   }
 
   point = EdgePoint.from_new_passes(inward, pass) else {
-    @postpone_spoke()
+    halfway = F64(inward.reach + pass.reach) / 2.0
+    @postpone_spoke(if inward.reach < pass.reach { halfway } else { none })
     return :disagreed
   }
 
@@ -166,7 +178,7 @@ pub fn Tracing.record(edit self, pass: Pass) -> Outcome {
 }
 
 // A spoke that keeps failing is given up, but only if the outline can do without it.
-pub fn Tracing.postpone_spoke(edit self) {
+pub fn Tracing.postpone_spoke(edit self, halfway: F64? = none) {
   claim @edges == old @edges and @inward is none
   claim if not (old self).is_lost() { @tries_left() < (old self).tries_left() }
 
@@ -175,7 +187,7 @@ pub fn Tracing.postpone_spoke(edit self) {
   if attempt.failures > 0 { @failed_retries += 1 }
   failures = attempt.failures + 1
   if failures < tries_per_spoke or not is_closed(@edges) {
-    @attempts.push(Attempt { ..attempt, failures })
+    @attempts.push(Attempt { ..attempt, failures, halfway })
   }
 }
 

@@ -18,10 +18,11 @@ fn probe_spoke(edit tracing: Tracing, inward: Int, outward: Int) -> Outcome {
 
 test "a spoke is probed inward from beyond the guess, and then outward from well inside" {
   var tracing = begin()
-  expect tracing.probe()
+  expect tracing.probe(Pace())
     is some(Probe { heading: :inward, from: Point { x: 640..=645, y: 80 }, .. })
   expect pass_at(edit tracing, 100) == :half_traced
-  expect tracing.probe() is some(Probe { heading: :outward, from: Point { x: 775, y: 80 }, .. })
+  expect tracing.probe(Pace())
+    is some(Probe { heading: :outward, from: Point { x: 775, y: 80 }, .. })
   expect pass_at(edit tracing, 120) == :kept
   expect tracing.edges[6]?.reach() == 110
   expect tracing.spoke() == 0
@@ -52,7 +53,7 @@ test "a spoke whose passes disagree gets one more try at the end, and is then le
   for _ in 0..11 { expect probe_spoke(edit tracing, 100, 100) == :kept }
   expect tracing.spoke() == 6
   expect probe_spoke(edit tracing, 150, 50) == :disagreed
-  expect tracing.probe() is none and tracing.edges[6] is none
+  expect tracing.probe(Pace()) is none and tracing.edges[6] is none
 }
 
 test "the patch is lost at the fourth failed retry, unless the outline has closed" {
@@ -69,5 +70,5 @@ test "the patch is lost at the fourth failed retry, unless the outline has close
 test "the tracing doesn't end while the outline is open" {
   var tracing = begin()
   for _ in 0..50 { expect probe_spoke(edit tracing, 50, 150) == :disagreed }
-  expect tracing.probe() is not none
+  expect tracing.probe(Pace()) is not none
 }
