@@ -258,6 +258,46 @@ test "a pass that's interrupted is dropped, and starts again from its beginning"
   }
 }
 
+// Plays a dive with no slips until it has six points.
+fn keep_six_points() -> Player {
+  player = Player { tab: open_sea(), eye: :right }
+  player.tab.click("Map my right eye")
+  player.replay(circle.play(Dive(:right)).moves_through_pass(14))
+  expect player.tally() == "6 of 12 edge points kept"
+  player
+}
+
+const resized = "The sea has changed size"
+
+test "a dive can't carry on in a larger window, but can once the window is put back" {
+  set_time_limit(6m)
+  player = keep_six_points()
+  tab = player.tab
+  tab.resize(960, 540)
+  for _ in 0..7 {
+    wait(250ms)
+    expect player.hears()[0] == resized
+    expect tab.count(css(".caption button")) == 0
+    tab.press("space")
+  }
+
+  // Space never starts again by itself, however late it comes.
+  wait(500ms)
+  tab.press("space")
+  expect player.choices() == ["Start again", "Finish with 6 points"]
+  expect player.tally() == "6 of 12 edge points kept"
+
+  tab.resize(800, 450)
+  expect player.hears()[0] == "Paused" and player.choices() == ["Carry on", "Finish with 6 points"]
+  tab.press("space")
+  player.trace([300, 120, 240, 60, 330, 150])
+  wait(200ms)
+  logbook = json.decode<Logbook>(tab.stored(:local, "logbook") else "")
+  outline = logbook.chart(:right)?.outline() else []
+  expect outline.size == 12
+  for corner in outline { expect circle.distance_to_edge(corner) <= 8.0 }
+}
+
 test "leaving asks before points are lost, and four points are enough to finish early" {
   set_time_limit(4m)
   player = Player { tab: open_sea(), eye: :right }
