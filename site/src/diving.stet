@@ -13,7 +13,7 @@ import ./rules/dive { Dive }
 import ./rules/passes { Arrow }
 import ./rules/sea { spoke_count }
 import ./sound
-import ./stage { Frame, Stage }
+import ./stage { Frame, Stage, sea_size }
 
 type Move = report | answer(Arrow) | pause
 
@@ -44,6 +44,7 @@ pub view Diving(eye: Eye, on.finish: Chart, on.leave) {
     loop {
       await Window.wait_for(["blur", "resize", "visibilitychange"])
       make(:pause)
+      @dive.resize(sea_size())
     }
   }
 
@@ -69,6 +70,7 @@ pub view Diving(eye: Eye, on.finish: Chart, on.leave) {
 
   fn resume() {
     sound.wake()
+    @dive.resize(sea_size())
     @dive.resume()
   }
 
@@ -91,6 +93,7 @@ pub view Diving(eye: Eye, on.finish: Chart, on.leave) {
   }
 
   fn run_frame(frame: Frame) {
+    @dive.resize(sea_size())
     @dive.advance(frame.seconds)
     draw(frame, @dive)
     if @dive.phase is :finished { finish() }

@@ -27,10 +27,16 @@ pub view Stage(eye: Eye, label: Str, on.frame: Frame, children: view(), ...div) 
   }
 
   <div class="stage {eye.name}-eye" ...>
-    <canvas role="img" aria-label={label} on.mount={await animate(element)}></canvas>
+    <canvas id="sea" role="img" aria-label={label} on.mount={await animate(element)}></canvas>
     children()
     <p class="turn-hint">"This works best with the screen turned sideways."</p>
   </div>
+}
+
+// How large the sea is drawn. It goes by the screen's pixels, so the browser's zoom isn't a change.
+pub fn sea_size() -> Size {
+  (width, height) = screen_pixels(document.element("canvas#sea"))
+  sea.drawn_size(width, height)
 }
 
 // Centers the sea in the canvas, with the origin on the pearl. style.css places the controls around
@@ -46,9 +52,14 @@ fn aim_pen(pen: Pen, eye: Eye) {
 
 // Gives the canvas one pixel for each of the screen's, and returns its size in those.
 fn match_screen(canvas: HTMLCanvasElement) -> (F64, F64) {
-  width = (F64(canvas.client_width) * window.device_pixel_ratio).to_int_clamped(1, 16_384)
-  height = (F64(canvas.client_height) * window.device_pixel_ratio).to_int_clamped(1, 16_384)
+  (width, height) = screen_pixels(canvas)
   if canvas.width != width { canvas.width = width }
   if canvas.height != height { canvas.height = height }
   (F64(width), F64(height))
+}
+
+fn screen_pixels(canvas: HTMLCanvasElement) -> (Size, Size) {
+  width = (F64(canvas.client_width) * window.device_pixel_ratio).to_int_clamped(1, 16_384)
+  height = (F64(canvas.client_height) * window.device_pixel_ratio).to_int_clamped(1, 16_384)
+  (width, height)
 }

@@ -53,7 +53,15 @@ pub type Dive {
   elapsed: F64 = 0.0,
   // How many passes have been wasted since the survey last gained anything.
   setbacks: Int = 0,
+  // How large the sea is drawn, and how large it was when the first point was kept.
+  sea_size: Size = 0,
+  first_size: Size = 0,
 }
+  claim if @survey.has_no_points() { @first_size == @sea_size }
+  // The patch is somewhere else in a sea of another size, so no pass is made in one.
+  claim if @phase is not :paused(_) | :finished {
+    99 * @first_size <= 100 * @sea_size <= 101 * @first_size
+  }
   // The player's head may move during a pause, so no pass waits through one to be paired.
   claim if @phase is :paused(_) { @survey.waiting() is none }
   // Nobody is sent away from their points, since those from two seats make no true outline. The
@@ -69,6 +77,7 @@ pub fn Dive.new(eye: Eye) -> Dive {
 fn Dive.enter(edit self, take phase: Phase) {
   proved require if phase is :paused(_) { @survey.waiting() is none }
   proved require if phase is :paused(reason) and reason.asks_to_lean { @survey.has_no_points() }
+  proved require phase is :paused(_) | :finished or not @has_changed_size()
 
   @phase = phase
   @elapsed = 0.0
@@ -84,6 +93,9 @@ fn Dive.resting_place(self) -> Point {
 }
 
 pub fn Dive.is_running(self) -> Bool { not (@phase is :paused(_) | :finished) }
+
+// Whether the sea is more than 1% larger or smaller than when the first point was kept.
+pub fn Dive.has_changed_size(self) -> Bool { 100 * (@sea_size - @first_size).abs() > @first_size }
 
 // Whether to offer the ways out of a pause. One that the dive makes itself takes the player by
 // surprise, so it waits until a late press can't be taken for their choice.
@@ -101,7 +113,11 @@ pub fn Dive.resume(edit self) {
     or ((old @survey).is_lost() and @survey.stage is :across and @survey.eye == old @survey.eye)
 
   if @phase is not :paused(_) { return }
-  if @survey.is_lost() { @survey.start_again() }
+  if @survey.is_lost() {
+    @survey.start_again()
+    @first_size = @sea_size
+  }
+
   @setbacks = 0
   @last_outcome = none
   @enter(:approaching(@resting_place()))
@@ -114,6 +130,21 @@ pub fn Dive.pause(edit self, reason: Pause) {
   if not @is_running() { return }
   @survey.interrupt()
   @enter(:paused(reason))
+}
+
+// The sea is now drawn at this size.
+pub fn Dive.resize(edit self, size: Size) {
+  claim @sea_size == size and @survey.edges() == (old @survey).edges()
+  claim @survey.eye == old @survey.eye
+  claim @survey.has_no_points() or @first_size == old @first_size
+
+  // No pass, and no pair of them, spans a change.
+  claim if size != old @sea_size { not @is_running() }
+
+  if size == @sea_size { return }
+  @pause(:resting)
+  @sea_size = size
+  if @survey.has_no_points() { @first_size = size }
 }
 
 pub fn Dive.advance(edit self, seconds: F64) {
@@ -156,6 +187,10 @@ pub fn Dive.answer(edit self, answered: Arrow?) {
       and (@survey.waiting() == (old @survey).waiting() or @survey.waiting() is none)
   }
 
+  // A point is only kept in a sea that's within 1% of the first point's, which stays the measure.
+  claim @survey.edges() == (old @survey).edges() or not @has_changed_size()
+  claim @sea_size == old @sea_size and @first_size == old @first_size
+
   claim @survey.eye == old @survey.eye
 
   :checking(reports, shown) = @phase else return
@@ -165,6 +200,8 @@ pub fn Dive.answer(edit self, answered: Arrow?) {
 }
 
 fn Dive.miss(edit self, report_count: Int) {
+  proved require @is_running()
+
   probe = @probe()
   @survey.miss(report_count)
   if probe.heading == :sweep {
@@ -175,6 +212,8 @@ fn Dive.miss(edit self, report_count: Int) {
 }
 
 fn Dive.move_on(edit self, outcome: Outcome, from: Point) {
+  proved require not @has_changed_size()
+
   @last_outcome = outcome
   if outcome.is_setback { @setbacks += 1 } else if outcome != :half_traced { @setbacks = 0 }
 

@@ -5,6 +5,10 @@
 pub const width = 1600
 pub const height = 900
 
+// How large the sea is drawn on a canvas of this many pixels. It's the pixels in a sea unit, times
+// the sea's area, which keeps it a whole number.
+pub fn drawn_size(across: Size, down: Size) -> Size { min(across * height, down * width) }
+
 pub data Point { x: Int, y: Int }
 
 // Where the pearl is, from the top corner on the shrimp's side.

@@ -184,8 +184,10 @@ pub fn Survey.edges(self) -> Edges {
   if @stage is :tracing(tracing) { tracing.edges } else { List.filled(spoke_count, none) }
 }
 
-pub spec fn Survey.has_no_points(self) -> Bool {
-  every edge in @edges() { edge is none }
+pub fn Survey.has_no_points(self) -> Bool {
+  claim result == every edge in @edges() { edge is none }
+
+  @edges().all(edge => edge is none)
 }
 
 // The chart that the points so far make, once they go all the way round.
