@@ -15,7 +15,7 @@ The spec's rules allow each of these, and no real eye has tried the page to sett
 
 1. **Should the seat be checked after a pause, and before the tricks?** The player only leans until
    the lure is gone, which allows about 15% of their distance either way, while the margin allows
-   3%. Points from before and after a pause are joined, even if the window was resized. Lining up
+   3%. Points from before and after a pause are joined. Lining up
    with a light that fills the outline would be tighter, but harder to do.
 2. **Should a remap ask before it replaces a map?** It doesn't, even if the new map has four points
    and the old had twelve, or has no room for any trick. There's no undo.
@@ -30,6 +30,11 @@ The spec's rules allow each of these, and no real eye has tried the page to sett
 Two sweeps find the patch, and then its edge is probed inward and outward along twelve spokes.
 Escape pauses, and so does leaving or resizing the window. From a pause you can finish early, once
 the points go all the way round, which takes as few as four.
+
+While the sea is drawn more than 1% larger or smaller than when the first point was kept, or any later
+one, the shrimp says that it has changed size, and offers "Start again" in place of "Carry on". That
+drops the points and begins the search. Putting the window back brings back "Carry on", with the
+points.
 
 A slow press in a sweep may cost some extra passes. If the sweeps were too far off to trace from,
 the shrimp says "I've lost the patch". That happens once four retries of spokes have failed, for
@@ -70,6 +75,13 @@ is 1,600 wide. The proofs cover calls that return, and don't rule out a panic.
   spokes don't move during a tracing. Two passes that agree are kept, but none waits through a pause.
 - Only tested: that the spokes are 30° apart, that the lure is drawn along its path, that a press is
   turned into the right distance, and that the corners are joined in order.
+
+**A map's points are all measured in a sea of one size.**
+- Proved: the sea's size is noted with each point, and no two of those sizes differ by more than 1%
+  of the first. Any change of size pauses the dive, and loses no point.
+- Proved: you can carry on from a pause exactly when the sea is within that 1% of every point's
+  size. "Start again" does nothing until it's offered.
+- Only tested: that the page measures the sea rightly, what the pause shows, and when.
 
 **A pass with a failed check on the shrimp is discarded.**
 - Proved: both passes of every edge point had their arrow named correctly. Recording a pass with a
@@ -142,7 +154,9 @@ page, so its speeds and tolerances are estimates. No test listens to the chimes.
 - A retry starts well clear of a patch of the usual size, however small the sweeps made yours look.
 - Three wasted passes without a new point pause the dive.
 - When the dive pauses by itself, its buttons take two seconds to appear, so that a late press for
-  the pass can't choose one.
+  the pass can't choose one. So do they after the sea changes size, and "Start again" never gets the
+  focus by itself.
+- The sea's size is counted in the screen's pixels, so the browser's zoom doesn't change it.
 - The count of full moons compares areas, and assumes that the middle of your outline is the usual
   15° from your gaze.
 - A card's picture is centered on the outline. Both cards have the same scale, unless an outline is

@@ -132,9 +132,14 @@ pub view Diving(eye: Eye, on.finish: Chart, on.leave) {
         }
         if @dive.phase is :paused(reason) and @dive.offers_choices() {
           <div class="choices">
-            <button class="primary" autofocus on.click={resume()}>
-              if reason == :briefing { "Begin" } else { "Carry on" }
-            </button>
+            if @dive.has_changed_size() {
+              // This drops the points, so it isn't given the focus, where Space would choose it.
+              <button class="primary" on.click={@dive.start_again()}>"Start again"</button>
+            } else {
+              <button class="primary" autofocus on.click={resume()}>
+                if reason == :briefing { "Begin" } else { "Carry on" }
+              </button>
+            }
             if @dive.survey.chart() is not none {
               <button on.click={finish()}>"Finish with {@kept} points"</button>
             }

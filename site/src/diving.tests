@@ -298,6 +298,41 @@ test "a dive can't carry on in a larger window, but can once the window is put b
   for corner in outline { expect circle.distance_to_edge(corner) <= 8.0 }
 }
 
+test "starting again in a larger window drops the points, and begins with the first sweep" {
+  set_time_limit(4m)
+  player = keep_six_points()
+  tab = player.tab
+  tab.resize(960, 540)
+  wait(2100ms)
+  tab.click("Start again")
+  expect player.tally() == "0 of 12 edge points kept"
+
+  // The first sweep sets off 180 out and 18 down, and the sea is now drawn at three fifths.
+  wait(1300ms)
+  expect player.hears()[0] == "Press when the light goes"
+  expect tab.color_at(css(".stage > canvas"), 0.6 * 442.0, 0.6 * 418.0).g > 230
+}
+
+test "a resize is an ordinary pause while the sea is within 1% of its size at the first point" {
+  set_time_limit(4m)
+  player = keep_six_points()
+  for (width, height) in [(900, 450), (806, 453), (804, 452), (807, 454)] {
+    player.tab.resize(width, height)
+    wait(100ms)
+    expect player.hears()[0] == "Paused"
+    player.tab.click("Carry on")
+    wait(500ms)
+    expect player.hears()[0] == "Press when the light goes"
+  }
+
+  player.tab.resize(812, 457)
+  wait(2100ms)
+  expect player.hears()[0] == resized
+  expect player.choices() == ["Start again", "Finish with 6 points"]
+  player.tab.click("Finish with 6 points")
+  expect player.tab.texts(css("h1")) == ["Tricks for your right eye"]
+}
+
 test "leaving asks before points are lost, and four points are enough to finish early" {
   set_time_limit(4m)
   player = Player { tab: open_sea(), eye: :right }

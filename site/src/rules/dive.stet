@@ -53,14 +53,17 @@ pub type Dive {
   elapsed: F64 = 0.0,
   // How many passes have been wasted since the survey last gained anything.
   setbacks: Int = 0,
-  // How large the sea is drawn, and how large it was when the first point was kept.
+  // How large the sea is drawn, and how large it was as each point was kept.
   sea_size: Size = 0,
-  first_size: Size = 0,
+  point_sizes: List<Size> = [],
 }
-  claim if @survey.has_no_points() { @first_size == @sea_size }
+  claim @point_sizes.is_empty() == @survey.has_no_points()
+  claim every one in @point_sizes {
+    every other in @point_sizes { 100 * (one - other) <= @point_sizes[0] }
+  }
   // The patch is somewhere else in a sea of another size, so no pass is made in one.
   claim if @phase is not :paused(_) | :finished {
-    99 * @first_size <= 100 * @sea_size <= 101 * @first_size
+    every size in @point_sizes { 100 * (@sea_size - size).abs() <= @point_sizes[0] }
   }
   // The player's head may move during a pause, so no pass waits through one to be paired.
   claim if @phase is :paused(_) { @survey.waiting() is none }
@@ -94,14 +97,17 @@ fn Dive.resting_place(self) -> Point {
 
 pub fn Dive.is_running(self) -> Bool { not (@phase is :paused(_) | :finished) }
 
-// Whether the sea is more than 1% larger or smaller than when the first point was kept.
-pub fn Dive.has_changed_size(self) -> Bool { 100 * (@sea_size - @first_size).abs() > @first_size }
+// Whether the sea is more than 1% larger or smaller than when any point was kept. It's always 1% of
+// the first point's size, so that going back to that size is always enough.
+pub fn Dive.has_changed_size(self) -> Bool {
+  @point_sizes.any(size => 100 * (@sea_size - size).abs() > @point_sizes[0])
+}
 
 // Whether to offer the ways out of a pause. One that the dive makes itself takes the player by
-// surprise, so it waits until a late press can't be taken for their choice.
+// surprise, as does a change of size, so it waits until a late press can't be taken for a choice.
 pub fn Dive.offers_choices(self) -> Bool {
   match @phase {
-    :paused(:briefing | :resting) => true
+    :paused(:briefing | :resting) if not @has_changed_size() => true
     :paused(_) => @elapsed >= late_press_seconds
     else => false
   }
@@ -112,15 +118,32 @@ pub fn Dive.resume(edit self) {
   claim identical(@survey, old @survey)
     or ((old @survey).is_lost() and @survey.stage is :across and @survey.eye == old @survey.eye)
 
-  if @phase is not :paused(_) { return }
-  if @survey.is_lost() {
-    @survey.start_again()
-    @first_size = @sea_size
-  }
+  claim @survey.has_no_points() or @point_sizes == old @point_sizes
+  claim if old @phase is :paused(_) { @is_running() == not (old self).has_changed_size() }
 
+  if @phase is not :paused(_) or @has_changed_size() { return }
+  if @survey.is_lost() { @drop_points() }
   @setbacks = 0
   @last_outcome = none
   @enter(:approaching(@resting_place()))
+}
+
+// The way on from a sea that has changed size, for a player who would rather not put it back.
+pub fn Dive.start_again(edit self) {
+  claim if (old self).has_changed_size() and (old self).offers_choices() {
+    @survey.stage is :across and @survey.eye == old @survey.eye and @is_running()
+  } else {
+    identical(self, old self)
+  }
+
+  if not @has_changed_size() or not @offers_choices() { return }
+  @drop_points()
+  @resume()
+}
+
+fn Dive.drop_points(edit self) {
+  @survey.start_again()
+  @point_sizes.clear()
 }
 
 pub fn Dive.pause(edit self, reason: Pause) {
@@ -135,8 +158,7 @@ pub fn Dive.pause(edit self, reason: Pause) {
 // The sea is now drawn at this size.
 pub fn Dive.resize(edit self, size: Size) {
   claim @sea_size == size and @survey.edges() == (old @survey).edges()
-  claim @survey.eye == old @survey.eye
-  claim @survey.has_no_points() or @first_size == old @first_size
+  claim @survey.eye == old @survey.eye and @point_sizes == old @point_sizes
 
   // No pass, and no pair of them, spans a change.
   claim if size != old @sea_size { not @is_running() }
@@ -144,13 +166,14 @@ pub fn Dive.resize(edit self, size: Size) {
   if size == @sea_size { return }
   @pause(:resting)
   @sea_size = size
-  if @survey.has_no_points() { @first_size = size }
+  if @has_changed_size() { @elapsed = 0.0 }
 }
 
 pub fn Dive.advance(edit self, seconds: F64) {
   // Waiting never earns a point, even if a check runs out of time.
   claim @survey.edges() == (old @survey).edges()
   claim @survey.eye == old @survey.eye
+  claim @sea_size == old @sea_size and @point_sizes == old @point_sizes
 
   @elapsed += seconds
   match @phase {
@@ -187,15 +210,17 @@ pub fn Dive.answer(edit self, answered: Arrow?) {
       and (@survey.waiting() == (old @survey).waiting() or @survey.waiting() is none)
   }
 
-  // A point is only kept in a sea that's within 1% of the first point's, which stays the measure.
-  claim @survey.edges() == (old @survey).edges() or not @has_changed_size()
-  claim @sea_size == old @sea_size and @first_size == old @first_size
+  // The size of each new point's sea is noted.
+  claim @survey.edges() == (old @survey).edges() or @point_sizes == old @point_sizes + [@sea_size]
+  claim @point_sizes == old @point_sizes or @point_sizes == old @point_sizes + [@sea_size]
+  claim @sea_size == old @sea_size
 
   claim @survey.eye == old @survey.eye
 
   :checking(reports, shown) = @phase else return
   stop = @probe().point(reports[reports.size - 1])
   outcome = @survey.record(reports, Check { shown, answered })
+  if outcome == :kept { @point_sizes.push(@sea_size) }
   @move_on(outcome, stop)
 }
 

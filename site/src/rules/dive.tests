@@ -190,6 +190,67 @@ test "a player whose every outward press takes two seconds gets no point" {
   expect played.passes > 26 and played.dive.survey.edges().all(edge => edge is none)
 }
 
+fn circle_dive_at(size: Size, patience: Duration = 40s) -> Dive {
+  var dive = Dive(:right)
+  dive.resize(size)
+  circle.play(dive, patience: patience).dive
+}
+
+test "the sea has changed size once it's over 1% larger or smaller than at the first point" {
+  (size, has_changed) = each((989, true), (990, false), (1010, false), (1011, true))
+  var dive = circle_dive_at(1000)
+  dive.resize(size)
+  expect dive.phase is :paused(:resting) and dive.offers_choices() == not has_changed
+  dive.resume()
+  expect dive.is_running() == not has_changed
+}
+
+test "no two points are over 1% apart in size, even if each is within 1% of the first" {
+  var dive = circle_dive_at(1000)
+  dive.resize(990)
+  dive = circle.play(dive, patience: 20s).dive
+  for (size, has_changed) in [(1001, true), (1000, false), (989, true)] {
+    dive.resize(size)
+    expect dive.has_changed_size() == has_changed
+  }
+}
+
+test "a resize before the first point is an ordinary pause, and sets the size to keep to" {
+  var dive = circle_dive_at(1000, patience: 18s)
+  expect dive.survey.stage is :tracing(_) and dive.survey.edges().all(edge => edge is none)
+  dive.resize(1200)
+  expect dive.phase is :paused(:resting) and dive.offers_choices()
+  dive = circle.play(dive, patience: 20s).dive
+  dive.resize(1000)
+  expect dive.has_changed_size()
+}
+
+test "a resize during any pause holds back Start again, and putting it back restores that pause" {
+  var dive = circle_dive_at(1000)
+  edges = dive.survey.edges()
+  if each(true, false) { dive.pause(:resting) }
+  idle(edit dive, 60)
+  phase = dive.phase
+  for size in [1100, 1200] {
+    dive.resize(size)
+    dive.advance(1.9)
+    dive.start_again()
+  }
+
+  dive.resize(1000)
+  expect dive.phase == phase and dive.survey.edges() == edges and not dive.has_changed_size()
+}
+
+test "after starting again, a dive finishes at the new size" {
+  var dive = circle_dive_at(1000)
+  dive.resize(1200)
+  idle(edit dive, 3)
+  dive.start_again()
+  played = circle.play(dive)
+  expect played.passes == 26 and played.pauses.is_empty()
+  expect_true_map(played.dive, circle)
+}
+
 fn between(low: F64, high: F64, share: u8) -> F64 { low + (high - low) * F64(share) / 255.0 }
 
 // A patch that both sweeps can cross, though the first may only graze it.

@@ -110,6 +110,8 @@ pub fn Survey.record(edit self, reports: [F64], check: Check) -> Outcome {
         and point.outward.check == check)
   }
 
+  claim if result == :kept { not @has_no_points() } else { @edges() == (old self).edges() }
+
   // The spokes stay where they are.
   claim if old @stage is :tracing(_) { @center() == (old self).center() }
 
@@ -184,10 +186,8 @@ pub fn Survey.edges(self) -> Edges {
   if @stage is :tracing(tracing) { tracing.edges } else { List.filled(spoke_count, none) }
 }
 
-pub fn Survey.has_no_points(self) -> Bool {
-  claim result == every edge in @edges() { edge is none }
-
-  @edges().all(edge => edge is none)
+pub spec fn Survey.has_no_points(self) -> Bool {
+  every edge in @edges() { edge is none }
 }
 
 // The chart that the points so far make, once they go all the way round.
