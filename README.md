@@ -9,17 +9,6 @@ It's written in Stet, whose pages are experimental, and has only been run in Chr
     stet prove          # proves the claims
     stet test           # takes a few minutes, since it plays whole dives in Chromium
 
-## Open questions for the owner
-
-The spec's rules allow each of these, and no real eye has tried the page to settle them.
-
-1. **Should the seat be checked after a pause, and before the tricks?** The player only leans until
-   the lure is gone, which allows about 15% of their distance either way, while the margin allows
-   3%. Points from before and after a pause are joined. Lining up
-   with a light that fills the outline would be tighter, but harder to do.
-2. **Should a remap ask before it replaces a map?** It doesn't, even if the new map has four points
-   and the old had twelve, or has no room for any trick. There's no undo.
-
 ## How to play
 
 1. Choose an eye, cover the other, and stare at the shrimp's pearl. Lean in or out until the lure
@@ -59,6 +48,10 @@ Then come the tricks: three fish are swallowed, a cut strand of kelp mends, a sh
 starfish, and a jelly loses its heart. Finished maps are saved in your browser. When you come back,
 "Line up" helps you find the same seat.
 
+A remap asks before it replaces a better map: one that has more points, or room for a trick that the
+new one hasn't. Nothing is saved until you answer, Escape keeps the old map, and the tricks open with
+the one that you kept. Any other remap replaces the map without asking.
+
 ## The rules
 
 The rules are in site/src/rules, which has no vars or views. Distances are in sea units, and the sea
@@ -94,12 +87,20 @@ is 1,600 wide. The proofs cover calls that return, and don't rule out a panic.
   under no other. Recording or forgetting one eye's chart leaves the other's unchanged. Putting a
   chart in the form that's saved, and taking it out again, gives the same chart.
 - Proved, by Stet's experimental model of a page: "Forget" does nothing until the player has said
-  yes to a question. That it's the eye that they were asked about is only tested. A remap replaces
-  a map without asking.
+  yes to a question. That it's the eye that they were asked about is only tested.
 - Checked at each load: a saved map keeps the rules above, apart from the 40 units.
 - Only tested: the saved text, and saving it in the browser, including over an older map, beside
   another tab, and with the storage full. Also showing each chart for its own eye, on its own side,
   and that damage to one eye's saved map spares the other's.
+
+**A saved map is never replaced by a poorer one unless the player has just agreed.**
+- Proved: the logbook refuses a map exactly when it's poorer than that eye's, and the very map that's
+  there hasn't been given up. A refusal changes nothing. "Room for a trick" means that the tricks
+  would stage at least one of its props.
+- Proved, by Stet's experimental model of a page: no map is given up until the player has said yes
+  to a question.
+- Only tested: that the question is about that map and says the right things, and that a map which
+  another tab has saved meanwhile gets a question of its own.
 
 **Every vanishing prop fits inside the measured outline, with a margin.**
 - Proved: each corner of a staged prop's footprint is on the inner side of every edge of that
@@ -142,6 +143,16 @@ The page tests use a pretend player, who reads the canvas's pixels and presses a
 a known circle, or replays a dive that was played on the rules alone. No real eye has tried the
 page, so its speeds and tolerances are estimates. No test listens to the chimes.
 
+## Limits
+
+- **Your seat isn't checked,** after a pause or before the tricks. You only lean until the lure is
+  gone, which allows about 15% of your distance either way, while the margin allows 3%. Points from
+  before and after a pause are joined, so a head that has moved spoils the map.
+- **Pressing to a steady beat, without looking, can keep points.** The page can't see your eye, so
+  it can't tell such a pair from a true one.
+- A press that's late by a second or so can still agree with its other pass. That moves its point
+  by up to 20 units, which is the whole margin.
+
 ## Choices that the brief left open
 
 - 0.35 seconds are taken off each press, for reaction time. In a slow player's sweeps, it's their own
@@ -163,7 +174,9 @@ page, so its speeds and tolerances are estimates. No test listens to the chimes.
   too large for it.
 - A dive isn't saved until it finishes. The browser asks before you reload or leave with points
   kept, or with a change that couldn't be saved.
-- A remap replaces that eye's map when it finishes, and keeps none of the old points.
+- A remap keeps none of the old map's points. If it ends by itself and has to ask, the question takes
+  two seconds to appear. "Line up" counts as a trick. After a save that failed, a remap is compared
+  with the map that this tab shows.
 - If the browser's storage is full, the page says each time that it couldn't save. The tab goes on
   with the new map, but what was saved before comes back after a reload, unless a later save has
   worked. If another tab saves meanwhile, this one can't save again until it's reloaded.

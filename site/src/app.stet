@@ -9,19 +9,21 @@ import ./theater { Theater }
 // No screen forgets a map unless the player has just agreed to it.
 claim before records.forget(_) { dialog.confirm returned true }
 
+// Nor does one give a map up for a poorer one.
+claim before records.record(_, given_up) { given_up is none or dialog.confirm returned true }
+
 type Screen = home | diving(Eye) | theater(Chart)
 
 var screen = Screen.home
 
-fn finish_dive(chart: Chart) {
-  records.record(chart)
-  @screen = :theater(chart)
-}
-
 view Page() {
   match @screen {
     :home => <Home on.dive={@screen = :diving(value)} on.watch={@screen = :theater(value)}/>
-    :diving(eye) => <Diving eye={eye} on.finish={finish_dive(value)} on.leave={@screen = :home}/>
+    :diving(eye) => <Diving
+      eye={eye}
+      on.finish={@screen = :theater(value)}
+      on.leave={@screen = :home}
+    />
     :theater(chart) => <Theater chart={chart} on.leave={@screen = :home}/>
   }
 

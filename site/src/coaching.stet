@@ -1,7 +1,8 @@
 // What the shrimp says during a dive, and during the tricks.
-import ./rules/chart { Eye }
+import ./rules/chart { Chart, Eye }
 import ./rules/dive { Dive, Pause }
 import ./rules/props { Prop }
+import ./rules/remap { has_fewer_points, lost_tricks }
 import ./rules/tracing { Outcome }
 
 pub data Words { headline: Text, detail: Text }
@@ -64,6 +65,21 @@ fn advice(dive: Dive, reason: Pause) -> Text {
 
   if not reason.asks_to_lean { return remark }
   "{remark} Lean in or out until her light is gone, then hold your head still.".trim()
+}
+
+// Asks whether a poorer map should replace a saved one, and says how it's poorer.
+pub fn remap_question(chart: Chart, saved: Chart) -> Words {
+  var faults = List<Text>()
+  if has_fewer_points(chart, saved) { faults.push("fewer points") }
+  lost = lost_tricks(chart, saved).map(trick => "“{trick.label}”")
+  if not lost.is_empty() { faults.push("no room for {lost.join(" or ")}") }
+
+  (count, saved_count) = (chart.outline().size, saved.outline().size)
+  Words {
+    headline: "Replace your {chart.eye.name} eye's map?",
+    detail: "The new map has {faults.join(", and ")}. "
+      + "It has {count} points, and the old one has {saved_count}.",
+  }
 }
 
 // `prop` is none if the patch had no room for any of the trick's props.

@@ -1,4 +1,5 @@
 import ./rules/pretend { circle }
+import ./rules/samples { chart_of }
 
 test "a player who has held still isn't told to move away from the points that they've kept" {
   // These presses put the middle so near the edge that the resting lure's light shows.
@@ -11,4 +12,13 @@ test "a player who has held still isn't told to move away from the points that t
   expect dive.survey.edges().count(edge => edge is not none) == 2
   expect circle.depth(dive.lure()) > 0.95
   expect not coaching(dive).detail.contains("Lean")
+}
+
+test "the question about a remap says how the new map is poorer, and gives both counts" {
+  (diamond, tight) = (chart_of(:left, samples.diamond), chart_of(:left, samples.tight_diamond))
+  no_room = "no room for “Line up” or “Close the shoal” or “Gild the jelly”"
+  expect remap_question(tight, diamond).detail
+    == "The new map has {no_room}. It has 4 points, and the old one has 4."
+  expect remap_question(tight, chart_of(:left, samples.oval)).detail
+    == "The new map has fewer points, and {no_room}. It has 4 points, and the old one has 12."
 }

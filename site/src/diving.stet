@@ -7,9 +7,10 @@ import ./art/angler { draw_angler, draw_angler_shadow, draw_lure }
 import ./art/outline { draw_edge_points }
 import ./art/shrimp { draw_shrimp }
 import ./art/water { draw_water }
-import ./coaching { coaching }
+import ./coaching { coaching, remap_question }
+import ./records
 import ./rules/chart { Chart, Eye, corners }
-import ./rules/dive { Dive }
+import ./rules/dive { Dive, late_press }
 import ./rules/passes { Arrow }
 import ./rules/sea { spoke_count }
 import ./sound
@@ -26,6 +27,7 @@ const commands: List<Command<Move>> = [
   Command { id: :pause, label: "Pause", keys: "escape" },
 ]
 
+// `on.finish` is sent the map that was kept, which may be the old one.
 pub view Diving(eye: Eye, on.finish: Chart, on.leave) {
   var dive = Dive(eye)
   var listener = shortcuts.Listener()
@@ -74,8 +76,35 @@ pub view Diving(eye: Eye, on.finish: Chart, on.leave) {
     @dive.resume()
   }
 
-  fn finish() {
-    if @dive.survey.chart() is some(chart) { on.finish(chart) }
+  action finish() {
+    skip if running
+
+    chart = @dive.survey.chart() else return
+    var better = records.record(chart, none)
+
+    // A dive that ends by itself takes the player by surprise, and a late press mustn't answer.
+    if better is not none and @dive.phase is :finished { await sleep(late_press) }
+
+    // Another tab may save a map while the question is open, and then that one is asked about too.
+    while better is some(saved) {
+      question = remap_question(chart, saved)
+      is_agreed = await dialog.confirm(
+        question.headline,
+        question.detail,
+        accept: "Use the new map",
+        decline: "Keep the old map",
+        is_destructive: true,
+      )
+
+      if not is_agreed {
+        await on.finish(records.chart_for(eye) else saved)
+        return
+      }
+
+      better = records.record(chart, saved)
+    }
+
+    await on.finish(chart)
   }
 
   action leave() {

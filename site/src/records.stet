@@ -3,7 +3,7 @@ import router
 import storage
 import widgets/toasts
 import ./rules/chart { Chart, Eye }
-import ./rules/logbook { Logbook }
+import ./rules/logbook { BetterMap, Logbook }
 
 // Stet's own notice only shows for the first of several saves that fail, so a toast replaces it.
 live saved =
@@ -26,9 +26,14 @@ task guard_unsaved_changes {
 
 pub fn chart_for(eye: Eye) -> Chart? { @saved.value.chart(eye) }
 
-pub fn record(chart: Chart) {
-  @saved.change(logbook => logbook.record(chart))
+// If the newest saved map is better, and isn't `given_up`, this saves nothing and returns that map.
+pub fn record(chart: Chart, given_up: Chart?) -> Chart? {
+  @saved.change(logbook => logbook.record(chart, given_up)) catch BetterMap(better) {
+    return better.saved
+  }
+
   warn_if_unsaved()
+  none
 }
 
 pub fn forget(eye: Eye) {

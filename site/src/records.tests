@@ -4,8 +4,9 @@ import ./player { Player, logbook_text, open_sea }
 import ./rules/chart { Chart, Eye }
 import ./rules/dive { Dive }
 import ./rules/logbook { Logbook }
-import ./rules/pretend { circle }
+import ./rules/pretend { Patch, circle }
 import ./rules/samples { chart_of }
+import ./rules/sea { Point }
 
 with test_tabs
 
@@ -62,6 +63,7 @@ test "a remap that's finished early keeps no old point, nor erases what another 
   right = chart_of(:right, samples.oval)
   tab.store(:local, "logbook", logbook_text([old_map(:left), right]), is_heard: false)
   tab.click("Finish with 4 points")
+  tab.click("Use the new map")
   expect_tricks_in_new_map(player)
   expect not tab.is_visible(unsaved_notice)
 
@@ -70,6 +72,96 @@ test "a remap that's finished early keeps no old point, nor erases what another 
   expect outline.size == 4 and outline.all(corner => circle.distance_to_edge(corner) <= 8.0)
   tab.reload()
   expect point_counts(tab) == [4, 12]
+}
+
+test "a remap with no slips replaces a map of as many points without a question" {
+  set_time_limit(6m)
+  player = Player { tab: open_sea(saved: [old_map(:right)]), eye: :right }
+  player.tab.click("Remap my right eye")
+  player.replay(circle.play(Dive(:right)).moves_through_pass(26))
+  expect_tricks_in_new_map(player)
+  expect saved_chart(player.tab, :right) != old_map(:right)
+}
+
+const question = "Replace your right eye's map?"
+const fewer_points = "The new map has fewer points. It has 4 points, and the old one has 12."
+
+fn expect_tricks_in_old_map(player: Player) {
+  wait(200ms)
+  expect player.tab.texts(css("h1")) == ["Tricks for your {player.eye.name} eye"]
+  expect player.color(490.0, 75.0).r == 255
+}
+
+test "a remap with fewer points asks first, and saves nothing unless the new map is chosen" {
+  set_time_limit(6m)
+  left = chart_of(:left, samples.oval)
+  player = Player { tab: open_sea(saved: [left, old_map(:right)]), eye: :right }
+  tab = player.tab
+  before = tab.stored(:local, "logbook")
+  tab.click("Remap my right eye")
+  trace_four_points(player)
+  tab.click("Finish with 4 points")
+  expect tab.is_visible(question) and tab.is_visible(fewer_points)
+  expect tab.stored(:local, "logbook") == before
+
+  answer = each("Keep the old map", "escape", "Use the new map")
+  if answer == "escape" { tab.press("escape") } else { tab.click(answer) }
+  is_replaced = answer == "Use the new map"
+  if is_replaced { expect_tricks_in_new_map(player) } else { expect_tricks_in_old_map(player) }
+
+  tab.reload()
+  expect saved_chart(tab, :left) == left
+  expect (saved_chart(tab, :right) == old_map(:right)) == not is_replaced
+  expect tab.texts(css("#card-right p"))[0]
+    .starts_with(if is_replaced { "4 of 12" } else { "12 of 12" })
+}
+
+test "a remap that ends with no room for a trick asks too, once a late press can't answer" {
+  set_time_limit(6m)
+  tiny = Patch { center: Point { x: 500, y: 50 }, half_width: 35.0, half_height: 35.0 }
+  diamond = chart_of(:right, samples.diamond)
+  player = Player { tab: open_sea(saved: [diamond]), eye: :right }
+  tab = player.tab
+  tab.click("Remap my right eye")
+  player.replay(tiny.play(Dive(:right)).moves)
+  for _ in 0..7 {
+    wait(250ms)
+    tab.press("space")
+    expect player.hears()[0] == "All done" and not tab.is_visible(question)
+  }
+
+  // The player may have set off for Home by now, and thought better of it.
+  if each(false, true) {
+    tab.click("Home")
+    wait(500ms)
+    tab.click("Stay")
+  }
+
+  wait(500ms)
+  expect tab.has_text(css("dialog"), "The new map has no room for “Line up” or “Swallow a fish”")
+  expect tab.has_text(css("dialog"), "It has 12 points, and the old one has 4.")
+  expect tab.is_focused("Keep the old map")
+  expect saved_chart(tab, :right) == diamond
+  tab.click("Use the new map")
+  expect saved_chart(tab, :right)?.outline().size == 12
+}
+
+test "a better map that another tab saves is asked about, even after a yes to another" {
+  set_time_limit(6m)
+  was_asked = each(false, true)
+  first = chart_of(:right, if was_asked { samples.oval } else { samples.diamond })
+  player = Player { tab: open_sea(saved: [first]), eye: :right }
+  tab = player.tab
+  tab.click("Remap my right eye")
+  trace_four_points(player)
+  if was_asked { tab.click("Finish with 4 points") }
+  tab.store(:local, "logbook", logbook_text([old_map(:right)]), is_heard: false)
+  tab.click(if was_asked { "Use the new map" } else { "Finish with 4 points" })
+
+  expect tab.is_visible(fewer_points)
+  tab.click("Keep the old map")
+  expect_tricks_in_old_map(player)
+  expect saved_chart(tab, :right) == old_map(:right)
 }
 
 test "an older map whose passes are far apart still opens, and outlasts the other eye's dive" {
@@ -102,6 +194,7 @@ test "with storage full, a new map gets its tricks and a warning, and the saved 
   tab.click("Remap my right eye")
   trace_four_points(player)
   tab.click("Finish with 4 points")
+  tab.click("Use the new map")
   expect_tricks_in_new_map(player)
   expect tab.is_visible(unsaved_notice)
   expect tab.stored(:local, "logbook") == before
@@ -183,6 +276,7 @@ test "after a failed save, the next change warns exactly when it isn't saved, an
     tab.click("Remap my right eye")
     trace_four_points(player)
     tab.click("Finish with 4 points")
+    tab.click("Use the new map")
   } else {
     tab.click("Forget my right eye's map")
     tab.click("Forget")

@@ -18,7 +18,7 @@ const double_press_seconds = 0.5
 const setbacks_before_a_rest = 3
 
 // A press that was meant for a pass may come this long after the pass has ended.
-const late_press_seconds = 2.0
+pub const late_press = 2s
 
 // Where most people's patch is, at a comfortable distance from the screen.
 pub const usual_center = Point { x: 750, y: 75 }
@@ -108,7 +108,7 @@ pub fn Dive.has_changed_size(self) -> Bool {
 pub fn Dive.offers_choices(self) -> Bool {
   match @phase {
     :paused(:briefing | :resting) if not @has_changed_size() => true
-    :paused(_) => @elapsed >= late_press_seconds
+    :paused(_) => @elapsed >= late_press.float_seconds()
     else => false
   }
 }

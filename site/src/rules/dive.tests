@@ -295,12 +295,12 @@ type SpokePress = Int where 4 <= it < 28
 
 test "whichever press on a spoke is late, and however late, no point is off by more than the margin" (
   shape: Shape,
-  late_press: SpokePress,
+  press: SpokePress,
   delay: SlowTicks,
 ) {
   set_time_limit(2m)
   patch = shape.patch()
-  dive = patch.play(Dive(:right), List.filled(late_press, 350ms) + [50ms * delay]).dive
+  dive = patch.play(Dive(:right), List.filled(press, 350ms) + [50ms * delay]).dive
   expect dive.phase is :finished
   chart = dive.survey.chart() else panic("there's no chart")
 

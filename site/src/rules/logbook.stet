@@ -1,6 +1,7 @@
 // The logbook keeps a separate record for each eye. It's all that the page saves of a dive.
 import json { Json }
 import ./chart { Chart, Eye }
+import ./remap { is_poorer }
 
 // A chart knows which eye measured it, and can only ever be filed under that eye.
 pub type Logbook { left: Chart? = none, right: Chart? = none }
@@ -36,9 +37,18 @@ pub fn Logbook.chart(self, eye: Eye) -> Chart? {
   }
 }
 
-pub fn Logbook.record(edit self, chart: Chart) {
-  claim @chart(chart.eye) == some(chart)
+pub data BetterMap { saved: Chart }
+
+// A poorer map only replaces a better one if that's the very one that the player has given up.
+pub fn Logbook.record(edit self, chart: Chart, given_up: Chart? = none) {
+  spec before = (old self).chart(chart.eye)
+  claim fails == (before is some(saved) and is_poorer(chart, saved) and given_up != before)
+  claim if fails { identical(self, old self) } else { @chart(chart.eye) == some(chart) }
   claim @chart(chart.eye.other()) == (old self).chart(chart.eye.other())
+
+  if @chart(chart.eye) is some(saved) and given_up != some(saved) and is_poorer(chart, saved) {
+    fail BetterMap { saved }
+  }
 
   match chart.eye {
     :left => @left = chart

@@ -8,12 +8,21 @@ test "recording, replacing and forgetting one eye's chart leaves the other's alo
   expect logbook.chart(eye) is none
 
   logbook.record(chart_of(eye, samples.oval))
-  logbook.record(chart_of(eye, samples.diamond))
+  logbook.record(chart_of(eye, samples.diamond), given_up: chart_of(eye, samples.oval))
   expect logbook.chart(eye) == chart_of(eye, samples.diamond)
 
   logbook.forget(eye)
   expect logbook.chart(eye) is none
   expect logbook.chart(eye.other()) == kept
+}
+
+test "a poorer map is refused, unless the map that's given up is the one that's there" {
+  (oval, diamond) = (chart_of(:left, samples.oval), chart_of(:left, samples.diamond))
+  var logbook = Logbook()
+  logbook.record(oval)
+  given_up = each(none, some(chart_of(:left, samples.slanted)))
+  expect logbook.record(diamond, given_up) fails BetterMap { .. }
+  expect logbook.chart(:left) == oval
 }
 
 test "saved text reads back, unless it has been edited to break a rule" {

@@ -11,6 +11,9 @@ pub const oval = [140, 149, 173, 190, 173, 149, 140, 149, 173, 190, 173, 149]
 // A square that stands on its corner, with the fewest points that an outline can have.
 pub const diamond = [150, 0, 0, 150, 0, 0, 150, 0, 0, 150, 0, 0]
 
+// This one has room for a fish and the kelp, but not for a round prop.
+pub const tight_diamond = [50, 0, 0, 50, 0, 0, 50, 0, 0, 50, 0, 0]
+
 // A long patch that slopes at 30 degrees.
 pub const slanted = [130, 220, 130, 85, 75, 85, 130, 220, 130, 85, 75, 85]
 
