@@ -11,7 +11,7 @@ pub fn coaching(dive: Dive) -> Words {
   match dive.phase {
     :paused(_) if dive.has_changed_size() => Words {
       headline: "The sea has changed size",
-      detail: "Put the window back as it was to carry on with your points, or start again.",
+      detail: "Put the window back to keep your points, or start again.",
     }
     :paused(reason) => Words { headline: pause_headline(reason), detail: advice(dive, reason) }
     :checking(_, _) => Words { headline: "Which way did it point?", detail: "" }
