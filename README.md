@@ -20,10 +20,9 @@ Two sweeps find the patch, and then its edge is probed inward and outward along 
 Escape pauses, and so does leaving or resizing the window. From a pause you can finish early, once
 the points go all the way round, which takes as few as four.
 
-While the sea is drawn more than 1% larger or smaller than when the first point was kept, or any later
-one, the shrimp says that it has changed size, and offers "Start again" in place of "Carry on". That
-drops the points and begins the search. Putting the window back brings back "Carry on", with the
-points.
+While the sea is drawn more than 1% larger or smaller than when any of the dive's points was kept,
+the shrimp says that it has changed size, and offers "Start again" in place of "Carry on". That drops
+the points and begins the search. Putting the window back brings back "Carry on", with the points.
 
 A slow press in a sweep may cost some extra passes. If the sweeps were too far off to trace from,
 the shrimp says "I've lost the patch". That happens once four retries of spokes have failed, for
@@ -62,10 +61,11 @@ is 1,600 wide. The proofs cover calls that return, and don't rule out a panic.
   under that spoke. The shorter pass is at least two thirds of the longer, and the point lies
   halfway between them. An outline has a corner for each such point, and no others.
 - Proved: in a new map, each point's passes are also at most 40 units apart, so it's within 20 units
-  of both. A map that was saved before that rule still opens with its outline unchanged.
+  of both. That an older map still opens, even if its passes are farther apart, is only tested.
 - Proved: a pass is recorded with the spoke and heading that the lure was given. That path starts
   and ends on the spoke, and never runs the wrong way, though the shore may cut it to nothing. The
-  spokes don't move during a tracing. Two passes that agree are kept, but none waits through a pause.
+  spokes don't move during a tracing. Two passes that meet both rules are kept, but none waits
+  through a pause.
 - Only tested: that the spokes are 30° apart, that the lure is drawn along its path, that a press is
   turned into the right distance, and that the corners are joined in order.
 
@@ -150,8 +150,8 @@ page, so its speeds and tolerances are estimates. No test listens to the chimes.
   before and after a pause are joined, so a head that has moved spoils the map.
 - **Pressing to a steady beat, without looking, can keep points.** The page can't see your eye, so
   it can't tell such a pair from a true one.
-- A press that's late by a second or so can still agree with its other pass. That moves its point
-  by up to 20 units, which is the whole margin.
+- A press that's late by a second or so can still agree with its other pass. That puts its point up
+  to 20 units from that pass, which can use up the whole margin.
 
 ## Choices that the brief left open
 
@@ -163,6 +163,7 @@ page, so its speeds and tolerances are estimates. No test listens to the chimes.
   across it, unless the outline still has a gap of more than a quarter turn, in which case it's
   tried again, until the patch is lost.
 - A retry starts well clear of a patch of the usual size, however small the sweeps made yours look.
+  For a slow hand, it goes by where the last two passes put the edge, if those were both late.
 - Three wasted passes without a new point pause the dive.
 - When the dive pauses by itself, its buttons take two seconds to appear, so that a late press for
   the pass can't choose one. So do they after the sea changes size, and "Start again" never gets the

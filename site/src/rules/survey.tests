@@ -46,3 +46,30 @@ test "a press counts where the lure was 0.35 seconds before, on every spoke and 
     expect 89 <= point.inward.reach <= 91 and 109 <= point.outward.reach <= 111
   }
 }
+
+// Makes both passes of a spoke as a player who takes a second would, if the edge is 100 units out.
+fn probe_slowly(edit survey: Survey) {
+  for _ in 0..2 {
+    (some(probe), some(center)) = (survey.probe(), survey.center()) else panic("there's no spoke")
+    drifted = (center.distance_to(probe.from) - 100.0).abs()
+    _ = survey.record([drifted / probe.speed + 1.0], passed)
+  }
+}
+
+test "a slow player loses the patch at one failed retry, and the next sweeps allow for their pace" {
+  var survey = Survey(:left)
+  for _ in 0..2 { _ = survey.record([4.5, 7.5], passed) }
+  for _ in 0..2 { probe_slowly(edit survey) }
+  for _ in 2..spoke_count { survey.miss(0) }
+  expect not survey.is_lost()
+  survey.miss(0)
+  expect survey.is_lost()
+
+  // These presses are each 0.65 seconds later than those in the first test.
+  survey.start_again()
+  _ = survey.record([6.0, 8.0], passed)
+  expect survey.center()?.x is some(686..=688)
+  _ = survey.record([4.0, 8.0], passed)
+  for _ in 0..=spoke_count { survey.miss(0) }
+  expect not survey.is_lost()
+}
