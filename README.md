@@ -44,12 +44,39 @@ was lost, the second sweep missed it, or the light never came back. All of this 
 finish. At one second, a dive takes about five minutes.
 
 Then come the tricks: three fish are swallowed, a cut strand of kelp mends, a shoal closes over a
-starfish, and a jelly loses its heart. Finished maps are saved in your browser. When you come back,
-"Line up" helps you find the same seat.
+starfish, and a jelly loses its heart. Finished maps are saved in your browser, and the shrimp
+celebrates each new one with its counts of points and full moons. When you come back, "Line up" helps
+you find roughly the same seat, and "Find my seat" fits the tricks to it.
 
 A remap asks before it replaces a better map: one that has more points, or room for a trick that the
 new one hasn't. Nothing is saved until you answer, Escape keeps the old map, and the tricks open with
 the one that you kept. Any other remap replaces the map without asking.
+
+## Find my seat
+
+A map is only true from the seat where it was made. Sitting nearer or farther scales the patch about
+the pearl, and tilting your head turns it. So every trick offers "Find my seat".
+
+**The check.** Lean until the light is gone, choose "Begin", and hold still. With the outline hidden,
+the lure measures your edge in four places or more, until they go all the way round. Each place
+follows the rules for a new edge point. With no slips, at 0.35 seconds a press, it takes 75 seconds
+at most. Whatever would pause a dive ends the check and drops its places. The shrimp says why, and
+offers "Try again" and "Back to the tricks", which a late press can't choose.
+
+**The fit.** The page finds the scale and turn that carry the saved outline onto those places. It
+accepts them only if no place is more than 20 units inside the fitted outline, or more than 50
+outside it, and that outline is wholly in the sea. Otherwise the shrimp says which failed, and offers
+"Remap" too. After a fit your trick starts again, and the shrimp gives the scale and the turn. Every
+trick, its scenery and the "Outline" switch then use the fitted outline, and props are sized afresh,
+with the full margin. The screen always shows whether a fit is in use.
+
+**How long it lasts.** A fit is never saved, and a check never changes a saved map. The fit ends with
+"Home", a reload or the next "Begin". While the sea is drawn more than 1% larger or smaller than
+during the check, the shrimp says so, and the tricks use the saved map.
+
+**Its limits.** If you hold still and report truly, at any steady pace from 0.2 to 1 second, you
+should have a fit in which no prop shows within six minutes. That's for usual patches, from 85% to
+120% of the map's scale and turned up to 5° either way, where the fitted outline stays in the sea.
 
 ## The rules
 
