@@ -14,7 +14,7 @@ pub view Theater(chart: Chart, on.leave) {
   var trick = Trick.line_up
   var seconds = 0.0
   var wants_outline = false
-  live cast = @trick.cast(chart)
+  live cast = @trick.cast(chart.outline())
   live star = on_stage(@cast, @seconds)
   live words = patter(chart.eye, @star?.prop, is_resting: journey(@seconds) == 0.0)
 

@@ -87,8 +87,9 @@ pub fn Chart.outline(self) -> List<Point> { corners(@center, @edges) }
 
 // The middle of the outline. `center` is only where the spokes start, which a slow press in a sweep
 // can put at its very edge.
-pub fn Chart.middle(self) -> Point {
-  outline = @outline()
+pub fn Chart.middle(self) -> Point { middle_of(@outline()) }
+
+pub fn middle_of(outline: [Point]) -> Point {
   (left, right) = range_of(outline.map(corner => corner.x))
   (top, bottom) = range_of(outline.map(corner => corner.y))
   Point { x: (left + right) / 2, y: (top + bottom) / 2 }

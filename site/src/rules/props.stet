@@ -1,5 +1,5 @@
 // The things that vanish, and how each is sized, turned and placed to suit a measured outline.
-import ./chart { Chart }
+import ./chart { middle_of }
 import ./margin { fits }
 import ./sea { Point }
 
@@ -56,26 +56,24 @@ const largest_size = 400
 
 // Makes the prop as large as the search can, or returns none if there's too little room. The search
 // only proposes a pose, and the check at the end decides.
-pub fn fit(prop: Prop, chart: Chart) -> Fitted? {
+pub fn fit(prop: Prop, outline: [Point]) -> Fitted? {
   claim if result is some(fitted) {
     fitted.prop == prop
-      and fitted.outline == chart.outline()
+      and fitted.outline == outline
       and fitted.footprint == prop.footprint(fitted.pose)
   }
 
-  outline = chart.outline()
-  pose = try roomiest_pose(prop, chart)
+  pose = try roomiest_pose(prop, outline)
   footprint = prop.footprint(pose)
   if not fits(footprint, outline) { return none }
   Fitted { prop, pose, footprint, outline }
 }
 
-fn roomiest_pose(prop: Prop, chart: Chart) -> Pose? {
-  outline = chart.outline()
+fn roomiest_pose(prop: Prop, outline: [Point]) -> Pose? {
   var best: Pose? = none
   var size = smallest_size
   for tilt in prop.tilts() {
-    for center in likely_centers(chart) {
+    for center in likely_centers(outline) {
       while size <= largest_size and fits(prop.footprint(Pose { center, size, tilt }), outline) {
         best = Pose { center, size, tilt }
         size += 1
@@ -88,11 +86,10 @@ fn roomiest_pose(prop: Prop, chart: Chart) -> Pose? {
 
 // A dent can rule out the outline's middle, so the average of its corners is tried too. That lies
 // toward where the spokes start, which no dent can rule out.
-fn likely_centers(chart: Chart) -> List<Point> {
-  outline = chart.outline()
+fn likely_centers(outline: [Point]) -> List<Point> {
   x = outline.sum(corner => corner.x) / outline.size
   y = outline.sum(corner => corner.y) / outline.size
-  grid_around(Point { x, y }) + grid_around(chart.middle())
+  grid_around(Point { x, y }) + grid_around(middle_of(outline))
 }
 
 fn grid_around(place: Point) -> List<Point> {

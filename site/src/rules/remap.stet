@@ -12,10 +12,13 @@ pub fn has_fewer_points(chart: Chart, saved: Chart) -> Bool {
 // The tricks that the saved map has room for, and the new one hasn't.
 pub fn lost_tricks(chart: Chart, saved: Chart) -> List<Trick> {
   claim every trick: Trick {
-    result.has(trick) == (trick.cast(chart).is_empty() and not trick.cast(saved).is_empty())
+    result.has(trick)
+      == (trick.cast(chart.outline()).is_empty() and not trick.cast(saved.outline()).is_empty())
   }
 
-  Trick.all.filter(trick => trick.cast(chart).is_empty() and not trick.cast(saved).is_empty())
+  Trick.all.filter(
+    trick => trick.cast(chart.outline()).is_empty() and not trick.cast(saved.outline()).is_empty()
+  )
 }
 
 pub fn is_poorer(chart: Chart, saved: Chart) -> Bool {

@@ -11,12 +11,12 @@ test "a rectangle's corners go all the way round it" {
 
 // Each hole is really made, and is as far from the outline as a prop is.
 fn expect_hidden_holes(chart: Chart) {
-  gap = fit(:kelp_gap, chart) else panic("it should fit")
+  gap = fit(:kelp_gap, chart.outline()) else panic("it should fit")
   cut = kelp_cut(gap)
   expect cut.half_height * 10 > gap.pose.size * 8
   expect tightest_clearance(cut.corners(), chart.outline()) >= 19.999
 
-  starfish = fit(:starfish, chart) else panic("it should fit")
+  starfish = fit(:starfish, chart.outline()) else panic("it should fit")
   whole = whole_shoal(starfish.pose.center, 400.0)
   parted = parted_shoal(whole, starfish)
   expect whole.has(starfish.pose.center) and not parted.has(starfish.pose.center)

@@ -1,7 +1,7 @@
 // The tricks that can be staged in a measured patch, and their timing.
-import ./chart { Chart }
 import ./margin
 import ./props { Fitted, Prop, fit }
+import ./sea { Point }
 
 pub table Trick | label: Str {
   line_up       | "Line up"
@@ -24,13 +24,13 @@ fn Trick.props(self) -> List<Prop> {
 }
 
 // The trick's props that there's room for. One that doesn't fit is left out.
-pub fn Trick.cast(self, chart: Chart) -> List<Fitted> {
-  claim every fitted in result { margin.fits(fitted.footprint, chart.outline()) }
-  claim every fitted in result { fitted.outline == chart.outline() }
+pub fn Trick.cast(self, outline: [Point]) -> List<Fitted> {
+  claim every fitted in result { margin.fits(fitted.footprint, outline) }
+  claim every fitted in result { fitted.outline == outline }
 
   var cast = List<Fitted>()
   for prop in @props() {
-    if fit(prop, chart) is some(fitted) { cast.push(fitted) }
+    if fit(prop, outline) is some(fitted) { cast.push(fitted) }
   }
 
   cast
