@@ -32,7 +32,9 @@ fn watch(chart: Chart, trick: Str) -> Player {
   Player { tab, eye: chart.eye }
 }
 
-fn staged(prop: Prop, chart: Chart) -> Fitted { fit(prop, chart.outline()) else panic("it should fit") }
+fn staged(prop: Prop, chart: Chart) -> Fitted {
+  fit(prop, chart.outline()) else panic("it should fit")
+}
 
 // The colors all round the outline, just short of where the margin ends, at most 8 units apart.
 fn margin_colors(player: Player, chart: Chart) -> List<TestColor> {

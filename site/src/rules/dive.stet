@@ -1,6 +1,7 @@
 // A dive plays a survey out in time. For each pass the lure swims dark to its start, lights up and
 // drifts until the player has reported, and then the shrimp checks that they were watching.
-import ./chart { Eye }
+import ./chart { Chart, Eye }
+import ./pace { Pace }
 import ./passes { Arrow, Check }
 import ./probe { Probe }
 import ./sea { Point }
@@ -77,6 +78,13 @@ pub fn Dive.new(eye: Eye) -> Dive {
   Dive { survey: Survey(eye) }
 }
 
+// A seat check is a short dive, which is under way from the start.
+pub fn Dive.for_seat(saved: Chart, pace: Pace) -> Dive {
+  claim result.survey.eye == saved.eye and result.survey.stage is :across and result.is_running()
+
+  Dive { survey: Survey.for_seat(saved, pace), phase: :approaching(saved.middle()) }
+}
+
 fn Dive.enter(edit self, take phase: Phase) {
   proved require if phase is :paused(_) { @survey.waiting() is none }
   proved require if phase is :paused(reason) and reason.asks_to_lean { @survey.has_no_points() }
@@ -88,6 +96,12 @@ fn Dive.enter(edit self, take phase: Phase) {
 
 fn Dive.probe(self) -> Probe {
   @survey.probe() else panic("only a finished dive has no probe")
+}
+
+// A new seat can put the patch's edge right by the shore, where a pass is cut short. So in a seat
+// check, the lure waits at the end of each pass for a press that's on its way.
+fn Dive.pass_seconds(self) -> F64 {
+  @probe().seconds() + if @survey.saved is none { 0.0 } else { late_press.float_seconds() }
 }
 
 // During a pause the lure waits in the patch, so that the player can find their place again.
@@ -178,7 +192,7 @@ pub fn Dive.advance(edit self, seconds: F64) {
   @elapsed += seconds
   match @phase {
     :approaching(_) if @elapsed >= approach_seconds => @enter(:drifting([]))
-    :drifting(reports) if @elapsed >= @probe().seconds() => @miss(reports.size)
+    :drifting(reports) if @elapsed >= @pass_seconds() => @miss(reports.size)
     :checking(_, _) if @elapsed >= answer_seconds => @answer(none)
     else => {}
   }

@@ -1,4 +1,4 @@
-import ./pretend { Patch, circle, oval, tick }
+import ./pretend { Patch, Shape, SteadyTicks, between, circle, oval, tick }
 import ./props { Prop, fit }
 import ./ruler
 import ./thumbnail { sketch }
@@ -251,19 +251,6 @@ test "after starting again, a dive finishes at the new size" {
   expect_true_map(played.dive, circle)
 }
 
-fn between(low: F64, high: F64, share: u8) -> F64 { low + (high - low) * F64(share) / 255.0 }
-
-// A patch that both sweeps can cross, though the first may only graze it.
-data Shape { out: u8, down: u8, width: u8, height: u8 }
-
-fn Shape.patch(self) -> Patch {
-  x = between(450.0, 950.0, @out)
-  half_width = x * between(0.14, 0.28, @width)
-  half_height = x * between(0.14, 0.25, @height)
-  y = min(x / 10.0 + half_height * between(-0.9, 0.9, @down), 400.0 - half_height)
-  Patch { center: Point { x: x.to_int_clamped(), y: y.to_int_clamped() }, half_width, half_height }
-}
-
 type UsualTicks = Int where 4 <= it <= 11
 type SlowTicks = Int where 4 <= it <= 70
 
@@ -277,8 +264,6 @@ test "however late the sweeps' presses are, a steady player gets a true map" (
   played = patch.play(Dive(:right), first_delays.map(ticks => 50ms * ticks), 50ms * delay, 10m)
   expect_true_map(played.dive, patch)
 }
-
-type SteadyTicks = Int where 4 <= it <= 20
 
 test "at any steady pace from 0.2 to 1 second, a player gets a true map within ten minutes" (
   shape: Shape,

@@ -24,6 +24,18 @@ pub fn Point.is_in_sea(self) -> Bool {
 
 pub fn Point.distance_to(self, other: Point) -> F64 { F64(other.x - @x).hypot(F64(other.y - @y)) }
 
+// Goes this many hundredths of the way from the pearl to the point, or as far as the sea allows.
+pub fn Point.scaled_in_sea(self, percent: Size) -> Point {
+  claim result.is_in_sea()
+
+  for shortened in reverse 1..=percent {
+    point = Point { x: @x * shortened / 100, y: @y * shortened / 100 }
+    if point.is_in_sea() { return point }
+  }
+
+  Point { x: 0, y: 0 }
+}
+
 // The outline is probed along spokes, which go clockwise from the x axis like a clock's hours.
 pub const spoke_count = 12
 pub type Spoke = Int where 0 <= it < spoke_count

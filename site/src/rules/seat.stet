@@ -79,7 +79,7 @@ fn is_near_side(place: Point, from: Point, to: Point, distance: Int) -> Bool {
   across * across <= distance * distance * squared_distance(from, to)
 }
 
-fn is_near(place: Point, outline: [Point], distance: Int) -> Bool {
+pub fn is_near(place: Point, outline: [Point], distance: Int) -> Bool {
   for i, from in outline {
     if is_near_side(place, from, outline[(i + 1) % outline.size], distance) { return true }
   }

@@ -4,6 +4,7 @@ import ./pace { Pace, reaction_seconds }
 import ./passes { Check, Pass, Reach }
 import ./probe { Heading, Probe }
 import ./sea { Point, Spoke, spoke_count }
+import ./seat_plan { seat_sweep_down, seat_sweep_out, seat_tracing }
 import ./tracing { Guess, Outcome, Tracing }
 
 // The first sweep slopes a little, since the patch lies just below the line of sight.
@@ -25,12 +26,18 @@ pub type Stage = across | down(Crossing) | tracing(Tracing)
 pub type Survey {
   pub readonly eye: Eye,
   pub readonly stage: Stage = :across,
-  pace: Pace = Pace(),
+  pub readonly pace: Pace = Pace(),
   // Whether the player was known to be slow when the sweeps were read.
   were_sweeps_paced: Bool = false,
+  // The map that a seat check starts from. It's none while an eye is being mapped.
+  pub readonly saved: Chart? = none,
 }
 
 pub fn Survey.new(eye: Eye) -> Survey { Survey { eye } }
+
+pub fn Survey.for_seat(saved: Chart, pace: Pace) -> Survey {
+  Survey { eye: saved.eye, pace, saved }
+}
 
 // The next pass, or none when the survey is over.
 pub fn Survey.probe(self) -> Probe? {
@@ -42,8 +49,11 @@ pub fn Survey.probe(self) -> Probe? {
   }
 
   match @stage {
-    :across => @paced(first_sweep)
-    :down(crossing) => @paced(sweep_down_through(crossing.middle))
+    :across => @saved.map(saved => seat_sweep_out(saved, first_sweep)) else @paced(first_sweep)
+    :down(crossing) => {
+      sweep = sweep_down_through(crossing.middle)
+      @saved.map(saved => seat_sweep_down(saved, sweep)) else @paced(sweep)
+    }
     :tracing(tracing) => tracing.probe(@pace)
   }
 }
@@ -123,7 +133,9 @@ pub fn Survey.record(edit self, reports: [F64], check: Check) -> Outcome {
       down = crossing_of(probe, reports, @pace)
       @were_sweeps_paced = @pace.is_slow()
       (half_width, half_height) = (across.length / 2.0, down.length / 2.0)
-      @stage = :tracing(Tracing(Guess { center: down.middle, half_width, half_height }))
+      guess = Guess { center: down.middle, half_width, half_height }
+      @stage =
+        :tracing(if @saved is some(saved) { seat_tracing(saved, guess) } else { Tracing(guess) })
     }
     :tracing(tracing) => {
       spoke = tracing.spoke() else panic("a tracing that has a probe has a spoke")

@@ -7,7 +7,7 @@ import ./sea { Point, Spoke, spoke_count }
 
 // The first four spokes make a rough outline, so a player who tires can stop early. After that they
 // jump about, so that the next pass is hard to foresee.
-const spoke_order: List<Spoke> = [6, 0, 9, 3, 7, 1, 10, 4, 8, 2, 11, 5]
+pub const spoke_order: List<Spoke> = [6, 0, 9, 3, 7, 1, 10, 4, 8, 2, 11, 5]
 
 const tries_per_spoke = 2
 
@@ -45,6 +45,8 @@ pub type Tracing {
   pub readonly inward: Pass? = none,
   attempts: List<Attempt>,
   failed_retries: Int = 0,
+  // A brief tracing has shorter outward passes, and is over once its points go all the way round.
+  is_brief: Bool = false,
 }
   claim are_in_place(@edges)
   claim every edge in @edges {
@@ -75,6 +77,15 @@ pub fn Tracing.new(guess: Guess) -> Tracing {
     edges: List.filled(spoke_count, none),
     attempts: spoke_order.map(spoke => Attempt { spoke }),
   }
+}
+
+// A tracing for a seat check, which tries these spokes before the rest.
+pub fn Tracing.brief(guess: Guess, first: [Spoke]) -> Tracing {
+  claim result.tries_left() <= 28
+
+  var tracing = Tracing { ..Tracing(guess), is_brief: true }
+  tracing.attempts.sort_by(attempt => not first.has(attempt.spoke))
+  tracing
 }
 
 pub fn Tracing.spoke(self) -> Spoke? { @attempts.first()?.spoke }
@@ -114,9 +125,11 @@ pub fn Tracing.probe(self, pace: Pace) -> Probe? {
   }
 
   // A slow player's speed has to suit the edge, so it goes by the last try if that found one. If
-  // not, the patch is taken to be round, in case a sweep only grazed it.
+  // not, the patch is taken to be round, in case a sweep only grazed it. A seat check knows its
+  // shape.
   if pace.is_slow() {
-    reach = halfway else max(reach, max(@guess.half_width, @guess.half_height))
+    widest = max(@guess.half_width, @guess.half_height)
+    reach = halfway else if @is_brief { reach } else { max(reach, widest) }
   }
 
   far = (reach * run_up).to_int_clamped(0, sea.width)
@@ -124,7 +137,8 @@ pub fn Tracing.probe(self, pace: Pace) -> Probe? {
   // A patch that's farther out on the screen is larger too, so the lure crosses it faster.
   speed = pace.spoke_speed(F64(center.x) / 20.0, reach)
   if @inward is some(pass) {
-    Probe.along(center, spoke, :outward, min(pass.reach, far) / 4, far * 5 / 4, speed)
+    near = min(pass.reach, far) / if @is_brief { 2 } else { 4 }
+    Probe.along(center, spoke, :outward, near, far * 5 / 4, speed)
   } else {
     Probe.along(center, spoke, :inward, 0, far, speed)
   }
@@ -174,6 +188,7 @@ pub fn Tracing.record(edit self, pass: Pass) -> Outcome {
   @inward = none
   attempt = @attempts.remove(0)
   @edges[attempt.spoke] = point
+  if @is_brief and is_closed(@edges) { @attempts.clear() }
   :kept
 }
 

@@ -72,3 +72,15 @@ test "the tracing doesn't end while the outline is open" {
   for _ in 0..50 { expect probe_spoke(edit tracing, 50, 150) == :disagreed }
   expect tracing.probe(Pace()) is not none
 }
+
+test "a brief tracing keeps a point by the same rules, and is over once they go all the way round" {
+  var tracing = Tracing.brief(begin().guess, [1, 4, 7, 10])
+  expect tracing.spoke() == 7 and probe_spoke(edit tracing, 150, 191) == :disagreed
+  var spokes = List<Int>()
+  while tracing.spoke() is some(spoke) {
+    spokes.push(spoke)
+    expect probe_spoke(edit tracing, 150, 190) == :kept
+  }
+
+  expect spokes == [1, 10, 4, 6, 0, 9] and tracing.edges[7] is none
+}

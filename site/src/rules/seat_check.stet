@@ -1,0 +1,134 @@
+// A seat check is a short dive that finds where a saved map's patch is from the player's seat now.
+// Only the latest check's fit is held, and nothing here can change the map.
+import ./chart { Chart }
+import ./dive { Dive, Pause, late_press }
+import ./pace { Pace }
+import ./passes { Arrow }
+import ./sea { Point }
+import ./seat { Misfit, SeatFit }
+import ./seat_search { likeliest_seat }
+
+// Why a check gave no fit.
+pub type Ending = stopped | left_window | resized | paused(Pause) | refused(Misfit)
+
+pub type Progress = unchecked | measuring(Dive) | ended(Ending) | fitted(SeatFit)
+
+pub type SeatCheck {
+  pub readonly saved: Chart,
+  pub readonly stage: Progress = :unchecked,
+  // How large the sea is drawn now.
+  pub readonly sea_size: Size = 0,
+  // What the last try showed of the player's pace, and how many seconds ago it ended.
+  pace: Pace = Pace(),
+  waited: F64 = 0.0,
+}
+  // A dive is thrown away as soon as it pauses, so its places all come from one unbroken run.
+  claim if @stage is :measuring(dive) { dive.is_running() and dive.survey.eye == @saved.eye }
+  claim if @stage is :fitted(fit) { fit.saved == @saved }
+
+pub fn SeatCheck.new(saved: Chart) -> SeatCheck {
+  claim result.saved == saved and result.stage is :unchecked
+
+  SeatCheck { saved }
+}
+
+pub fn SeatCheck.begin(edit self) {
+  claim @stage is :measuring(dive) and dive.survey.has_no_points()
+
+  @stage = :measuring(Dive.for_seat(@saved, Pace()))
+}
+
+// An ending takes the player by surprise, so the choices wait until a late press can't be one.
+pub fn SeatCheck.offers_choices(self) -> Bool {
+  @stage is :ended(_) and @waited >= late_press.float_seconds()
+}
+
+pub fn SeatCheck.try_again(edit self) {
+  claim if (old self).offers_choices() {
+    @stage is :measuring(dive) and dive.survey.has_no_points()
+  } else {
+    identical(self, old self)
+  }
+
+  if @offers_choices() { @stage = :measuring(Dive.for_seat(@saved, @pace)) }
+}
+
+pub fn SeatCheck.end(edit self, ending: Ending) {
+  claim if old @stage is :measuring(_) {
+    @stage == :ended(ending)
+  } else {
+    identical(self, old self)
+  }
+
+  :measuring(dive) = @stage else return
+  @pace = dive.survey.pace
+  @waited = 0.0
+  @stage = :ended(ending)
+}
+
+// The sea is now drawn at this size.
+pub fn SeatCheck.resize(edit self, size: Size) {
+  claim @sea_size == size
+  claim if size != old @sea_size { @stage is not :measuring(_) }
+
+  if size != @sea_size { @end(:resized) }
+  @sea_size = size
+}
+
+pub fn SeatCheck.advance(edit self, seconds: F64) {
+  @waited += seconds
+  :measuring(dive) = @stage else return
+  var next = dive
+  next.advance(seconds)
+  @go_on(next)
+}
+
+pub fn SeatCheck.report(edit self, arrow: Arrow) {
+  :measuring(dive) = @stage else return
+  var next = dive
+  next.report(arrow)
+  @go_on(next)
+}
+
+pub fn SeatCheck.answer(edit self, answered: Arrow) {
+  :measuring(dive) = @stage else return
+  var next = dive
+  next.answer(answered)
+  @go_on(next)
+}
+
+fn SeatCheck.go_on(edit self, take dive: Dive) {
+  proved require dive.survey.eye == @saved.eye
+
+  @pace = dive.survey.pace
+  @waited = 0.0
+  @stage = match dive.phase {
+    :paused(reason) => :ended(:paused(reason))
+    :finished => @verdict(dive.survey.chart() else panic("a finished dive has a chart"))
+    else => :measuring(dive)
+  }
+}
+
+fn SeatCheck.verdict(self, measured: Chart) -> Progress {
+  proved require measured.eye == @saved.eye
+
+  seat = likeliest_seat(@saved.outline(), measured.outline())
+  fit = SeatFit.accept(@saved, measured, seat, @sea_size) catch misfit {
+    return :ended(:refused(misfit))
+  }
+
+  :fitted(fit)
+}
+
+// How many places the check that's under way has measured.
+pub fn SeatCheck.places(self) -> Int {
+  :measuring(dive) = @stage else return 0
+  dive.survey.edges().count(edge => edge is not none)
+}
+
+pub fn SeatCheck.fit_in_use(self) -> SeatFit? {
+  if @stage is :fitted(fit) and fit.suits(@sea_size) { fit } else { none }
+}
+
+// The outline that the tricks use.
+pub fn SeatCheck.outline(self) -> List<Point> { @fit_in_use()?.outline() else @saved.outline() }
