@@ -2,30 +2,19 @@
 import icons { Icon }
 import router
 import widgets/dialog
-import widgets/shortcuts { Command, KeyCaps }
+import widgets/shortcuts { KeyCaps }
 import ./art/angler { draw_angler, draw_angler_shadow, draw_lure }
 import ./art/outline { draw_edge_points }
 import ./art/shrimp { draw_shrimp }
 import ./art/water { draw_water }
 import ./coaching { coaching, remap_question }
+import ./pass_controls { AnswerPad, Move, PearlArrow, Tally, commands, random_arrow }
 import ./records
 import ./rules/chart { Chart, Eye, corners }
 import ./rules/dive { Dive, late_press }
-import ./rules/passes { Arrow }
 import ./rules/sea { spoke_count }
 import ./sound
 import ./stage { Frame, Stage, sea_size }
-
-type Move = report | answer(Arrow) | pause
-
-const commands: List<Command<Move>> = [
-  Command { id: :report, label: "Report", keys: "space" },
-  Command { id: :answer(:up), label: "Up", keys: "up" },
-  Command { id: :answer(:right), label: "Right", keys: "right" },
-  Command { id: :answer(:down), label: "Down", keys: "down" },
-  Command { id: :answer(:left), label: "Left", keys: "left" },
-  Command { id: :pause, label: "Pause", keys: "escape" },
-]
 
 // `on.finish` is sent the map that was kept, which may be the old one.
 pub view Diving(eye: Eye, on.finish: Chart, on.leave) {
@@ -58,7 +47,7 @@ pub view Diving(eye: Eye, on.finish: Chart, on.leave) {
 
   fn make(move: Move) {
     match move {
-      :report => @dive.report(Arrow.all[Random.below(Arrow.all.size)])
+      :report => @dive.report(random_arrow())
       :answer(arrow) => @dive.answer(arrow)
       :pause => @dive.pause(:resting)
     }
@@ -148,17 +137,15 @@ pub view Diving(eye: Eye, on.finish: Chart, on.leave) {
           <button class="ghost" on.click={make(:pause)}><Icon name={icons.pause}/>"Pause"</button>
         }
       </header>
-      if @dive.phase is :paused(:briefing) { <Briefing eye={eye}/> } else { <Tally kept={@kept}/> }
-      if @dive.arrow() is some(arrow) {
-        <span class="pearl" role="img" aria-label="An arrow pointing {arrow.name}">
-          <ArrowIcon arrow={arrow}/>
-        </span>
+      if @dive.phase is :paused(:briefing) {
+        <Briefing eye={eye}/>
+      } else {
+        <Tally lit={@kept} total={spoke_count} label="edge points kept"/>
       }
+      <PearlArrow dive={@dive}/>
       <div class="caption">
         <p role="status"><strong>{@words.headline}</strong><span>{@words.detail}</span></p>
-        if @dive.phase is :checking(_, _) and @dive.arrow() is none {
-          <AnswerPad on.answer={make(:answer(value))}/>
-        }
+        <AnswerPad dive={@dive} on.answer={make(:answer(value))}/>
         if @dive.phase is :paused(reason) and @dive.offers_choices() {
           <div class="choices">
             if @dive.has_changed_size() {
@@ -212,29 +199,4 @@ view Briefing(eye: Eye) {
       "An arrow then flashes in the pearl. Press the key or button to match."
     </li>
   </ol>
-}
-
-view Tally(kept: Int) {
-  <div class="tally" role="img" aria-label="{kept} of {spoke_count} edge points kept">
-    for i in 0..spoke_count { <i class.lit={i < kept}></i> }
-  </div>
-}
-
-view AnswerPad(on.answer: Arrow) {
-  <div class="choices" role="group" aria-label="Which way did it point?">
-    for arrow in [Arrow.left, Arrow.up, Arrow.down, Arrow.right] {
-      <button class="icon" aria-label={arrow.name} on.click={on.answer(arrow)}>
-        <ArrowIcon arrow={arrow}/>
-      </button>
-    }
-  </div>
-}
-
-view ArrowIcon(arrow: Arrow) {
-  match arrow {
-    :up => <Icon name={icons.arrow_up}/>
-    :right => <Icon name={icons.arrow_right}/>
-    :down => <Icon name={icons.arrow_down}/>
-    :left => <Icon name={icons.arrow_left}/>
-  }
 }
