@@ -34,7 +34,7 @@ button:not(.primary, .danger, [role="tab"]):hover { background: rgb(150 215 255 
 .stage > canvas { position: absolute; width: 100%; height: 100% }
 
 /* Words go just under the shrimp, since the player mustn't look anywhere else. */
-.caption {
+.caption, .news {
   position: absolute;
   left: var(--pearl-x);
   top: calc(var(--pearl-y) + 66 * var(--unit));
@@ -47,7 +47,7 @@ button:not(.primary, .danger, [role="tab"]):hover { background: rgb(150 215 255 
   text-wrap: balance;
 }
 
-.caption strong {
+:is(.caption, .news) strong {
   display: block;
   margin-bottom: 0.2em;
   color: var(--shrimp);
@@ -129,6 +129,8 @@ button:not(.primary, .danger, [role="tab"]):hover { background: rgb(150 215 255 
 
 .bar > * { pointer-events: auto }
 .bar h1 { margin: 0 0.5rem; color: var(--mist); font-size: 1.15rem; letter-spacing: 0 }
+.bar .badge { margin-inline: 0.2rem 1.1rem }
+.left-eye .bar .badge { margin-inline: 1.1rem 0.2rem }
 .left-eye .bar { flex-direction: row-reverse }
 
 .briefing {
@@ -191,6 +193,10 @@ button:not(.primary, .danger, [role="tab"]):hover { background: rgb(150 215 255 
 /* The words vary in length, and the button below them shouldn't jump. */
 [role="tabpanel"] .caption p { min-height: 4.6em }
 
+/* The shrimp's news goes just above it, and leaves the trick's own words where they are. */
+.news { top: auto; bottom: calc(100cqh - var(--pearl-y) + 90 * var(--unit)); margin: 0; color: white }
+.news strong { color: var(--lure) }
+
 .playbill {
   position: absolute;
   z-index: 1;
@@ -234,12 +240,15 @@ button:not(.primary, .danger, [role="tab"]):hover { background: rgb(150 215 255 
   .briefing { inset: 2.4rem 0.3rem auto; margin: 0 }
   .briefing li { padding: 0.3em 0.6em; line-height: 1.2 }
   .briefing strong { margin-bottom: 0.1em; font-size: 1.15em }
+  [role="tabpanel"] .caption { line-height: 1.2 }
+  [role="tabpanel"] .choices { margin-top: 0.3em }
 }
 
 @media (orientation: portrait) {
   .turn-hint { display: block }
   .home .turn-hint { bottom: 0 }
   .caption { left: 50%; top: calc(50cqh + 490 * var(--unit)); width: 90cqw; font-size: 0.95rem }
+  .news { left: 50%; bottom: calc(50cqh + 300 * var(--unit)); width: 90cqw; font-size: 0.95rem }
   .briefing { grid-template-columns: minmax(0, 30rem) }
   .home .stage { height: max(66dvh, 30rem) }
 }

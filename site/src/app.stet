@@ -24,7 +24,11 @@ view Page() {
       on.finish={@screen = :theater(value)}
       on.leave={@screen = :home}
     />
-    :theater(chart) => <Theater chart={chart} on.leave={@screen = :home}/>
+    :theater(chart) => <Theater
+      chart={chart}
+      on.remap={@screen = :diving(chart.eye)}
+      on.leave={@screen = :home}
+    />
   }
 
   // In a dive, the lure could vanish behind a toast.

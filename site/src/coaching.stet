@@ -1,11 +1,15 @@
-// What the shrimp says during a dive, and during the tricks.
+// What the shrimp says during a dive or a seat check, and during the tricks.
 import ./rules/chart { Chart, Eye }
 import ./rules/dive { Dive, Pause }
 import ./rules/props { Prop }
 import ./rules/remap { has_fewer_points, lost_tricks }
+import ./rules/seat { Seat }
+import ./rules/seat_check { Ending, SeatCheck }
 import ./rules/tracing { Outcome }
 
 pub data Words { headline: Text, detail: Text }
+
+const lean_advice = "Lean in or out until her light is gone, then hold your head still."
 
 pub fn coaching(dive: Dive) -> Words {
   match dive.phase {
@@ -64,7 +68,60 @@ fn advice(dive: Dive, reason: Pause) -> Text {
   }
 
   if not reason.asks_to_lean { return remark }
-  "{remark} Lean in or out until her light is gone, then hold your head still.".trim()
+  "{remark} {lean_advice}".trim()
+}
+
+pub const seat_briefing = Words { headline: pause_headline(:briefing), detail: lean_advice }
+
+pub fn seat_coaching(check: SeatCheck) -> Words {
+  match check.stage {
+    :measuring(dive) => coaching(dive)
+    :ended(ending) => Words {
+      headline: ending_headline(ending),
+      detail: cause(ending, check.saved.eye),
+    }
+    :unchecked | :fitted(_) => Words { headline: "All done", detail: "" }
+  }
+}
+
+fn ending_headline(ending: Ending) -> Str {
+  match ending {
+    :stopped | :left_window | :resized => "The check has ended"
+    :paused(reason) => pause_headline(reason)
+    :refused(:place_inside | :place_outside) => "This doesn't match the map"
+    :refused(:out_of_sea) => "That runs out of the sea"
+  }
+}
+
+fn cause(ending: Ending, eye: Eye) -> Text {
+  match ending {
+    :stopped => "You stopped it, so its places are dropped."
+    :left_window => "You left the window, so its places are dropped."
+    :resized => "The window changed size, so its places are dropped."
+    :paused(:never_vanished) =>
+      "Is your {eye.other().name} eye covered? Lean until her light is gone."
+    :paused(:never_returned) => "You may be too far from the screen. Lean until her light is gone."
+    :paused(_) => "Too many passes didn't count, so the check has ended."
+    :refused(:place_inside) => "I found your edge too far inside the outline."
+    :refused(:place_outside) => "I found your edge too far outside the outline."
+    :refused(:out_of_sea) =>
+      "The outline wouldn't all be in the sea from there. Try sitting nearer."
+  }
+}
+
+pub fn seat_figures(seat: Seat) -> Text {
+  degrees = seat.degrees()
+  way = if degrees > 0 { " down" } else if degrees < 0 { " up" } else { "" }
+  "{seat.percent()}%, turned {degrees.abs()}°{way}"
+}
+
+pub fn seat_news(seat: Seat) -> Words {
+  Words { headline: "Found your seat!", detail: "Your patch is at {seat_figures(seat)}." }
+}
+
+pub const resized_news = Words {
+  headline: "The sea has changed size",
+  detail: "Put the window back to use your seat fit.",
 }
 
 // Asks whether a poorer map should replace a saved one, and says how it's poorer.

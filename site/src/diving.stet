@@ -2,13 +2,13 @@
 import icons { Icon }
 import router
 import widgets/dialog
-import widgets/shortcuts { KeyCaps }
+import widgets/shortcuts
 import ./art/angler { draw_angler, draw_angler_shadow, draw_lure }
 import ./art/outline { draw_edge_points }
 import ./art/shrimp { draw_shrimp }
 import ./art/water { draw_water }
 import ./coaching { coaching, remap_question }
-import ./pass_controls { AnswerPad, Move, PearlArrow, Tally, commands, random_arrow }
+import ./pass_controls { AnswerPad, Briefing, Move, PearlArrow, Tally, commands, random_arrow }
 import ./records
 import ./rules/chart { Chart, Eye, corners }
 import ./rules/dive { Dive, late_press }
@@ -182,21 +182,4 @@ fn draw(frame: Frame, dive: Dive) {
 
   draw_lure(pen, lure)
   draw_shrimp(pen, frame.time)
-}
-
-view Briefing(eye: Eye) {
-  <ol class="briefing">
-    <li>
-      <strong>"Cover your {eye.other().name} eye"</strong>
-      "Keep the other on the shrimp's pearl, however tempting the light is."
-    </li>
-    <li>
-      <strong>"Report the light"</strong>
-      "Press " <KeyCaps keys="space"/> " or tap the sea each time it goes, or comes back."
-    </li>
-    <li>
-      <strong>"Answer the shrimp"</strong>
-      "An arrow then flashes in the pearl. Press the key or button to match."
-    </li>
-  </ol>
 }

@@ -1,6 +1,7 @@
 // The keys, buttons and signs that a player uses while the lure makes its passes.
 import icons { Icon }
-import widgets/shortcuts { Command }
+import widgets/shortcuts { Command, KeyCaps }
+import ./rules/chart { Eye }
 import ./rules/dive { Dive }
 import ./rules/passes { Arrow }
 
@@ -16,6 +17,23 @@ pub const commands: List<Command<Move>> = [
 ]
 
 pub fn random_arrow() -> Arrow { Arrow.all[Random.below(Arrow.all.size)] }
+
+pub view Briefing(eye: Eye) {
+  <ol class="briefing">
+    <li>
+      <strong>"Cover your {eye.other().name} eye"</strong>
+      "Keep the other on the shrimp's pearl, however tempting the light is."
+    </li>
+    <li>
+      <strong>"Report the light"</strong>
+      "Press " <KeyCaps keys="space"/> " or tap the sea each time it goes, or comes back."
+    </li>
+    <li>
+      <strong>"Answer the shrimp"</strong>
+      "An arrow then flashes in the pearl. Press the key or button to match."
+    </li>
+  </ol>
+}
 
 pub view Tally(lit: Int, total: Int, label: Str) {
   <div class="tally" role="img" aria-label="{lit} of {total} {label}">

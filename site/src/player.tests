@@ -42,6 +42,8 @@ pub fn Player.sees_light(self, x: F64, y: F64) -> Bool { @color(x, y).g > 230 }
 
 pub fn Player.hears(self) -> List<Text> { @tab.texts(css(".caption p > *")) }
 
+pub fn Player.news(self) -> List<Text> { @tab.texts(css(".news > *")) }
+
 pub fn Player.choices(self) -> List<Text> { @tab.texts(css(".choices button")) }
 
 pub fn Player.tally(self) -> Text { @tab.name_of(css(".tally")) }

@@ -5,31 +5,78 @@ import ./art/outline { draw_outline }
 import ./art/scenes { draw_trick }
 import ./art/shrimp { draw_shrimp }
 import ./art/water { draw_marine_snow, draw_water }
-import ./coaching { patter }
+import ./coaching { Words, patter, resized_news, seat_news }
 import ./rules/chart { Chart }
+import ./rules/seat_check { SeatCheck }
 import ./rules/tricks { Trick, journey, on_stage }
-import ./stage { Frame, Stage }
+import ./seating { FitBadge, Seating }
+import ./stage { Frame, Stage, sea_size }
 
-pub view Theater(chart: Chart, on.leave) {
+// A seat fit lives here and nowhere else, so it goes when the player leaves.
+pub view Theater(chart: Chart, on.remap, on.leave) {
+  var check = SeatCheck(chart)
+  var is_checking = false
   var trick = Trick.line_up
-  var seconds = 0.0
   var wants_outline = false
-  live cast = @trick.cast(chart.outline())
+  var news: Words? = none
+
+  fn show_tricks(take remark: Words?) {
+    @news = remark
+    @is_checking = false
+  }
+
+  if @is_checking {
+    <Seating
+      check={edit @check}
+      on.fit={show_tricks(@check.fit_in_use().map(fit => seat_news(fit.seat)))}
+      on.back={show_tricks(none)}
+      on.remap={on.remap()}
+      on.leave={on.leave()}
+    />
+  } else {
+    <Tricks
+      check={edit @check}
+      trick={edit @trick}
+      wants_outline={edit @wants_outline}
+      news={edit @news}
+      on.find_seat={@is_checking = true}
+      on.leave={on.leave()}
+    />
+  }
+}
+
+// The shrimp gives `news` until another trick is chosen.
+view Tricks(
+  edit check: SeatCheck,
+  edit trick: Trick,
+  edit wants_outline: Bool,
+  edit news: Words?,
+  on.find_seat,
+  on.leave,
+) {
+  var seconds = 0.0
+  live eye = @check.saved.eye
+  live outline = @check.outline()
+  live cast = @trick.cast(@outline)
   live star = on_stage(@cast, @seconds)
-  live words = patter(chart.eye, @star?.prop, is_resting: journey(@seconds) == 0.0)
+  live words = patter(@eye, @star?.prop, is_resting: journey(@seconds) == 0.0)
+  live is_fit_set_aside = @check.stage is :fitted(_) and @check.fit_in_use() is none
+  live remark = if @is_fit_set_aside { some(resized_news) } else { @news }
 
   fn choose(choice: Trick) {
     @trick = choice
     @seconds = 0.0
+    @news = none
   }
 
   fn run_frame(frame: Frame) {
     Frame { pen, time, .. } = frame
+    if sea_size() != @check.sea_size { @check.resize(sea_size()) }
     @seconds += frame.seconds
     draw_water(pen, time)
     draw_marine_snow(pen, time)
     if @star is some(fitted) { draw_trick(pen, @trick, fitted, @seconds, time) }
-    if @wants_outline or @trick == :line_up { draw_outline(pen, chart.outline()) }
+    if @wants_outline or @trick == :line_up { draw_outline(pen, @outline) }
     draw_shrimp(pen, time)
   }
 
@@ -45,24 +92,27 @@ pub view Theater(chart: Chart, on.leave) {
       view label(item) { {item.label} }
     </tabs.Tabs>
     <tabs.Panel id="tricks">
-      <Stage
-        eye={chart.eye}
-        label="The shrimp, and a trick: {@trick.label}"
-        on.frame={run_frame(value)}
-      >
+      <Stage eye={@eye} label="The shrimp, and a trick: {@trick.label}" on.frame={run_frame(value)}>
         <header class="bar">
           <button class="ghost" on.click={on.leave()}><Icon name={icons.house}/>"Home"</button>
-          <h1>"Tricks for your {chart.eye.name} eye"</h1>
+          <h1>"Tricks for your {@eye.name} eye"</h1>
+          <FitBadge check={@check}/>
           if @trick != :line_up {
             <label>
               <input type="checkbox" role="switch" checked={edit @wants_outline}/>"Outline"
             </label>
           }
         </header>
+        <p class="news" role="status">
+          if @remark is some(remark) {
+            <strong>{remark.headline}</strong><span>{remark.detail}</span>
+          }
+        </p>
         <div class="caption">
           <p role="status"><strong>{@words.headline}</strong><span>{@words.detail}</span></p>
           <div class="choices">
             <button class="primary" autofocus on.click={choose(@trick.next())}>"Next trick"</button>
+            <button on.click={on.find_seat()}>"Find my seat"</button>
           </div>
         </div>
       </Stage>
