@@ -12,20 +12,23 @@ claim before records.forget(_) { dialog.confirm returned true }
 // Nor does one give a map up for a poorer one.
 claim before records.record(_, given_up) { given_up is none or dialog.confirm returned true }
 
-type Screen = home | diving(Eye) | theater(Chart)
+// A map is new if the tricks have opened straight from its dive.
+type Screen = home | diving(Eye) | theater(chart: Chart, is_new: Bool)
 
 var screen = Screen.home
 
 view Page() {
   match @screen {
-    :home => <Home on.dive={@screen = :diving(value)} on.watch={@screen = :theater(value)}/>
+    :home => <Home on.dive={@screen = :diving(value)} on.watch={@screen = :theater(value, false)}/>
     :diving(eye) => <Diving
       eye={eye}
-      on.finish={@screen = :theater(value)}
+      on.keep_new={@screen = :theater(value, true)}
+      on.keep_old={@screen = :theater(value, false)}
       on.leave={@screen = :home}
     />
-    :theater(chart) => <Theater
+    :theater(chart, is_new) => <Theater
       chart={chart}
+      is_new={is_new}
       on.remap={@screen = :diving(chart.eye)}
       on.leave={@screen = :home}
     />

@@ -139,6 +139,13 @@ pub fn remap_question(chart: Chart, saved: Chart) -> Words {
   }
 }
 
+pub fn celebration(chart: Chart) -> Words {
+  Words {
+    headline: "Hooray, a new map!",
+    detail: "{chart.outline().size} points, and room for about {chart.moons()} full moons.",
+  }
+}
+
 // `prop` is none if the patch had no room for any of the trick's props.
 pub fn patter(eye: Eye, prop: Prop?, is_resting: Bool = true) -> Words {
   star = prop else return Words {

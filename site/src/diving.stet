@@ -16,8 +16,7 @@ import ./rules/sea { spoke_count }
 import ./sound
 import ./stage { Frame, Stage, sea_size }
 
-// `on.finish` is sent the map that was kept, which may be the old one.
-pub view Diving(eye: Eye, on.finish: Chart, on.leave) {
+pub view Diving(eye: Eye, on.keep_new: Chart, on.keep_old: Chart, on.leave) {
   var dive = Dive(eye)
   var listener = shortcuts.Listener()
   live words = coaching(@dive)
@@ -86,14 +85,14 @@ pub view Diving(eye: Eye, on.finish: Chart, on.leave) {
       )
 
       if not is_agreed {
-        await on.finish(records.chart_for(eye) else saved)
+        await on.keep_old(records.chart_for(eye) else saved)
         return
       }
 
       better = records.record(chart, saved)
     }
 
-    await on.finish(chart)
+    await on.keep_new(chart)
   }
 
   action leave() {

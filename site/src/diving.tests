@@ -18,6 +18,8 @@ test "a whole dive saves the player's own patch, under that eye alone" {
   player.trace([150])
   wait(200ms)
   expect player.tab.texts(css("h1")) == ["Tricks for your left eye"]
+  expect player.news() == ["Hooray, a new map!", "12 points, and room for about 100 full moons."]
+  expect player.hears()[0] == "There's your blind patch"
 
   logbook = json.decode<Logbook>(player.tab.stored(:local, "logbook") else "")
   expect logbook.chart(:right) is none

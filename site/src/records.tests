@@ -33,6 +33,7 @@ fn expect_tricks_in_new_map(player: Player) {
   wait(200ms)
   expect player.tab.texts(css("h1")) == ["Tricks for your {player.eye.name} eye"]
   expect player.color(570.0, 70.0).r == 255 and player.color(490.0, 75.0).r < 100
+  expect player.news()[0] == "Hooray, a new map!"
 }
 
 test "a remap that runs to its end replaces that eye's map, in every tab, and no other" {
@@ -89,7 +90,7 @@ const fewer_points = "The new map has fewer points. It has 4 points, and the old
 fn expect_tricks_in_old_map(player: Player) {
   wait(200ms)
   expect player.tab.texts(css("h1")) == ["Tricks for your {player.eye.name} eye"]
-  expect player.color(490.0, 75.0).r == 255
+  expect player.color(490.0, 75.0).r == 255 and player.news().is_empty()
 }
 
 test "a remap with fewer points asks first, and saves nothing unless the new map is chosen" {

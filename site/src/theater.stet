@@ -5,7 +5,7 @@ import ./art/outline { draw_outline }
 import ./art/scenes { draw_trick }
 import ./art/shrimp { draw_shrimp }
 import ./art/water { draw_marine_snow, draw_water }
-import ./coaching { Words, patter, resized_news, seat_news }
+import ./coaching { Words, celebration, patter, resized_news, seat_news }
 import ./rules/chart { Chart }
 import ./rules/seat_check { SeatCheck }
 import ./rules/tricks { Trick, journey, on_stage }
@@ -13,12 +13,12 @@ import ./seating { FitBadge, Seating }
 import ./stage { Frame, Stage, sea_size }
 
 // A seat fit lives here and nowhere else, so it goes when the player leaves.
-pub view Theater(chart: Chart, on.remap, on.leave) {
+pub view Theater(chart: Chart, is_new: Bool, on.remap, on.leave) {
   var check = SeatCheck(chart)
   var is_checking = false
   var trick = Trick.line_up
   var wants_outline = false
-  var news: Words? = none
+  var news = if is_new { some(celebration(chart)) } else { none }
 
   fn show_tricks(take remark: Words?) {
     @news = remark

@@ -31,7 +31,7 @@ fn is_margin_empty(player: Player) -> Bool {
 test "lining up shows this eye's outline on this eye's side, with the lure inside it" {
   player = take_seat(each(Eye.left, Eye.right))
   expect player.hears()[1].starts_with("Cover your {player.eye.other().name} eye")
-  expect player.sees_light(750.0, 75.0)
+  expect player.sees_light(750.0, 75.0) and player.news().is_empty()
   for (x, y) in [(600.0, 75.0), (900.0, 75.0), (750.0, -75.0), (750.0, 225.0)] {
     expect player.color(x, y).r == 255
   }
