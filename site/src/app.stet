@@ -34,7 +34,7 @@ view Page() {
     />
   }
 
-  // In a dive, the lure could vanish behind a toast.
-  if @screen is not :diving(_) { <toasts.ToastList/> }
+  // In a dive or a seat check, the lure could vanish behind a toast. So the tricks show their own.
+  if @screen is :home { <toasts.ToastList/> }
   <dialog.ConfirmDialog/>
 }

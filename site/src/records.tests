@@ -225,6 +225,17 @@ test "with storage full, forgetting a map warns that it wasn't saved, and spares
   expect point_counts(tab) == [12, 4]
 }
 
+test "the warning of a failed save keeps out of a seat check" {
+  tab = open_sea(saved: [old_map(:left), old_map(:right)])
+  tab.set_storage_full(true)
+  tab.click("Forget my left eye's map")
+  tab.click("Forget")
+  for button in ["Watch the tricks with my right eye", "Find my seat", "Back to the tricks"] {
+    tab.click(button)
+    expect tab.is_visible(unsaved_notice) == (button != "Find my seat")
+  }
+}
+
 test "the browser asks before a reload loses a dive's points or an unsaved map, and only then" {
   set_time_limit(6m)
   player = Player { tab: open_sea(), eye: :right }

@@ -1,6 +1,7 @@
 // The screen on which tricks are staged in one eye's patch.
 import icons { Icon }
 import widgets/tabs
+import widgets/toasts
 import ./art/outline { draw_outline }
 import ./art/scenes { draw_trick }
 import ./art/shrimp { draw_shrimp }
@@ -42,6 +43,7 @@ pub view Theater(chart: Chart, is_new: Bool, on.remap, on.leave) {
       on.find_seat={@is_checking = true}
       on.leave={on.leave()}
     />
+    <toasts.ToastList/>
   }
 }
 
