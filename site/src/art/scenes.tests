@@ -36,8 +36,9 @@ fn staged(prop: Prop, chart: Chart) -> Fitted {
   fit(prop, chart.outline()) else panic("it should fit")
 }
 
-// The colors all round the outline, just short of where the margin ends, at most 8 units apart.
-fn margin_colors(player: Player, chart: Chart) -> List<TestColor> {
+// The colors all round the outline, at most 8 units apart. Unless it's told otherwise, it reads
+// them just short of where the margin ends.
+fn margin_colors(player: Player, chart: Chart, inset: F64 = depth) -> List<TestColor> {
   outline = chart.outline()
   var colors = List<TestColor>()
   for i, from in outline {
@@ -45,8 +46,8 @@ fn margin_colors(player: Player, chart: Chart) -> List<TestColor> {
     length = from.distance_to(to)
     (run, rise) = (F64(to.x - from.x) / length, F64(to.y - from.y) / length)
     for along in 0..length.to_int_clamped() by 8 {
-      x = F64(from.x) + F64(along) * run - depth * rise
-      y = F64(from.y) + F64(along) * rise + depth * run
+      x = F64(from.x) + F64(along) * run - inset * rise
+      y = F64(from.y) + F64(along) * rise + inset * run
       colors.push(player.color(x, y))
     }
   }
@@ -132,12 +133,15 @@ test "no minnow is missing from the margin or beyond it, and the starfish stays 
   expect seen > 25
 }
 
-test "the jelly is plain gold all round the margin, and its heart fills its footprint" {
+test "the jelly is plain gold in the margin and just beyond, and its heart fills its footprint" {
   set_time_limit(2m)
   chart = each_chart()
   player = watch(chart, "Gild the jelly")
   gold = TestColor { r: 0xff, g: 0xc9, b: 0x4d, a: 255 }
-  expect margin_colors(player, chart).all(color => color == gold)
+  for inset in [depth, -20.0] {
+    expect margin_colors(player, chart, inset: inset).all(color => color == gold)
+  }
+
   heart = staged(:jelly_heart, chart)
   for forward in [-78.0, 78.0] { expect color_on(player, heart, forward).g == 0x23 }
 }
