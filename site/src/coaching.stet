@@ -9,7 +9,7 @@ import ./rules/tracing { Outcome }
 
 pub data Words { headline: Text, detail: Text }
 
-const lean_advice = "Lean in or out until her light is gone, then hold your head still."
+const lean_advice = "Lean in or out until her green light is gone, then hold your head still."
 
 pub fn coaching(dive: Dive) -> Words {
   match dive.phase {
@@ -60,7 +60,7 @@ table pause_headline(reason: Pause) -> Str {
 fn advice(dive: Dive, reason: Pause) -> Text {
   remark = match reason {
     :briefing => ""
-    :resting => "Keep your head still. Only if it has moved, lean until her light is gone."
+    :resting => "Keep your head still. Only if it has moved, lean until her green light is gone."
     :never_vanished => "Is your {dive.survey.eye.other().name} eye covered?"
     :never_returned => "You may be too far from the screen."
     :struggling => "The last few passes didn't count. Keep your head still."
@@ -99,8 +99,9 @@ fn cause(ending: Ending, eye: Eye) -> Text {
     :left_window => "You left the window, so its places are dropped."
     :resized => "The window changed size, so its places are dropped."
     :paused(:never_vanished) =>
-      "Is your {eye.other().name} eye covered? Lean until her light is gone."
-    :paused(:never_returned) => "You may be too far from the screen. Lean until her light is gone."
+      "Is your {eye.other().name} eye covered? Lean until her green light is gone."
+    :paused(:never_returned) =>
+      "You may be too far from the screen. Lean until her green light is gone."
     :paused(_) => "Too many passes didn't count, so the check has ended."
     :refused(:place_inside) => "I found your edge too far inside the outline."
     :refused(:place_outside) => "I found your edge too far outside the outline."

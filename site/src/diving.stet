@@ -3,8 +3,8 @@ import icons { Icon }
 import router
 import widgets/dialog
 import widgets/shortcuts
-import ./art/angler { draw_angler, draw_angler_shadow, draw_lure }
-import ./art/outline { draw_edge_points }
+import ./art/angler { draw_angler, draw_angler_shadow, draw_beacon, draw_lure }
+import ./art/outline { draw_edge_marks }
 import ./art/shrimp { draw_shrimp }
 import ./art/water { draw_water }
 import ./coaching { coaching, remap_question }
@@ -171,14 +171,16 @@ fn draw(frame: Frame, dive: Dive) {
   draw_water(pen, 0.0)
   if dive.is_running() {
     draw_angler_shadow(pen, lure)
+    draw_lure(pen, lure)
   } else {
     // The points only show during a pause, since they'd give away where to press.
     draw_angler(pen, lure, frame.time)
     if dive.survey.center() is some(center) {
-      draw_edge_points(pen, corners(center, dive.survey.edges()))
+      draw_edge_marks(pen, corners(center, dive.survey.edges()))
     }
+
+    draw_beacon(pen, lure)
   }
 
-  draw_lure(pen, lure)
   draw_shrimp(pen, frame.time)
 }

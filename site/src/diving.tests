@@ -269,6 +269,20 @@ fn keep_six_points() -> Player {
   player
 }
 
+test "in a pause the lure is a green star, and the points don't glow" {
+  set_time_limit(4m)
+  player = keep_six_points()
+  beside_point = player.color(patch_x - patch_radius - 8.0, patch_y)
+  player.tab.press("escape")
+  wait(100ms)
+  expect player.hears()[1].contains("her green light")
+  expect player.color(patch_x - patch_radius, patch_y).r > 150
+  expect player.color(patch_x - patch_radius - 8.0, patch_y) == beside_point
+  for (dx, dy) in [(-18.0, 0.0), (18.0, 0.0), (0.0, 18.0)] {
+    expect player.color(patch_x + dx, patch_y + dy).g > 150
+  }
+}
+
 const resized = "The sea has changed size"
 
 test "a dive can't carry on in a larger window, but can once the window is put back" {

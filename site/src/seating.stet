@@ -1,7 +1,7 @@
 // The screen on which a saved map is fitted to the player's seat.
 import icons { Icon }
 import widgets/shortcuts
-import ./art/angler { draw_angler, draw_angler_shadow, draw_lure }
+import ./art/angler { draw_angler, draw_angler_shadow, draw_beacon, draw_lure }
 import ./art/shrimp { draw_shrimp }
 import ./art/water { draw_water }
 import ./coaching { seat_briefing, seat_coaching, seat_figures }
@@ -84,7 +84,9 @@ pub view Seating(edit check: SeatCheck, on.fit, on.back, on.remap, on.leave) {
         <FitBadge check={@check}/>
         <sound.Switch/>
         if @is_running {
-          <button class="ghost" on.click={make(:pause)}><Icon name={icons.square}/>"Stop"</button>
+          <button class="ghost" on.click={make(:pause)}>
+            <Icon name={icons.circle_stop}/>"Stop"
+          </button>
         }
       </header>
       if @has_begun {
@@ -132,7 +134,7 @@ fn draw(frame: Frame, check: SeatCheck) {
   } else {
     lure = Lure.at(check.saved.middle())
     draw_angler(pen, lure, frame.time)
-    draw_lure(pen, lure)
+    draw_beacon(pen, lure)
   }
 
   draw_shrimp(pen, frame.time)

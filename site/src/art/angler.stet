@@ -17,6 +17,17 @@ pub fn draw_halo(pen: Pen, lure: Lure, radius: F64) {
   glow(pen, "120 255 225", 0.5, lure.x, lure.y, radius)
 }
 
+// The light that the player has to lose by leaning. It's a star, so that nothing else could be
+// taken for it, but small enough to vanish in the smallest usual patch.
+pub fn draw_beacon(pen: Pen, lure: Lure) {
+  draw_halo(pen, lure, 48.0)
+  at(pen, lure.x, lure.y, () => {
+    fill(pen, "rgb(120 255 225 / 0.85)", "M0 -34Q4 -4 34 0Q4 4 0 34Q-4 4 -34 0Q-4 -4 0 -34Z")
+  })
+
+  draw_lure(pen, lure)
+}
+
 const rod = "M-52 -96C-70 -215 -215 -225 -250 -118"
 
 const body = "M-128 -38C-100 -105 -10 -135 60 -92C105 -64 128 -26 160 -16V26C120 36 90 100 10 114"

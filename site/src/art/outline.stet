@@ -3,7 +3,14 @@ import browser
 import ../rules/sea { Point }
 import ./brush { Pen, dot, fill, glow, polygon, stroke }
 
-pub fn draw_edge_points(pen: Pen, corners: [Point]) {
+// In a pause the points are flat crosses, so that the lure is the only light.
+pub fn draw_edge_marks(pen: Pen, corners: [Point]) {
+  for corner in corners {
+    stroke(pen, "#c98876", 3.0, "M{corner.x - 5} {corner.y - 5}l10 10m0 -10l-10 10")
+  }
+}
+
+fn draw_edge_points(pen: Pen, corners: [Point]) {
   for corner in corners {
     glow(pen, "255 171 145", 0.6, F64(corner.x), F64(corner.y), 16.0)
     dot(pen, "#ffc9b6", F64(corner.x), F64(corner.y), 4.5)
