@@ -1,6 +1,7 @@
 import widgets/dialog
 import widgets/toasts
 import ./diving { Diving }
+import ./eye_card
 import ./home { Home }
 import ./records
 import ./rules/chart { Chart, Eye }
@@ -11,6 +12,10 @@ claim before records.forget(_) { dialog.confirm returned true }
 
 // Nor does one give a map up for a poorer one.
 claim before records.record(_, given_up) { given_up is none or dialog.confirm returned true }
+
+// Only a dive saves a map, and only a card forgets one. So a seat check can't change either eye's.
+claim never uses records.record except [Diving]
+claim never uses records.forget except [eye_card.EyeCard]
 
 // A map is new if the tricks have opened straight from its dive.
 type Screen = home | diving(Eye) | theater(chart: Chart, is_new: Bool)

@@ -3,6 +3,8 @@
 import ./chart { Chart }
 import ./sea { Point }
 
+part proofs/seat
+
 // A seat is given by where it puts a point that's this far straight out from the pearl. That keeps
 // it in whole numbers, and it can't stand for anything but a scale and a turn.
 const yardstick = 10_000
@@ -39,6 +41,9 @@ fn Seat.carry(self, point: Point) -> Point {
 
 // The saved outline, as it lies from this seat.
 pub fn Seat.outline(self, saved: Chart) -> List<Point> {
+  claim result.size == saved.outline().size
+  claim every i, corner in saved.outline() { result[i] == @carry(corner) }
+
   saved.outline().map(corner => @carry(corner))
 }
 
@@ -77,6 +82,33 @@ fn is_near_side(place: Point, from: Point, to: Point, distance: Int) -> Bool {
 
   across = cross(place, from, to)
   across * across <= distance * distance * squared_distance(from, to)
+}
+
+// A spot on a side, which is `share / per` of the way along it.
+pub spec data Spot { share: Int, per: Int }
+
+pub spec fn Spot.is_within(self, distance: Int, place: Point, from: Point, to: Point) -> Bool {
+  dx = @per * (place.x - from.x) - @share * (to.x - from.x)
+  dy = @per * (place.y - from.y) - @share * (to.y - from.y)
+  0 <= @share <= @per and @per > 0 and dx * dx + dy * dy <= @per * @per * distance * distance
+}
+
+// The harm to avoid is a fit to a place that's far from the outline. A place that's called near a
+// side really is within that distance of some spot on it.
+pub proof fn near_side_has_a_spot_in_reach(place: Point, from: Point, to: Point, distance: Int) {
+  require is_near_side(place, from, to, distance)
+  claim any spot: Spot { spot.is_within(distance, place, from, to) }
+
+  (run, rise, x, y) = (to.x - from.x, to.y - from.y, place.x - from.x, place.y - from.y)
+  foot = Spot { share: run * x + rise * y, per: run * run + rise * rise }
+  if foot.share <= 0 {
+    prove Spot { share: 0, per: 1 }.is_within(distance, place, from, to)
+  } else if foot.share >= foot.per {
+    prove Spot { share: 1, per: 1 }.is_within(distance, place, from, to)
+  } else {
+    foot_is_in_reach(run, rise, x, y, distance)
+    prove foot.is_within(distance, place, from, to)
+  }
 }
 
 pub fn is_near(place: Point, outline: [Point], distance: Int) -> Bool {
@@ -119,6 +151,7 @@ pub type SeatFit {
 }
   claim @measured.eye == @saved.eye
   claim misfit(@seat.outline(@saved), @measured.outline()) is none
+  claim every corner in @seat.outline(@saved) { corner.is_in_sea() }
 
 // Whatever found the seat only proposes it, and this decides.
 pub fn SeatFit.accept(saved: Chart, measured: Chart, seat: Seat, sea_size: Size) -> SeatFit {
@@ -135,11 +168,7 @@ pub fn SeatFit.accept(saved: Chart, measured: Chart, seat: Seat, sea_size: Size)
   SeatFit { saved, measured, seat, sea_size }
 }
 
-pub fn SeatFit.outline(self) -> List<Point> {
-  claim every corner in result { corner.is_in_sea() }
-
-  @seat.outline(@saved)
-}
+pub fn SeatFit.outline(self) -> List<Point> { @seat.outline(@saved) }
 
 pub fn SeatFit.suits(self, sea_size: Size) -> Bool {
   claim result == (99 * @sea_size <= 100 * sea_size <= 101 * @sea_size)

@@ -25,6 +25,25 @@ pub type SeatCheck {
   // A dive is thrown away as soon as it pauses, so its places all come from one unbroken run.
   claim if @stage is :measuring(dive) { dive.is_running() and dive.survey.eye == @saved.eye }
   claim if @stage is :fitted(fit) { fit.saved == @saved }
+  // Each place of a fit keeps the rule for a new edge point.
+  claim if @stage is :fitted(fit) {
+    every edge in fit.measured.edges {
+      if edge is some(point) { (point.inward.reach - point.outward.reach).abs() <= 40 }
+    }
+  }
+  claim every method { @saved == old @saved }
+  // No place outlasts an ending, a fit or a change of size.
+  claim every method {
+    if @stage is :measuring(dive) and not dive.survey.has_no_points() {
+      old @stage is :measuring(_) and @sea_size == old @sea_size
+    }
+  }
+  // A fit only comes from the check that's under way, and notes the size of its sea.
+  claim every method {
+    if @stage is :fitted(fit) and @stage != old @stage {
+      old @stage is :measuring(_) and fit.sea_size == old @sea_size
+    }
+  }
 
 pub fn SeatCheck.new(saved: Chart) -> SeatCheck {
   claim result.saved == saved and result.stage is :unchecked
@@ -91,6 +110,14 @@ pub fn SeatCheck.report(edit self, arrow: Arrow) {
 }
 
 pub fn SeatCheck.answer(edit self, answered: Arrow) {
+  // A fit's places are those that its check had already kept, and the one that's just been made.
+  claim if old @stage is :measuring(before) and @stage is :fitted(fit) {
+    every spoke, edge in fit.measured.edges {
+      edge == before.survey.edges()[spoke]
+        or (edge is some(point) and before.survey.waiting() == some(point.inward))
+    }
+  }
+
   :measuring(dive) = @stage else return
   var next = dive
   next.answer(answered)
@@ -98,7 +125,7 @@ pub fn SeatCheck.answer(edit self, answered: Arrow) {
 }
 
 fn SeatCheck.go_on(edit self, take dive: Dive) {
-  proved require dive.survey.eye == @saved.eye
+  proved require @stage is :measuring(_) and dive.survey.eye == @saved.eye
 
   @pace = dive.survey.pace
   @waited = 0.0
@@ -131,4 +158,13 @@ pub fn SeatCheck.fit_in_use(self) -> SeatFit? {
 }
 
 // The outline that the tricks use.
-pub fn SeatCheck.outline(self) -> List<Point> { @fit_in_use()?.outline() else @saved.outline() }
+pub fn SeatCheck.outline(self) -> List<Point> {
+  claim result
+    == if @stage is :fitted(fit) and 99 * fit.sea_size <= 100 * @sea_size <= 101 * fit.sea_size {
+      fit.seat.outline(@saved)
+    } else {
+      @saved.outline()
+    }
+
+  @fit_in_use()?.outline() else @saved.outline()
+}

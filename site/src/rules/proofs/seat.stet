@@ -1,0 +1,23 @@
+// The algebra behind seat.stet's lemma.
+part of seat
+
+// The foot of the perpendicular from (x, y) is `along / length` of the way along a side.
+proof fn foot_is_in_reach(run: Int, rise: Int, x: Int, y: Int, distance: Int) {
+  spec length = run * run + rise * rise
+  spec along = run * x + rise * y
+  spec across = run * y - rise * x
+  spec dx = length * x - along * run
+  spec dy = length * y - along * rise
+
+  require across * across <= distance * distance * length
+
+  claim dx * dx + dy * dy <= length * length * distance * distance
+
+  prove dx * dx + dy * dy == length * (across * across)
+  factor_keeps_order(length, across * across, distance * distance * length)
+}
+
+proof fn factor_keeps_order(factor: Int, small: Int, large: Int) {
+  require factor >= 0 and small <= large
+  claim factor * small <= factor * large
+}
