@@ -137,6 +137,12 @@ test "a fit is set aside while the sea is over 1% larger or smaller" {
   }
 }
 
+test "a map that's been edited to lie round the pearl gets no fit" {
+  edges = samples.edges_of(each([1600; 12], [1600, 0, 0, 1, 0, 0, 1600, 0, 0, 1, 0, 0]))
+  saved = Chart.from_edges(:right, Point { x: 1, y: 0 }, edges) else panic("it's a chart")
+  expect circle.check_seat(begun_check(saved)).check.stage is :ended(_)
+}
+
 type Percent = Int where 85 <= it <= 120
 type Degrees = Int where -5 <= it <= 5
 
