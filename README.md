@@ -9,6 +9,13 @@ It's written in Stet, whose pages are experimental, and has only been run in Chr
     stet prove          # proves the claims
     stet test           # takes a few minutes, since it plays whole dives in Chromium
 
+## An open question
+
+**Should a map that was finished early be allowed more than 50 units?** Its long sides cut across the
+patch, so a true place can lie more than 50 units outside one. The check steers round such sides where
+it can, but a large patch with a lopsided map of few points may be refused from every seat. For now
+the 50 units win over the promise of a fit in six minutes, and the shrimp offers "Remap".
+
 ## How to play
 
 1. Choose an eye, cover the other, and stare at the shrimp's pearl. Lean in or out until the lure
@@ -58,17 +65,20 @@ A map is only true from the seat where it was made. Sitting nearer or farther sc
 the pearl, and tilting your head turns it. So every trick offers "Find my seat".
 
 **The check.** Lean until the light is gone, choose "Begin", and hold still. With the outline hidden,
-the lure measures your edge in four places or more, until they go all the way round. Each place
-follows the rules for a new edge point. With no slips, at 0.35 seconds a press, it takes 75 seconds
-at most. Whatever would pause a dive ends the check and drops its places. The shrimp says why, and
-offers "Try again" and "Back to the tricks", which a late press can't choose.
+two sweeps find the patch, and the lure measures its edge in four places or more, until they go all
+the way round. Each place follows the rules for a new edge point, and if one fails, other spokes stand
+in for it. With no slips, at 0.35 seconds a press, it takes about 55 seconds, and 75 at most.
+
+Whatever would pause a dive ends the check and drops its places. The shrimp says why, and offers "Try
+again" and "Back to the tricks". They take two seconds to appear, so a late press chooses neither.
+"Try again" sets off at once, and keeps only what's known of your pace.
 
 **The fit.** The page finds the scale and turn that carry the saved outline onto those places. It
 accepts them only if no place is more than 20 units inside the fitted outline, or more than 50
 outside it, and that outline is wholly in the sea. Otherwise the shrimp says which failed, and offers
 "Remap" too. After a fit your trick starts again, and the shrimp gives the scale and the turn. Every
 trick, its scenery and the "Outline" switch then use the fitted outline, and props are sized afresh,
-with the full margin. The screen always shows whether a fit is in use.
+with the full margin. A badge at the top always shows whether a fit is in use.
 
 **How long it lasts.** A fit is never saved, and a check never changes a saved map. The fit ends with
 "Home", a reload or the next "Begin". While the sea is drawn more than 1% larger or smaller than
@@ -77,6 +87,10 @@ during the check, the shrimp says so, and the tricks use the saved map.
 **Its limits.** If you hold still and report truly, at any steady pace from 0.2 to 1 second, you
 should have a fit in which no prop shows within six minutes. That's for usual patches, from 85% to
 120% of the map's scale and turned up to 5° either way, where the fitted outline stays in the sea.
+- The sweeps have to cross the patch itself. If that reaches past the shore, the check usually ends
+  with "The light never came back", even if the outline would just have stayed in the sea.
+- With a map that was finished early, a large patch may get no fit (see the open question), and a
+  check can take a little over 75 seconds.
 
 ## The rules
 
@@ -129,9 +143,31 @@ is 1,600 wide. The proofs cover calls that return, and don't rule out a panic.
 - Only tested: that the question is about that map and says the right things, and that a map which
   another tab has saved meanwhile gets a question of its own.
 
-**Every vanishing prop fits inside the measured outline, with a margin.**
-- Proved: each corner of a staged prop's footprint is on the inner side of every edge of that
-  chart's outline, by at least 20 units. This is checked on every call: a search proposes a pose,
+**The tricks use the saved outline, or that outline carried by an accepted fit from one unbroken
+check of that eye, in a sea of this size.**
+- Proved: the outline in use is the fitted one exactly when the latest check gave a fit and the sea is
+  within 1% of its size then, and otherwise it's the saved one. Each fitted corner is the saved one,
+  scaled and turned about the pearl, to the nearest unit. "Begin" ends a fit.
+- Proved: a fit comes only from the check that's under way, for that eye and that map. Its places go
+  all the way round, and keep the rules for a new edge point. No place outlasts a pause, an ending or
+  a change of size, and "Try again" does nothing until it's offered.
+- Proved: a scale and a turn are accepted exactly when every corner is in the sea, and every place is
+  within 20 units of a side if it's inside, or 50 if it's outside. This is checked on every call, since
+  a search only proposes them. A place that's called that near a side really is.
+- Only tested: which places count as inside, that no near place is called far, and that the search
+  finds the seat, to within 2 points and 1.5°. So are the 75 seconds, the six minutes, and that no prop
+  then shows. The tests' patches are those below, and most have a full map.
+- Only tested: that the page ends a check when it's disturbed, draws the outline in use, drops the fit
+  at "Home" or a reload, and says the right things.
+
+**A seat check never changes either eye's saved map.**
+- Checked by the compiler: only the dive's screen can call the function that saves a map, and only a
+  card the one that forgets it.
+- Only tested: that the saved text is the same after a check.
+
+**Every vanishing prop fits inside the outline in use, with a margin.**
+- Proved: each corner of a staged prop's footprint is on the inner side of every edge of the outline
+  that its trick was given, by at least 20 units. This is checked on every call: a search proposes a pose,
   and a prop that fails the check is left out. If that leaves a trick with none, the page says so.
 - Proved: the kelp's cut, and the room that each missing minnow took up, pass the same check. That's
   checked on every call too, and a hole that fails isn't made.
@@ -172,9 +208,10 @@ page, so its speeds and tolerances are estimates. No test listens to the chimes.
 
 ## Limits
 
-- **Your seat isn't checked,** after a pause or before the tricks. You only lean until the lure is
-  gone, which allows about 15% of your distance either way, while the margin allows 3%. Points from
-  before and after a pause are joined, so a head that has moved spoils the map.
+- **Your seat isn't checked after a dive's pause.** You only lean until the lure is gone, which allows
+  about 15% of your distance either way, while the margin allows 3%. Points from before and after a
+  pause are joined, so a head that has moved spoils the map.
+- **The tricks only know your seat if you choose "Find my seat",** and can't tell if you move after it.
 - **Pressing to a steady beat, without looking, can keep points.** The page can't see your eye, so
   it can't tell such a pair from a true one.
 - A press that's late by a second or so can still agree with its other pass. That puts its point up
@@ -195,6 +232,13 @@ page, so its speeds and tolerances are estimates. No test listens to the chimes.
 - When the dive pauses by itself, its buttons take two seconds to appear, so that a late press for
   the pass can't choose one. So do they after the sea changes size, and "Start again" never gets the
   focus by itself.
+- "In the sea" means where the lure can go, which is 20 units short of each edge. If a fit fails both
+  tests, the shrimp says that it doesn't match the map.
+- In a seat check, the lure waits two seconds at the end of a pass for a press that's on its way. Its
+  sweeps go by the saved map's size, and never slow down.
+- Opening "Find my seat" and going back without "Begin" keeps the fit. The light to lean by is in the
+  middle of the saved map.
+- The shrimp's words about a new map or a fit stay above it until you choose another trick.
 - The sea's size is counted in the screen's pixels, so the browser's zoom doesn't change it.
 - The count of full moons compares areas, and assumes that the middle of your outline is the usual
   15° from your gaze.
