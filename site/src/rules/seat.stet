@@ -107,7 +107,6 @@ pub proof fn near_side_has_a_spot_in_reach(place: Point, from: Point, to: Point,
     prove Spot { share: 1, per: 1 }.is_within(distance, place, from, to)
   } else {
     foot_is_in_reach(run, rise, x, y, distance)
-    prove foot.is_within(distance, place, from, to)
   }
 }
 

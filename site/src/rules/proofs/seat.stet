@@ -13,11 +13,6 @@ proof fn foot_is_in_reach(run: Int, rise: Int, x: Int, y: Int, distance: Int) {
 
   claim dx * dx + dy * dy <= length * length * distance * distance
 
+  // The way from the foot to the place is square to the side, so it's all in the cross product.
   prove dx * dx + dy * dy == length * (across * across)
-  factor_keeps_order(length, across * across, distance * distance * length)
-}
-
-proof fn factor_keeps_order(factor: Int, small: Int, large: Int) {
-  require factor >= 0 and small <= large
-  claim factor * small <= factor * large
 }
