@@ -6,7 +6,7 @@ import ./brush { Pen, dot, fill, glow, polygon, stroke }
 // In a pause the points are flat crosses, so that the lure is the only light.
 pub fn draw_edge_marks(pen: Pen, corners: [Point]) {
   for corner in corners {
-    stroke(pen, "#c98876", 3.0, "M{corner.x - 5} {corner.y - 5}l10 10m0 -10l-10 10")
+    stroke(pen, "#e09a85", 4.5, "M{corner.x - 6} {corner.y - 6}l12 12m0 -12l-12 12")
   }
 }
 
