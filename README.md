@@ -9,13 +9,6 @@ It's written in Stet, whose pages are experimental, and has only been run in Chr
     stet prove          # proves the claims
     stet test           # takes a few minutes, since it plays whole dives in Chromium
 
-## An open question
-
-**Should a map that was finished early be allowed more than 50 units?** Its long sides cut across the
-patch, so a true place can lie more than 50 units outside one. The check steers round such sides where
-it can, but a large patch with a lopsided map of few points may be refused from every seat. For now
-the 50 units win over the promise of a fit in six minutes, and the shrimp offers "Remap".
-
 ## How to play
 
 1. Choose an eye, cover the other, and stare at the shrimp's pearl. Lean in or out until the lure
@@ -78,19 +71,31 @@ accepts them only if no place is more than 20 units inside the fitted outline, o
 outside it, and that outline is wholly in the sea. Otherwise the shrimp says which failed, and offers
 "Remap" too. After a fit your trick starts again, and the shrimp gives the scale and the turn. Every
 trick, its scenery and the "Outline" switch then use the fitted outline, and props are sized afresh,
-with the full margin. A badge at the top always shows whether a fit is in use.
+with the full margin. A badge at the top gives the figures of the fit in use, or says "Saved map".
 
-**How long it lasts.** A fit is never saved, and a check never changes a saved map. The fit ends with
-"Home", a reload or the next "Begin". While the sea is drawn more than 1% larger or smaller than
-during the check, the shrimp says so, and the tricks use the saved map.
+**How long it lasts.** Each eye holds on to its latest fit when you go Home. Its card gives the fit's
+figures, beside the saved map's picture and counts. "Watch the tricks" opens with the fit, at "Line
+up", and the shrimp doesn't announce it again. A fit is never saved, and neither a check nor a fit
+changes a saved map. A fit ends with any of these:
+- "Drop the fit" on its card, which asks no question.
+- A reload.
+- "Begin" in that eye's next check. So going Home in the middle of a check leaves that eye with none.
+- The end of the map that it was made for, when that's forgotten or replaced, in this tab or another.
+  A remap that you leave, or that ends in "Keep the old map", keeps the fit.
+
+While the sea is drawn more than 1% larger or smaller than during the check, the shrimp says so, and
+the tricks use the saved map. The eye still has its fit, so its card still gives it.
 
 **Its limits.** If you hold still and report truly, at any steady pace from 0.2 to 1 second, you
 should have a fit in which no prop shows within six minutes. That's for usual patches, from 85% to
 120% of the map's scale and turned up to 5° either way, where the fitted outline stays in the sea.
+The 75 seconds and the six minutes are only promised for a map whose dive ran to its end, and for a
+patch that doesn't reach past the shore.
+- The 50 units hold for every map. One that was finished early has long sides that cut across the
+  patch, so a check can take longer, and a large patch may be refused from every seat. The shrimp
+  then offers "Remap".
 - The sweeps have to cross the patch itself. If that reaches past the shore, the check usually ends
   with "The light never came back", even if the outline would just have stayed in the sea.
-- With a map that was finished early, a large patch may get no fit (see the open question), and a
-  check can take a little over 75 seconds.
 
 ## The rules
 
