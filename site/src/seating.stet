@@ -120,7 +120,7 @@ pub view FitBadge(check: SeatCheck) {
   if check.fit_in_use() is some(fit) {
     <span class="badge primary">"Seat fit: {seat_figures(fit.seat)}"</span>
   } else {
-    <span class="badge">"No seat fit"</span>
+    <span class="badge">"Saved map"</span>
   }
 }
 

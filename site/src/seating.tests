@@ -8,7 +8,7 @@ import ./rules/sea { Point }
 with test_tabs
 
 const moved = circle.at(110, 4)
-const no_fit = "No seat fit"
+const no_fit = "Saved map"
 const fit_at_110 = "Seat fit: 110%, turned 4° down"
 
 // Both eyes have the circle's map.
