@@ -4,7 +4,8 @@ import json
 import test_tabs { BrowserTab, TestColor, css, open_blank_tab, wait }
 import ./rules/chart { Chart, Eye }
 import ./rules/logbook { Logbook }
-import ./rules/pretend { Move }
+import ./rules/pretend { Move, Patch, begun_check, circle }
+import ./rules/sea { Point }
 
 pub data Player { tab: BrowserTab, eye: Eye, uses_touch: Bool = false }
 
@@ -117,4 +118,31 @@ pub fn Player.replay(self, moves: [(Duration, Move)]) {
       :answer => @answer()
     }
   }
+}
+
+pub fn Player.badge(self) -> Text { @tab.texts(css(".bar .badge")).join("") }
+
+pub fn Player.begin_check(self) {
+  @tab.click("Find my seat")
+  @tab.click("Begin")
+}
+
+// The moves of a seat check against the circle's map.
+pub fn moves_for(patch: Patch, patience: Duration = 75s) -> List<(Duration, Move)> {
+  patch.check_seat(begun_check(circle.map(:right)), patience: patience).moves
+}
+
+pub fn Player.check_seat(self, patch: Patch) {
+  @begin_check()
+  @replay(moves_for(patch))
+  wait(200ms)
+}
+
+// Whether the outline that's drawn has its top and bottom corners where this patch's map would.
+pub fn Player.sees_outline_of(self, percent: Int, degrees: Int) -> Bool {
+  wait(100ms)
+  [-60, 200].all(y => {
+    corner = Patch { ..circle, center: Point { x: 700, y } }.at(percent, degrees).center
+    @color(F64(corner.x), F64(corner.y)).r > 200
+  })
 }

@@ -1,6 +1,6 @@
 import math { tau }
 import test_tabs { becomes_true, css, wait }
-import ./player { Player, open_sea }
+import ./player { Player, moves_for, open_sea }
 import ./rules/chart { Chart, Eye }
 import ./rules/pretend { Patch, begun_check, circle }
 import ./rules/sea { Point }
@@ -18,32 +18,6 @@ fn watch(eye: Eye, trick: Str = "Swallow a fish") -> Player {
   tab.click(trick)
   wait(100ms)
   Player { tab, eye }
-}
-
-fn Player.badge(self) -> Text { @tab.texts(css(".bar .badge")).join("") }
-
-fn Player.begin_check(self) {
-  @tab.click("Find my seat")
-  @tab.click("Begin")
-}
-
-fn moves_for(patch: Patch, patience: Duration = 75s) -> List<(Duration, pretend.Move)> {
-  patch.check_seat(begun_check(circle.map(:right)), patience: patience).moves
-}
-
-fn Player.check_seat(self, patch: Patch) {
-  @begin_check()
-  @replay(moves_for(patch))
-  wait(200ms)
-}
-
-// Whether the outline that's drawn has its top and bottom corners where this patch's map would.
-fn Player.sees_outline_of(self, percent: Int, degrees: Int) -> Bool {
-  wait(100ms)
-  [-60, 200].all(y => {
-    corner = Patch { ..circle, center: Point { x: 700, y } }.at(percent, degrees).center
-    @color(F64(corner.x), F64(corner.y)).r > 200
-  })
 }
 
 // Looks all round the edge of the patch. The water has very little red in it.
