@@ -67,7 +67,7 @@ test "after a check the trick starts again, every trick is where the patch is, a
   expect tab.stored(:local, "logbook") == saved_text
 }
 
-test "the left eye is checked on its own side, and its fit ends with Home" {
+test "the left eye is checked on its own side, and the right eye doesn't get its fit" {
   set_time_limit(4m)
   tab = open_sea(saved: [circle.map(:left), circle.map(:right)])
   cards = tab.texts(css(".eye-card p"))
@@ -82,12 +82,10 @@ test "the left eye is checked on its own side, and its fit ends with Home" {
   player.check_seat(circle.at(88, -3))
   expect player.news()[1] == "Your patch is at 88%, turned 3° up."
   expect player.sees_light(618.0, 29.0) and player.sees_outline_of(88, -3)
-  for eye in Eye.all {
-    tab.click("Home")
-    expect tab.texts(css(".eye-card p")) == cards
-    tab.click("Watch the tricks with my {eye.name} eye")
-    expect player.badge() == no_fit and Player { tab, eye }.sees_outline_of(100, 0)
-  }
+  tab.click("Home")
+  expect tab.texts(css(".eye-card p")) == cards
+  tab.click("Watch the tricks with my right eye")
+  expect player.badge() == no_fit and Player { tab, eye: :right }.sees_outline_of(100, 0)
 }
 
 test "a player who takes a second over every press gets a fit" {

@@ -7,15 +7,16 @@ import ./art/scenes { draw_trick }
 import ./art/shrimp { draw_shrimp }
 import ./art/water { draw_marine_snow, draw_water }
 import ./coaching { Words, celebration, patter, resized_news, seat_news }
+import ./fits
 import ./rules/chart { Chart }
 import ./rules/seat_check { SeatCheck }
 import ./rules/tricks { Trick, journey, on_stage }
 import ./seating { FitBadge, Seating }
 import ./stage { Frame, Stage, sea_size }
 
-// A seat fit lives here and nowhere else, so it goes when the player leaves.
+// It takes up the eye's seat fit, and hands back whatever has become of that when the player goes.
 pub view Theater(chart: Chart, is_new: Bool, on.remap, on.leave) {
-  var check = SeatCheck(chart)
+  var check = fits.check_for(chart)
   var is_checking = false
   var trick = Trick.line_up
   var wants_outline = false
@@ -26,13 +27,23 @@ pub view Theater(chart: Chart, is_new: Bool, on.remap, on.leave) {
     @is_checking = false
   }
 
+  fn remap() {
+    fits.keep(@check)
+    on.remap()
+  }
+
+  fn leave() {
+    fits.keep(@check)
+    on.leave()
+  }
+
   if @is_checking {
     <Seating
       check={edit @check}
       on.fit={show_tricks(@check.fit_in_use().map(fit => seat_news(fit.seat)))}
       on.back={show_tricks(none)}
-      on.remap={on.remap()}
-      on.leave={on.leave()}
+      on.remap={remap()}
+      on.leave={leave()}
     />
   } else {
     <Tricks
@@ -41,7 +52,7 @@ pub view Theater(chart: Chart, is_new: Bool, on.remap, on.leave) {
       wants_outline={edit @wants_outline}
       news={edit @news}
       on.find_seat={@is_checking = true}
-      on.leave={on.leave()}
+      on.leave={leave()}
     />
     <toasts.ToastList/>
   }
@@ -82,7 +93,8 @@ view Tricks(
     draw_shrimp(pen, time)
   }
 
-  <main class="screen">
+  // The window may have changed size at Home, and the badge mustn't wait for a frame to be right.
+  <main class="screen" on.mount={@check.resize(sea_size())}>
     <tabs.Tabs
       id="tricks"
       class="playbill"

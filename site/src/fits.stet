@@ -1,0 +1,10 @@
+// The seat fits that this tab holds. They're never saved, so a reload ends them.
+import ./rules/chart { Chart }
+import ./rules/kept_fits { KeptFits }
+import ./rules/seat_check { SeatCheck }
+
+var kept = KeptFits()
+
+pub fn check_for(chart: Chart) -> SeatCheck { @kept.check_for(chart) }
+
+pub fn keep(check: SeatCheck) { @kept.keep(check) }

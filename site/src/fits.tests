@@ -1,0 +1,150 @@
+import test_tabs { BrowserTab, css, wait }
+import ./player { Player, moves_for, open_sea }
+import ./rules/chart { Eye }
+import ./rules/pretend { Patch, circle }
+
+with test_tabs
+
+// What the badge says, and where "Line up" has its light and its outline.
+data Seen { badge: Text, x: F64, y: F64, percent: Int, degrees: Int }
+
+const saved_map = Seen { badge: "Saved map", x: 700.0, y: 70.0, percent: 100, degrees: 0 }
+
+const at_110 = Seen {
+  badge: "Seat fit: 110%, turned 4° down",
+  x: 763.0,
+  y: 131.0,
+  percent: 110,
+  degrees: 4,
+}
+
+const at_88 = Seen {
+  badge: "Seat fit: 88%, turned 3° up",
+  x: 618.0,
+  y: 29.0,
+  percent: 88,
+  degrees: -3,
+}
+
+const at_95 = Seen {
+  badge: "Seat fit: 95%, turned 2° down",
+  x: 662.0,
+  y: 90.0,
+  percent: 95,
+  degrees: 2,
+}
+
+fn open_with_maps() -> BrowserTab { open_sea(saved: [circle.map(:left), circle.map(:right)]) }
+
+// Each of these helpers starts at Home.
+fn watch(tab: BrowserTab, eye: Eye) -> Player {
+  tab.click("Watch the tricks with my {eye.name} eye")
+  Player { tab, eye }
+}
+
+fn find_seat(tab: BrowserTab, eye: Eye, seen: Seen) {
+  watch(tab, eye).check_seat(circle.at(seen.percent, seen.degrees))
+  tab.click("Home")
+}
+
+fn expect_tricks(tab: BrowserTab, eye: Eye, seen: Seen) {
+  player = watch(tab, eye)
+  expect player.badge() == seen.badge and player.hears()[0] == "There's your blind patch"
+  expect player.sees_outline_of(seen.percent, seen.degrees) and player.sees_light(seen.x, seen.y)
+  expect player.badge() == seen.badge and player.news().is_empty()
+  tab.click("Home")
+}
+
+// The places on a cross through the fitted patch where there's a creature, once the fish rests.
+fn resting_fish(player: Player) -> List<(F64, F64)> {
+  wait(4s)
+  expect player.hears()[1] == "The clownfish is still there. Peek!"
+  steps = List.filled_by(41, i => 7.0 * F64(i - 20))
+  cross = steps.flat_map(step => [(763.0 + step, 131.0), (763.0, 131.0 + step)])
+  cross.filter(((x, y)) => player.color(x, y).r > 120)
+}
+
+test "the tricks open with the fit after Home, the clownfish is where it was, and nothing is saved" {
+  set_time_limit(6m)
+  tab = open_with_maps()
+  saved_text = tab.stored(:local, "logbook")
+  player = watch(tab, :right)
+  tab.click("Swallow a fish")
+  player.check_seat(circle.at(110, 4))
+  expect player.news()[0] == "Found your seat!"
+  fish = resting_fish(player)
+  expect fish.size > 20
+  tab.click("Home")
+
+  expect_tricks(tab, :right, at_110)
+  _ = watch(tab, :right)
+  tab.click("Swallow a fish")
+  expect resting_fish(player) == fish
+  expect tab.stored(:local, "logbook") == saved_text
+  expect tab.stored_keys(:local) == ["logbook"] and tab.stored_keys(:session).is_empty()
+}
+
+test "each eye has its own fit, however often they're switched, until a reload" {
+  set_time_limit(8m)
+  tab = open_with_maps()
+  find_seat(tab, :right, at_110)
+  expect_tricks(tab, :left, saved_map)
+  find_seat(tab, :left, at_88)
+  for _ in 0..3 {
+    expect_tricks(tab, :left, at_88)
+    expect_tricks(tab, :right, at_110)
+  }
+
+  tab.reload()
+  for eye in Eye.all { expect_tricks(tab, eye, saved_map) }
+}
+
+test "Home before Begin keeps a fit, and Home in the middle of a check ends that eye's" {
+  set_time_limit(8m)
+  tab = open_with_maps()
+  find_seat(tab, :right, at_110)
+  find_seat(tab, :left, at_88)
+  player = watch(tab, :right)
+  tab.click("Find my seat")
+  tab.click("Home")
+  expect_tricks(tab, :right, at_110)
+  expect_tricks(tab, :left, at_88)
+
+  watch(tab, :right).begin_check()
+  player.replay(moves_for(circle.at(110, 4), patience: 40s))
+  expect player.tally() == "2 of 4 places measured"
+  tab.click("Home")
+  expect_tricks(tab, :right, saved_map)
+  expect_tricks(tab, :left, at_88)
+  watch(tab, :right).begin_check()
+  expect player.tally() == "0 of 4 places measured"
+}
+
+test "a later check replaces the fit, and one that's refused ends it, even by way of Remap" {
+  set_time_limit(8m)
+  tab = open_with_maps()
+  find_seat(tab, :right, at_110)
+  find_seat(tab, :right, at_95)
+  expect_tricks(tab, :right, at_95)
+
+  watch(tab, :right).check_seat(Patch { ..circle, half_width: 80.0, half_height: 80.0 })
+  wait(2s)
+  tab.click("Remap")
+  tab.click("Home")
+  expect_tricks(tab, :right, saved_map)
+}
+
+test "a window that changes size at Home sets the fit aside, until it's put back" {
+  set_time_limit(4m)
+  tab = open_with_maps()
+  find_seat(tab, :right, at_110)
+  tab.resize(960, 540)
+  player = watch(tab, :right)
+  expect player.badge() == "Saved map" and player.news()[0] == "The sea has changed size"
+  wait(100ms)
+  expect tab.color_at(css(".stage > canvas"), 0.6 * 960.0, 0.6 * 470.0).g > 230
+
+  tab.click("Home")
+  tab.resize(800, 450)
+  expect_tricks(tab, :right, at_110)
+}
