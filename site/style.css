@@ -101,6 +101,11 @@ button:not(.primary, .danger, [role="tab"]):hover { background: rgb(150 215 255 
 .eye-card p { color: var(--mist) }
 .eye-card .row { --gap: 0.4rem; margin-top: 0.3rem }
 
+/* A fit's line runs under the picture too, so that it needn't wrap. The cards stay level above it. */
+.eye-card .fit { grid-column: 1 / -1; justify-content: space-between }
+.eye-card .fit p { margin: 0; color: var(--lure) }
+.eyes:has(.fit) .eye-card { align-content: start }
+
 .thumbnail { grid-area: 1 / 1 / 4; width: 5.5rem; height: 5.5rem; fill: var(--shrimp) }
 .thumbnail path { fill-opacity: 0.14; stroke: var(--shrimp); stroke-width: 2.5 }
 
@@ -233,6 +238,11 @@ button:not(.primary, .danger, [role="tab"]):hover { background: rgb(150 215 255 
   .bar h1 { font-size: 1rem }
   .briefing { bottom: calc(100cqh - var(--pearl-y) + 75 * var(--unit)); gap: 0.4rem }
   .briefing li { padding: 0.5em 0.8em; font-size: 0.75rem; line-height: 1.3 }
+}
+
+/* The cards are at their tallest here, and with a fit's line they'd cover the shrimp's words. */
+@media (760px < width <= 820px) and (height > 600px) {
+  .home:has(.fit) { min-height: 43rem }
 }
 
 /* There's little room above the shrimp, so the briefing hangs from the bar. */

@@ -1,5 +1,5 @@
-import test_tabs { BoundingBox, css, open_tab, wait }
-import ./player { logbook_text, open_sea }
+import test_tabs { css, open_tab, wait }
+import ./player { is_within, logbook_text, open_sea }
 import ./rules/samples { chart_of, lopsided }
 
 with test_tabs
@@ -29,13 +29,6 @@ test "each card shows its own eye's outline and figures" {
 
   // The left eye's outer side is on the left. The kite's middle is 775 out, which sets its scale.
   expect tab.attribute(css("#card-left .thumbnail path"), "d") == "M-38 0L0 77L19 0L0 -38Z"
-}
-
-fn is_within(inner: BoundingBox, outer: BoundingBox) -> Bool {
-  outer.x <= inner.x
-    and inner.x + inner.width <= outer.x + outer.width
-    and outer.y <= inner.y
-    and inner.y + inner.height <= outer.y + outer.height
 }
 
 test "a card shows the whole of a lopsided outline, clear of its words, on any screen" {

@@ -2,6 +2,8 @@
 import icons { Icon }
 import widgets/dialog
 import ./art/brush { polygon }
+import ./coaching { seat_figures }
+import ./fits
 import ./records
 import ./rules/chart { Chart, Eye }
 import ./rules/sea { spoke_count }
@@ -14,6 +16,7 @@ pub view EyeCard(eye: Eye, on.dive, on.watch: Chart) {
     question = "Forget your {eye.name} eye's map?"
     if await dialog.confirm(question, accept: "Forget", is_destructive: true) {
       records.forget(eye)
+      fits.drop(eye)
     }
   }
 
@@ -36,6 +39,14 @@ pub view EyeCard(eye: Eye, on.dive, on.watch: Chart) {
           <Icon name={icons.trash}/>
         </button>
       </div>
+      if fits.fit_for(chart) is some(fit) {
+        <div class="row fit">
+          <p>"Seat fit: {seat_figures(fit.seat)}"</p>
+          <button class="small" aria-label="Drop the fit for my {eye.name} eye" on.click={fits.drop(eye)}>
+            "Drop the fit"
+          </button>
+        </div>
+      }
     } else {
       <span class="thumbnail uncharted" aria-hidden="true">"?"</span>
       <p>"Uncharted. A dive takes about three minutes."</p>

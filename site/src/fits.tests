@@ -1,5 +1,5 @@
 import test_tabs { BrowserTab, css, wait }
-import ./player { Player, moves_for, open_sea }
+import ./player { Player, is_within, moves_for, open_sea }
 import ./rules/chart { Eye }
 import ./rules/pretend { Patch, circle }
 
@@ -34,6 +34,8 @@ const at_95 = Seen {
   degrees: 2,
 }
 
+const counts: Text = "12 of 12 edge points, and about 100 full moons in area."
+
 fn open_with_maps() -> BrowserTab { open_sea(saved: [circle.map(:left), circle.map(:right)]) }
 
 // Each of these helpers starts at Home.
@@ -47,7 +49,12 @@ fn find_seat(tab: BrowserTab, eye: Eye, seen: Seen) {
   tab.click("Home")
 }
 
-fn expect_tricks(tab: BrowserTab, eye: Eye, seen: Seen) {
+// The eye's card and its tricks have to agree.
+fn expect_seat(tab: BrowserTab, eye: Eye, seen: Seen) {
+  fit: List<Text> = if seen == saved_map { [] } else { [seen.badge, "Drop the fit"] }
+  expect tab.texts(css("#card-{eye.name} :is(p, button)"))
+    == [counts, "Watch the tricks", "Remap", ""] + fit
+
   player = watch(tab, eye)
   expect player.badge() == seen.badge and player.hears()[0] == "There's your blind patch"
   expect player.sees_outline_of(seen.percent, seen.degrees) and player.sees_light(seen.x, seen.y)
@@ -68,6 +75,7 @@ test "the tricks open with the fit after Home, the clownfish is where it was, an
   set_time_limit(6m)
   tab = open_with_maps()
   saved_text = tab.stored(:local, "logbook")
+  picture = tab.attribute(css("#card-right .thumbnail path"), "d")
   player = watch(tab, :right)
   tab.click("Swallow a fish")
   player.check_seat(circle.at(110, 4))
@@ -75,8 +83,9 @@ test "the tricks open with the fit after Home, the clownfish is where it was, an
   fish = resting_fish(player)
   expect fish.size > 20
   tab.click("Home")
+  expect tab.attribute(css("#card-right .thumbnail path"), "d") == picture
 
-  expect_tricks(tab, :right, at_110)
+  expect_seat(tab, :right, at_110)
   _ = watch(tab, :right)
   tab.click("Swallow a fish")
   expect resting_fish(player) == fish
@@ -88,15 +97,15 @@ test "each eye has its own fit, however often they're switched, until a reload" 
   set_time_limit(8m)
   tab = open_with_maps()
   find_seat(tab, :right, at_110)
-  expect_tricks(tab, :left, saved_map)
+  expect_seat(tab, :left, saved_map)
   find_seat(tab, :left, at_88)
   for _ in 0..3 {
-    expect_tricks(tab, :left, at_88)
-    expect_tricks(tab, :right, at_110)
+    expect_seat(tab, :left, at_88)
+    expect_seat(tab, :right, at_110)
   }
 
   tab.reload()
-  for eye in Eye.all { expect_tricks(tab, eye, saved_map) }
+  for eye in Eye.all { expect_seat(tab, eye, saved_map) }
 }
 
 test "Home before Begin keeps a fit, and Home in the middle of a check ends that eye's" {
@@ -107,15 +116,15 @@ test "Home before Begin keeps a fit, and Home in the middle of a check ends that
   player = watch(tab, :right)
   tab.click("Find my seat")
   tab.click("Home")
-  expect_tricks(tab, :right, at_110)
-  expect_tricks(tab, :left, at_88)
+  expect_seat(tab, :right, at_110)
+  expect_seat(tab, :left, at_88)
 
   watch(tab, :right).begin_check()
   player.replay(moves_for(circle.at(110, 4), patience: 40s))
   expect player.tally() == "2 of 4 places measured"
   tab.click("Home")
-  expect_tricks(tab, :right, saved_map)
-  expect_tricks(tab, :left, at_88)
+  expect_seat(tab, :right, saved_map)
+  expect_seat(tab, :left, at_88)
   watch(tab, :right).begin_check()
   expect player.tally() == "0 of 4 places measured"
 }
@@ -125,13 +134,13 @@ test "a later check replaces the fit, and one that's refused ends it, even by wa
   tab = open_with_maps()
   find_seat(tab, :right, at_110)
   find_seat(tab, :right, at_95)
-  expect_tricks(tab, :right, at_95)
+  expect_seat(tab, :right, at_95)
 
   watch(tab, :right).check_seat(Patch { ..circle, half_width: 80.0, half_height: 80.0 })
   wait(2s)
   tab.click("Remap")
   tab.click("Home")
-  expect_tricks(tab, :right, saved_map)
+  expect_seat(tab, :right, saved_map)
 }
 
 test "a window that changes size at Home sets the fit aside, until it's put back" {
@@ -145,6 +154,43 @@ test "a window that changes size at Home sets the fit aside, until it's put back
   expect tab.color_at(css(".stage > canvas"), 0.6 * 960.0, 0.6 * 470.0).g > 230
 
   tab.click("Home")
+  expect tab.texts(css("#card-right .fit p")) == [at_110.badge]
   tab.resize(800, 450)
-  expect_tricks(tab, :right, at_110)
+  expect_seat(tab, :right, at_110)
+}
+
+test "dropping a fit by keyboard asks nothing, keeps the focus in its card, and spares the other" {
+  set_time_limit(8m)
+  tab = open_with_maps()
+  saved_text = tab.stored(:local, "logbook")
+  find_seat(tab, :right, at_110)
+  find_seat(tab, :left, at_88)
+  tab.focus("Forget my right eye's map")
+  tab.press("tab")
+  expect tab.is_focused("Drop the fit for my right eye")
+  tab.press("enter")
+  expect tab.count(css("dialog")) == 0 and tab.is_focused(css("#card-right"))
+  expect_seat(tab, :right, saved_map)
+  expect_seat(tab, :left, at_88)
+  expect tab.stored(:local, "logbook") == saved_text
+}
+
+test "with both fits, the cards' words and buttons are clear of all else, on any screen" {
+  set_time_limit(8m)
+  tab = open_with_maps()
+  find_seat(tab, :right, at_110)
+  find_seat(tab, :left, at_88)
+  for (width, height) in [(390, 700), (667, 320), (1366, 640), (761, 601), (821, 601)] {
+    tab.resize(width, height)
+    expect not tab.overflows_horizontally(css("html"))
+    for card in ["#card-left", "#card-right"] {
+      frame = tab.bounding_box(css(card))
+      expect not frame.overlaps(tab.bounding_box(css(".caption")))
+      parts = tab.bounding_boxes(css("{card} :is(.thumbnail, h2, p, button)"))
+      expect parts.size == 8
+      for i, box in parts {
+        expect is_within(box, frame) and not parts[..i].any(other => other.overlaps(box))
+      }
+    }
+  }
 }

@@ -1,7 +1,7 @@
 // A pretend player for page tests. Like a real one, they know only what's on the screen: they press
 // when the lure's light reaches the edge of their patch, and read the arrow from the pearl.
 import json
-import test_tabs { BrowserTab, TestColor, css, open_blank_tab, wait }
+import test_tabs { BoundingBox, BrowserTab, TestColor, css, open_blank_tab, wait }
 import ./rules/chart { Chart, Eye }
 import ./rules/logbook { Logbook }
 import ./rules/pretend { Move, Patch, begun_check, circle }
@@ -30,6 +30,13 @@ pub fn open_sea(saved: [Chart] = []) -> BrowserTab {
   tab.visit("/")
   tab.set_frame_rate(20)
   tab
+}
+
+pub fn is_within(inner: BoundingBox, outer: BoundingBox) -> Bool {
+  outer.x <= inner.x
+    and inner.x + inner.width <= outer.x + outer.width
+    and outer.y <= inner.y
+    and inner.y + inner.height <= outer.y + outer.height
 }
 
 // The color at a place in the sea, measured from the pearl.

@@ -3,7 +3,6 @@ import test_tabs { becomes_true, css, wait }
 import ./player { Player, moves_for, open_sea }
 import ./rules/chart { Chart, Eye }
 import ./rules/pretend { Patch, begun_check, circle }
-import ./rules/sea { Point }
 
 with test_tabs
 
@@ -83,7 +82,7 @@ test "the left eye is checked on its own side, and the right eye doesn't get its
   expect player.news()[1] == "Your patch is at 88%, turned 3° up."
   expect player.sees_light(618.0, 29.0) and player.sees_outline_of(88, -3)
   tab.click("Home")
-  expect tab.texts(css(".eye-card p")) == cards
+  expect tab.texts(css(".eye-card > p")) == cards
   tab.click("Watch the tricks with my right eye")
   expect player.badge() == no_fit and Player { tab, eye: :right }.sees_outline_of(100, 0)
 }
