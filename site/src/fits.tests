@@ -1,7 +1,9 @@
 import test_tabs { BrowserTab, css, wait }
-import ./player { Player, is_within, moves_for, open_sea }
+import ./player { Player, is_within, logbook_text, moves_for, open_sea }
 import ./rules/chart { Eye }
+import ./rules/dive { Dive }
 import ./rules/pretend { Patch, circle }
+import ./rules/samples { chart_of }
 
 with test_tabs
 
@@ -193,4 +195,53 @@ test "with both fits, the cards' words and buttons are clear of all else, on any
       }
     }
   }
+}
+
+fn finish_short_remap(tab: BrowserTab, answer: Str) {
+  tab.click("Remap my right eye")
+  Player { tab, eye: :right }.replay(circle.play(Dive(:right)).moves_through_pass(10))
+  tab.press("escape")
+  tab.click("Finish with 4 points")
+  tab.click(answer)
+  wait(200ms)
+}
+
+test "a fit outlasts a remap that's left or turned down, but not one that replaces its map" {
+  set_time_limit(8m)
+  tab = open_with_maps()
+  player = Player { tab, eye: :right }
+  find_seat(tab, :right, at_110)
+  tab.click("Remap my right eye")
+  tab.click("Home")
+  expect_seat(tab, :right, at_110)
+
+  finish_short_remap(tab, "Keep the old map")
+  expect player.badge() == at_110.badge and player.news().is_empty()
+  tab.click("Home")
+  finish_short_remap(tab, "Use the new map")
+  expect player.badge() == "Saved map" and player.sees_outline_of(100, 0)
+  tab.click("Home")
+  expect tab.count(css(".fit")) == 0
+}
+
+test "a fit goes with a map that's forgotten, or that another tab replaces, and with no other" {
+  set_time_limit(8m)
+  tab = open_with_maps()
+  find_seat(tab, :right, at_110)
+  find_seat(tab, :left, at_88)
+  tab.click("Forget my left eye's map")
+  tab.click("Cancel")
+  expect_seat(tab, :left, at_88)
+  tab.click("Forget my left eye's map")
+  tab.click("Forget")
+  expect tab.count(css("#card-left .fit")) == 0
+  tab.store(:local, "logbook", logbook_text([circle.map(:left), circle.map(:right)]))
+  expect_seat(tab, :left, saved_map)
+  expect_seat(tab, :right, at_110)
+
+  tab.store(:local, "logbook", logbook_text([chart_of(:right, samples.diamond)]))
+  expect tab.count(css(".fit")) == 0
+  player = watch(tab, :right)
+  wait(100ms)
+  expect player.badge() == "Saved map" and player.sees_light(750.0, 75.0)
 }
