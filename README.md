@@ -162,13 +162,22 @@ check of that eye, in a sea of this size.**
 - Only tested: which places count as inside, that no near place is called far, and that the search
   finds the seat, to within 2 points and 1.5°. So are the 75 seconds, the six minutes, and that no prop
   then shows. The tests' patches are those below, and most have a full map.
-- Only tested: that the page ends a check when it's disturbed, draws the outline in use, drops the fit
-  at "Home" or a reload, and says the right things.
+- Only tested: that the page ends a check when it's disturbed, draws the outline in use, and says the
+  right things.
 
-**A seat check never changes either eye's saved map.**
+**Going Home from the tricks and straight back leaves every prop where it was.**
+- Proved: once a check is kept, that map's tricks open with the same outline, in a sea of the same
+  size, and never with a check running. Keeping a check that has no fit, or dropping a fit, leaves
+  that eye with none. Neither changes the other eye's.
+- Proved: a kept fit is only given out for the very map that it was made for. So if another tab has
+  replaced the map meanwhile, the props do move, to the new map.
+- Only tested: that the page keeps the check on each way out of the tricks, that the clownfish and the
+  light are then drawn where they were, that a reload or "Forget" ends a fit, and what the cards show.
+
+**Neither a seat check, nor keeping or dropping a fit, changes what's saved.**
 - Checked by the compiler: only the dive's screen can call the function that saves a map, and only a
-  card the one that forgets it.
-- Only tested: that the saved text is the same after a check.
+  card the one that forgets it. The functions that keep and drop a fit can't reach the browser's storage.
+- Only tested: that the saved text is the same after a check, after "Home" and after "Drop the fit".
 
 **Every vanishing prop fits inside the outline in use, with a margin.**
 - Proved: each corner of a staged prop's footprint is on the inner side of every edge of the outline

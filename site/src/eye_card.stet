@@ -42,7 +42,11 @@ pub view EyeCard(eye: Eye, on.dive, on.watch: Chart) {
       if fits.fit_for(chart) is some(fit) {
         <div class="row fit">
           <p>"Seat fit: {seat_figures(fit.seat)}"</p>
-          <button class="small" aria-label="Drop the fit for my {eye.name} eye" on.click={fits.drop(eye)}>
+          <button
+            class="small"
+            aria-label="Drop the fit for my {eye.name} eye"
+            on.click={fits.drop(eye)}
+          >
             "Drop the fit"
           </button>
         </div>

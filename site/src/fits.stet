@@ -10,6 +10,14 @@ pub fn check_for(chart: Chart) -> SeatCheck { @kept.check_for(chart) }
 
 pub fn fit_for(chart: Chart) -> SeatFit? { @kept.fit_for(chart) }
 
-pub fn keep(check: SeatCheck) { @kept.keep(check) }
+pub fn keep(check: SeatCheck) {
+  claim never uses Storage
 
-pub fn drop(eye: Eye) { @kept.drop(eye) }
+  @kept.keep(check)
+}
+
+pub fn drop(eye: Eye) {
+  claim never uses Storage
+
+  @kept.drop(eye)
+}

@@ -37,6 +37,9 @@ pub fn KeptFits.check_for(self, chart: Chart) -> SeatCheck {
 pub fn KeptFits.fit_for(self, chart: Chart) -> SeatFit? {
   claim if result is some(fit) { fit.saved == chart and fit.measured.eye == chart.eye }
 
+  // A card never says one thing while the tricks open with another.
+  claim @check_for(chart).stage == if result is some(fit) { :fitted(fit) } else { :unchecked }
+
   if @check_for(chart).stage is :fitted(fit) { fit } else { none }
 }
 
@@ -44,10 +47,10 @@ pub fn KeptFits.fit_for(self, chart: Chart) -> SeatFit? {
 pub fn KeptFits.keep(edit self, check: SeatCheck) {
   // Props are placed by the outline alone, so none has moved if the player comes straight back.
   claim @check_for(check.saved).outline() == check.outline()
-  claim if check.stage is :fitted(_) { @check_for(check.saved) == check }
+  claim if check.stage is :fitted(_) { identical(@check_for(check.saved), check) }
   claim every chart: Chart {
     if chart.eye != check.saved.eye {
-      @check_for(chart) == (old self).check_for(chart)
+      identical(@check_for(chart), (old self).check_for(chart))
     } else if chart == check.saved and check.stage is :fitted(fit) {
       @fit_for(chart) == some(fit)
     } else {
@@ -65,8 +68,11 @@ pub fn KeptFits.keep(edit self, check: SeatCheck) {
 
 pub fn KeptFits.drop(edit self, eye: Eye) {
   claim every chart: Chart {
-    @check_for(chart)
-      == if chart.eye == eye { SeatCheck(chart) } else { (old self).check_for(chart) }
+    if chart.eye == eye {
+      @fit_for(chart) is none
+    } else {
+      identical(@check_for(chart), (old self).check_for(chart))
+    }
   }
 
   match eye {
