@@ -102,6 +102,9 @@ patch that doesn't reach past the shore.
 The rules are in site/src/rules, which has no vars or views. Distances are in sea units, and the sea
 is 1,600 wide. The proofs cover calls that return, and don't rule out a panic.
 
+Below, a chart is one eye's map, and the logbook holds the two that are saved. A survey is all that a
+dive has measured so far, and a tracing is the part of it that runs along the spokes.
+
 **An edge point is kept only when its inward and outward passes roughly agree.**
 - Proved: every edge point holds an inward and an outward pass of one spoke, and a chart keeps it
   under that spoke. The shorter pass is at least two thirds of the longer, and the point lies
@@ -140,39 +143,44 @@ is 1,600 wide. The proofs cover calls that return, and don't rule out a panic.
   and that damage to one eye's saved map spares the other's.
 
 **A saved map is never replaced by a poorer one unless the player has just agreed.**
-- Proved: the logbook refuses a map exactly when it's poorer than that eye's, and the very map that's
-  there hasn't been given up. A refusal changes nothing. "Room for a trick" means that the tricks
-  would stage at least one of its props.
+- Proved: a map that's judged poorer is refused, unless the map that it would replace is the very one
+  that the player has given up. No other map is refused, and a refusal changes nothing.
+- Proved: which map has fewer points, and which tricks the new one has lost the room for. "Room for a
+  trick" means that the tricks would stage at least one of its props.
 - Proved, by Stet's experimental model of a page: no map is given up until the player has said yes
   to a question.
-- Only tested: that the question is about that map and says the right things, and that a map which
-  another tab has saved meanwhile gets a question of its own.
+- Only tested: that either of those faults is enough for a map to be judged poorer. Also that the
+  question is about that map and says the right things, and that a map which another tab has saved
+  meanwhile gets a question of its own.
 
 **The tricks use the saved outline, or that outline carried by an accepted fit from one unbroken
 check of that eye, in a sea of this size.**
-- Proved: the outline in use is the fitted one exactly when the latest check gave a fit and the sea is
-  within 1% of its size then, and otherwise it's the saved one. Each fitted corner is the saved one,
-  scaled and turned about the pearl, to the nearest unit. "Begin" ends a fit.
+- Proved: the fitted outline is used while the eye has a fit, and the sea is within 1% of its size
+  during that check. Otherwise the saved outline is used. Each fitted corner is the saved one, scaled
+  and turned about the pearl, to the nearest unit. "Begin" ends a fit.
 - Proved: a fit comes only from the check that's under way, for that eye and that map. Its places go
   all the way round, and keep the rules for a new edge point. No place outlasts a pause, an ending or
   a change of size, and "Try again" does nothing until it's offered.
 - Proved: a scale and a turn are accepted exactly when every corner is in the sea, and every place is
-  within 20 units of a side if it's inside, or 50 if it's outside. This is checked on every call, since
-  a search only proposes them. A place that's called that near a side really is.
-- Only tested: which places count as inside, that no near place is called far, and that the search
-  finds the seat, to within 2 points and 1.5°. So are the 75 seconds, the six minutes, and that no prop
-  then shows. The tests' patches are those below, and most have a full map.
+  judged near the outline: within 20 units if it's inside, or 50 if it's outside. This is checked on
+  every call, since a search only proposes them.
+- Only tested: judging whether a place is inside the outline, and whether it's near. One part of that
+  is proved: the distance from a place to a single side is never taken for less than it is.
+- Only tested: that the search finds the seat, to within 2 percentage points and 1.5°. So are the 75
+  seconds, the six minutes, and that no prop then shows. The tests' patches are those below, and most
+  have a full map. REVIEWS.md has two cases in which no fit comes.
 - Only tested: that the page ends a check when it's disturbed, draws the outline in use, and says the
   right things.
 
 **Going Home from the tricks and straight back leaves every prop where it was.**
-- Proved: once a check is kept, that map's tricks open with the same outline, in a sea of the same
-  size, and never with a check running. Keeping a check that has no fit, or dropping a fit, leaves
-  that eye with none. Neither changes the other eye's.
-- Proved: a kept fit is only given out for the very map that it was made for. So if another tab has
+- Proved: a fit that's put away when you leave the tricks is handed back unchanged, and never with a
+  check running. Leaving with no fit, or dropping one, leaves that eye with none. None of this changes
+  the other eye's fit.
+- Proved: a fit is only handed back for the very map that it was made for. So if another tab has
   replaced the map meanwhile, the props do move, to the new map.
-- Only tested: that the page keeps the check on each way out of the tricks, that the clownfish and the
-  light are then drawn where they were, that a reload or "Forget" ends a fit, and what the cards show.
+- Only tested: that the page puts the fit away on each way out, that the tricks hold on to it once
+  they're open, even through a resize, and that the clownfish and the light are drawn where they were.
+  Also that a reload or "Forget" ends a fit, and what the cards show.
 
 **Neither a seat check, nor keeping or dropping a fit, changes what's saved.**
 - Checked by the compiler: only the dive's screen can call the function that saves a map, and only a
