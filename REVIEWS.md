@@ -61,3 +61,75 @@ README.md names most of these gaps. All but the last were tried on the rules alo
   93%, turned -2°. The 50 units are settled, but nothing at "Finish with 4 points" warns of this.
 - **Open tricks outlast a map that another tab forgets.** The badge still gives the fit until "Home",
   though README.md says that the fit ends with its map. That may well be the kinder way.
+
+## 2027-01-09, at e3a4b2a
+
+The code hasn't changed since the review above, so its three bugs are still open. This one looked elsewhere.
+
+**Tried.** In Chromium, on the built site: pinching, the browser's zoom, whether each button can be
+clicked in 33 sizes of window, and whether anything covers the lure. Also two tabs diving at once,
+storage that's full or blocked, and saved text that's cut short. On the rules alone: about 25,000
+dives, with uneven hands, wrong arrows, pauses or only four points, and 700 checks with late presses.
+I saw no panic, and every dive on the rules that was left to run came to its end. I tried no real phone.
+
+Each bug was seen in Chromium, with the right eye and the circle of radius 130 that's 700 out and 70
+down. The window is 800 by 450, unless it says otherwise. The player holds still, names every arrow
+correctly, and presses 0.35 seconds after the light goes or comes back.
+
+### Bug 4: pinching to zoom spoils the map, with no warning
+
+- **Input.** Pause a dive at six points. Pinch out on the trackpad, over the pearl, until the page is
+  at 110%. Choose "Carry on", and finish. The patch stays where it was on the screen.
+- **Right answer.** "The sea has changed size", with "Start again" in place of "Carry on". README.md
+  promises that whenever the sea is drawn more than 1% larger, and says that a map's points are all
+  measured in a sea of one size.
+- **What it did.** The shrimp said "Keep your head still", offered "Carry on", and then celebrated a
+  map of 12 points, which was saved. Its outline is jagged, with points up to 71 units off the edge
+  once the zoom is undone. The clownfish is half its size, and the starfish a third. No prop showed.
+- **How far it goes.** A pinch with two fingers on an emulated touch screen, to 168%, also left "Carry
+  on". A trackpad's pinch during a pass doesn't pause the dive. After a pinch to 110% in the tricks,
+  the badge still gives the seat fit, though on the rules all seven props then show. The browser's
+  own zoom, from 67% to 200%, rightly gave an ordinary pause.
+
+### Bug 5: in some upright windows, the buttons are covered and can't be clicked
+
+- **Input.** With a saved map, choose "Watch the tricks" in a window of 640 by 650, as on half of a
+  laptop's screen. Click the middle of "Find my seat". Then try 720 by 780.
+- **Right answer.** The seat check opens. README.md says that every trick offers it.
+- **What it did.** At 640 by 650, the tricks' tabs wholly cover "Find my seat" and "Next trick", and
+  the click chose "Close the shoal". At 720 by 780, "This works best with the screen turned sideways"
+  is written across both buttons, and a click in the middle of either did nothing.
+- **How far it goes.** At 640 by 650, the middles of a dive's four answer buttons are covered too. On
+  a small phone's 375 by 553, that sentence runs through "Begin". Three taps on it did nothing, and
+  only one on its bottom edge worked. There the briefing also hides most of "Home" and "Sound". I saw
+  covered buttons at 360 by 560, 375 by 629, 640 by 680 and 768 by 780 too, but not at 390 by 700, or
+  in any window that's wider than it's tall.
+
+### Bug 6: if the page can't save, the "Sound" switch can cost a dive's points
+
+- **Input.** Fill the browser's storage. Choose "Map my right eye", turn "Sound" off, and choose
+  "Begin". Pause at three points, and choose "Dismiss" on "Your changes couldn't be saved on this
+  device", which has been over the sea since the switch was used.
+- **Right answer.** "Carry on", with the three points. The player never touched the window.
+- **What it did.** It said "The sea has changed size. Put the window back to keep your points", and
+  offered only "Start again". A scroll bar had come and gone with the notice. Using the switch again
+  didn't bring back "Carry on".
+- **How far it goes.** It's the same if storage is refused outright. Using the switch in the middle of
+  a dive that has points stops it with those words too, at 1280 by 720 and 1440 by 820 as well. That
+  way round, "Dismiss" does bring back "Carry on", but nothing says so.
+
+### For the owner to decide
+
+README.md names the first two gaps. The first and the last were tried on the rules alone.
+
+- **A head that moves in a pause spoils the map, with no warning.** Moving to 105% after seven points
+  gave a map of 12 with points 41 units off, in which the pufferfish shows. At 110% they're 83 off.
+- **A tab can go on diving when it can no longer save.** Its save failed, room was made, and another
+  tab saved. A whole new remap in the first tab was then celebrated, and was gone after a reload. The
+  warning only comes after the dive, and doesn't say that a reload is needed.
+- **"Forget" can erase a newer map than the one that it asked about.** With the question open over a
+  map of 4 points, another tab saved one of 12, and "Forget" erased that. A remap would have asked again.
+- **"Keep the old map" can leave the eye with none,** if another tab forgets it while the question is
+  open. The tricks open with the old map, and Home then says "Uncharted".
+- **An uneven hand can get a fit in which a prop shows.** With each press drawn from 0.2 to 1 second,
+  in the dive and the check, that happened to 5 of 1,500 patches. From 0.2 to 0.7, it happened to none.
