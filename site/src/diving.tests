@@ -314,6 +314,24 @@ test "a dive can't carry on in a larger window, but can once the window is put b
   for corner in outline { expect circle.distance_to_edge(corner) <= 8.0 }
 }
 
+test "a dive can't carry on after a pinch, but can once it's pinched back" {
+  set_time_limit(6m)
+  player = keep_six_points()
+  player.tab.press("escape")
+  player.pinch()
+  wait(2s)
+  expect player.hears()
+    == [resized, "Put the window back, or pinch back, to keep your points. Or start again."]
+  expect player.choices() == ["Start again", "Finish with 6 points"]
+
+  player.pinch_back()
+  expect player.choices() == ["Carry on", "Finish with 6 points"]
+  player.tab.click("Carry on")
+  player.trace([300, 120, 240, 60, 330, 150])
+  wait(200ms)
+  expect player.news()[1].starts_with("12 points")
+}
+
 test "starting again in a larger window drops the points, and begins with the first sweep" {
   set_time_limit(4m)
   player = keep_six_points()

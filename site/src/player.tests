@@ -127,6 +127,22 @@ pub fn Player.replay(self, moves: [(Duration, Move)]) {
   }
 }
 
+// Spreads two fingers until the page is at about 110%. A test's zoom ends when the last finger
+// lifts, so one stays down until `pinch_back`.
+pub fn Player.pinch(self) {
+  sea = css(".stage > canvas")
+  @tab.finger_down(sea, 300.0, 225.0)
+  @tab.finger_down(sea, 500.0, 225.0, finger: 2)
+  @tab.finger_move(sea, 560.0, 225.0, finger: 2)
+  @tab.finger_up(finger: 2)
+  wait(100ms)
+}
+
+pub fn Player.pinch_back(self) {
+  @tab.finger_up()
+  wait(100ms)
+}
+
 pub fn Player.badge(self) -> Text { @tab.texts(css(".bar .badge")).join("") }
 
 pub fn Player.begin_check(self) {

@@ -217,6 +217,26 @@ test "a fit isn't used in a sea of another size, or after a reload" {
   expect player.badge() == no_fit and player.sees_outline_of(100, 0)
 }
 
+test "a pinch sets a fit aside until it's pinched back, and ends a check" {
+  set_time_limit(4m)
+  player = watch(:right, "Line up")
+  player.check_seat(circle.at(115, -4))
+  player.pinch()
+  expect player.badge() == no_fit
+  expect player.news()
+    == ["The sea has changed size", "Put the window back, or pinch back, to use your seat fit."]
+
+  player.pinch_back()
+  expect player.badge() == "Seat fit: 115%, turned 4° up" and player.sees_outline_of(115, -4)
+
+  player.begin_check()
+  player.replay(moves_for(moved, patience: 40s))
+  player.pinch()
+  expect player.hears()
+    == ["The check has ended", "The sea changed size, so its places are dropped."]
+  expect player.tally() == "0 of 4 places measured"
+}
+
 test "every trick offers a check, and its controls keep out of each other's way on any screen" {
   set_time_limit(4m)
   player = watch(each(Eye.left, Eye.right), "Line up")
