@@ -1,0 +1,48 @@
+// What counts as a change of the sea's size, on each screen that depends on it.
+import test_tabs { wait }
+import ./player { Player, open_sea }
+import ./rules/dive { Dive }
+import ./rules/pretend { circle }
+
+with test_tabs
+
+// Tries every mix of a window, in the screen's pixels, the browser's own zoom and a pinch. `look`
+// is told whether the sea still covers as much of the screen as it did in `open_sea`.
+fn with_each_enlargement(player: Player, look: fn(Bool)) {
+  for (width, height) in [(800, 450), (1000, 450), (880, 500)] {
+    for zoom in [1.0, 1.25] {
+      (across, down) = (F64(width) / zoom, F64(height) / zoom)
+      for is_pinched in [false, true] {
+        player.tab.resize(across.to_int_clamped(), down.to_int_clamped(), pixel_ratio: zoom)
+        if is_pinched { player.pinch() }
+        wait(2100ms)
+        look(min(9 * width, 16 * height) == 9 * 800 and not is_pinched)
+        if is_pinched { player.pinch_back() }
+        player.tab.resize(800, 450)
+        wait(100ms)
+      }
+    }
+  }
+}
+
+test "however the page is enlarged, a dive carries on exactly when the sea is the same size" {
+  set_time_limit(6m)
+  player = Player { tab: open_sea(), eye: :right }
+  player.tab.click("Map my right eye")
+  player.replay(circle.play(Dive(:right)).moves_through_pass(4))
+  player.tab.press("escape")
+  with_each_enlargement(player, keeps_size => {
+    expect player.choices() == [if keeps_size { "Carry on" } else { "Start again" }]
+    expect player.tally() == "1 of 12 edge points kept"
+  })
+}
+
+test "however the page is enlarged, a fit is used exactly when the sea is the same size" {
+  set_time_limit(6m)
+  player = Player { tab: open_sea(saved: [circle.map(:right)]), eye: :right }
+  player.tab.click("Watch the tricks with my right eye")
+  player.check_seat(circle.at(110, 4))
+  with_each_enlargement(player, keeps_size => {
+    expect (player.badge() != "Saved map") == keeps_size
+  })
+}
