@@ -17,12 +17,13 @@ It's written in Stet, whose pages are experimental, and has only been run in Chr
 3. At the end of each pass, a tiny arrow flashes in the pearl. Answer with that arrow key or button.
 
 Two sweeps find the patch, and then its edge is probed inward and outward along twelve spokes.
-Escape pauses, and so does leaving or resizing the window. From a pause you can finish early, once
-the points go all the way round, which takes as few as four.
+Escape pauses, and so does leaving or resizing the window, or pinching to zoom. From a pause you can
+finish early, once the points go all the way round, which takes as few as four.
 
 While the sea is drawn more than 1% larger or smaller than when any of the dive's points was kept,
 the shrimp says that it has changed size, and offers "Start again" in place of "Carry on". That drops
-the points and begins the search. Putting the window back brings back "Carry on", with the points.
+the points and begins the search. Putting the window back, or pinching back, brings back "Carry on",
+with the points.
 
 A slow press in a sweep may cost some extra passes. If the sweeps were too far off to trace from,
 the shrimp says "I've lost the patch". That happens once four retries of spokes have failed, for
@@ -261,7 +262,8 @@ page, so its speeds and tolerances are estimates. No test listens to the chimes.
 - Opening "Find my seat" and going back without "Begin" keeps the fit. The light to lean by is in the
   middle of the saved map.
 - The shrimp's words about a new map or a fit stay above it until you choose another trick.
-- The sea's size is counted in the screen's pixels, so the browser's zoom doesn't change it.
+- The sea's size is counted in the screen's pixels, so a pinch changes it, and the browser's own zoom
+  doesn't. Two fingers can pinch during a pass too, which drops that pass.
 - The count of full moons compares areas, and assumes that the middle of your outline is the usual
   15° from your gaze.
 - A card's picture is centered on the outline. Both cards have the same scale, unless an outline is

@@ -121,7 +121,7 @@ button:not(.primary, .danger, [role="tab"]):hover { background: rgb(150 215 255 
 /* A dive. Its controls keep to the shrimp's side, out of the lure's way. */
 
 .screen { display: grid; height: 100dvh; outline: none }
-.running { touch-action: none; user-select: none }
+.running { touch-action: pinch-zoom; user-select: none }
 
 .bar {
   position: absolute;

@@ -15,7 +15,7 @@ pub fn coaching(dive: Dive) -> Words {
   match dive.phase {
     :paused(_) if dive.has_changed_size() => Words {
       headline: "The sea has changed size",
-      detail: "Put the window back to keep your points, or start again.",
+      detail: "Put the window back, or pinch back, to keep your points. Or start again.",
     }
     :paused(reason) => Words { headline: pause_headline(reason), detail: advice(dive, reason) }
     :checking(_, _) => Words { headline: "Which way did it point?", detail: "" }
@@ -86,7 +86,7 @@ pub fn seat_coaching(check: SeatCheck) -> Words {
 
 fn ending_headline(ending: Ending) -> Str {
   match ending {
-    :stopped | :left_window | :resized => "The check has ended"
+    :stopped | :left_window | :window_resized | :resized => "The check has ended"
     :paused(reason) => pause_headline(reason)
     :refused(:place_inside | :place_outside) => "This doesn't match the map"
     :refused(:out_of_sea) => "That runs out of the sea"
@@ -97,7 +97,8 @@ fn cause(ending: Ending, eye: Eye) -> Text {
   match ending {
     :stopped => "You stopped it, so its places are dropped."
     :left_window => "You left the window, so its places are dropped."
-    :resized => "The window changed size, so its places are dropped."
+    :window_resized => "The window changed size, so its places are dropped."
+    :resized => "The sea changed size, so its places are dropped."
     :paused(:never_vanished) =>
       "Is your {eye.other().name} eye covered? Lean until her green light is gone."
     :paused(:never_returned) =>
@@ -122,7 +123,7 @@ pub fn seat_news(seat: Seat) -> Words {
 
 pub const resized_news = Words {
   headline: "The sea has changed size",
-  detail: "Put the window back to use your seat fit.",
+  detail: "Put the window back, or pinch back, to use your seat fit.",
 }
 
 // Asks whether a poorer map should replace a saved one, and says how it's poorer.

@@ -39,7 +39,7 @@ pub view Seating(edit check: SeatCheck, on.fit, on.back, on.remap, on.leave) {
   task end_when_resized {
     loop {
       await Window.wait_for(["resize"])
-      @check.end(:resized)
+      @check.end(:window_resized)
     }
   }
 

@@ -34,9 +34,11 @@ pub view Stage(eye: Eye, label: Str, on.frame: Frame, children: view(), ...div) 
 }
 
 // How large the sea is drawn. It goes by the screen's pixels, so the browser's zoom isn't a change.
+// A pinch is one, since it magnifies the canvas without laying the page out again.
 pub fn sea_size() -> Size {
   (width, height) = screen_pixels(document.element("canvas#sea"))
-  sea.drawn_size(width, height)
+  pinch = window.visual_viewport?.scale else 1.0
+  (F64(sea.drawn_size(width, height)) * pinch).round().to_int_clamped(0, Size.largest())
 }
 
 // Centers the sea in the canvas, with the origin on the pearl. style.css places the controls around

@@ -9,7 +9,7 @@ import ./seat { Misfit, SeatFit }
 import ./seat_search { likeliest_seat }
 
 // Why a check gave no fit.
-pub type Ending = stopped | left_window | resized | paused(Pause) | refused(Misfit)
+pub type Ending = stopped | left_window | window_resized | resized | paused(Pause) | refused(Misfit)
 
 pub type Progress = unchecked | measuring(Dive) | ended(Ending) | fitted(SeatFit)
 
