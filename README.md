@@ -229,6 +229,11 @@ The page tests use a pretend player, who reads the canvas's pixels and presses a
 a known circle, or replays a dive that was played on the rules alone. No real eye has tried the
 page, so its speeds and tolerances are estimates. No test listens to the chimes.
 
+**In an upright or square window of at least 360 by 550, every control can be seen and clicked.**
+- Only tested: in a dive, a seat check and the tricks, each control and each piece of text is wholly
+  in the window, and clear of the others, the pearl and the light. That's for 36 sizes, by mouse and
+  by touch, in the tests' fonts. The hint to turn the screen is left out where there's no room.
+
 ## Limits
 
 - **Your seat isn't checked after a dive's pause.** You only lean until the lure is gone, which allows

@@ -223,6 +223,7 @@ button:not(.primary, .danger, [role="tab"]):hover { background: rgb(150 215 255 
   inset: auto 0 3.6rem;
   color: var(--lure);
   text-align: center;
+  pointer-events: none;
 }
 
 @media (max-height: 600px), (max-width: 760px), (orientation: portrait) {
@@ -254,11 +255,82 @@ button:not(.primary, .danger, [role="tab"]):hover { background: rgb(150 215 255 
   [role="tabpanel"] .choices { margin-top: 0.3em }
 }
 
+/* An upright sea is 56.25vw tall, and has a band above it and below it. All the words and controls
+   go in those, one after another. At their shortest, in a window of 550 by 550, they're 120px. */
 @media (orientation: portrait) {
   .turn-hint { display: block }
   .home .turn-hint { bottom: 0 }
-  .caption { left: 50%; top: calc(50cqh + 490 * var(--unit)); width: 90cqw; font-size: 0.95rem }
-  .news { left: 50%; bottom: calc(50cqh + 300 * var(--unit)); width: 90cqw; font-size: 0.95rem }
-  .briefing { grid-template-columns: minmax(0, 30rem) }
+  .home .caption { left: 50%; top: calc(50cqh + 490 * var(--unit)); width: 90cqw; font-size: 0.95rem }
   .home .stage { height: max(66dvh, 30rem) }
+
+  /* The briefing and the news may dip 150 units into the sea, where no light ever rests. */
+  .screen .stage {
+    --band: calc(50dvh - 28.125vw);
+    display: grid;
+    grid-template: auto 1fr minmax(0, calc(750 * var(--unit))) min-content / minmax(0, 1fr);
+  }
+
+  .screen :is(.bar, .briefing, .news, .caption) { position: relative; inset: auto; translate: none }
+  .screen :is(.briefing, .news) { grid-row: 2; align-self: end; margin: 0 }
+
+  .screen :is(.news, .caption) {
+    width: auto;
+    padding-inline: 0.5rem;
+    font-size: clamp(0.8rem, var(--band) / 14, 0.95rem);
+    line-height: 1.3;
+  }
+
+  .screen .caption { grid-row: 4; min-height: var(--band); padding-top: 0.4em }
+  .screen .caption p { margin: 0 }
+  .screen .choices { margin-top: 0.4em }
+  .screen .turn-hint { display: none; bottom: 3.4rem; margin: 0; font-size: 0.85rem }
+
+  .bar { padding: 0.2rem 0.5rem 0; row-gap: 0 }
+  .bar h1 { flex: 1 1 0; margin: 0 0.2rem; line-height: 1.1 }
+  .left-eye .bar h1 { text-align: right }
+  .screen .bar .badge { margin-inline: 0.4rem; font-size: 0.75rem }
+
+  .briefing { gap: 0.3rem; padding-inline: 0.3rem }
+  .briefing li { padding: 0.4em 0.6em; line-height: 1.2 }
+  .briefing strong { margin-bottom: 0.1em; font-size: 1.2em; line-height: 1.1 }
+
+  [role="tabpanel"] .caption { padding-bottom: 3rem }
+  .playbill { bottom: 0.2rem; max-width: 98vw; gap: 0; padding: 0 0.3rem }
+
+  .playbill [role="tab"] {
+    flex: auto;
+    height: 2.75rem;
+    margin: 0;
+    padding: 0 0.5rem;
+    font-size: 0.8rem;
+    line-height: 1.15;
+    white-space: normal;
+  }
+
+  /* The warning of a failed save goes under the bar, since the foot of the window is taken. */
+  body:has(.screen) .toasts { --toasts-inset: 2.7rem 0.3rem auto auto }
+  body:has(.screen) .toast { padding-block: 0.3rem; font-size: 0.8rem; line-height: 1.2 }
+}
+
+/* The badge takes a line of its own. */
+@media (orientation: portrait) and (width < 36rem) {
+  .bar:has(.badge)::after { content: ""; order: 1; width: 100% }
+  .bar .badge { order: 2 }
+  body:has(.screen) .toasts { --toasts-inset: 4.2rem 0.3rem auto auto }
+}
+
+/* With bands of under 10.75rem, a trick's buttons go beside its words. */
+@media (orientation: portrait) and (height < calc(56.25vw + 21.5rem)) and (width > 23.5rem) {
+  [role="tabpanel"] .caption { display: flex; align-items: center; justify-content: center; gap: 0.5rem }
+  [role="tabpanel"] .caption p { flex: 0 1 24rem; min-height: 0 }
+  [role="tabpanel"] .choices { flex: none; margin: 0 }
+}
+
+/* Bands of 15rem have room for the hint, and those of 16rem for the briefing's steps in a column. */
+@media (orientation: portrait) and (height >= calc(56.25vw + 30rem)) {
+  .screen .turn-hint { display: block }
+}
+
+@media (orientation: portrait) and (height >= calc(56.25vw + 32rem)) {
+  .briefing { grid-template-columns: minmax(0, 30rem) }
 }
