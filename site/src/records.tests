@@ -4,7 +4,7 @@ import ./player { Player, logbook_text, open_sea }
 import ./rules/chart { Chart, Eye }
 import ./rules/dive { Dive }
 import ./rules/logbook { Logbook }
-import ./rules/pretend { Patch, circle }
+import ./rules/pretend { Patch, circle, late_dive }
 import ./rules/samples { chart_of }
 import ./rules/sea { Point }
 
@@ -145,6 +145,32 @@ test "a remap that ends with no room for a trick asks too, once a late press can
   expect saved_chart(tab, :right) == diamond
   tab.click("Use the new map")
   expect saved_chart(tab, :right)?.outline().size == 12
+}
+
+// The player has just heard "All done".
+fn make_late_remap(saved: Chart) -> Player {
+  player = Player { tab: open_sea(saved: [saved]), eye: :right }
+  player.tab.click("Remap my right eye")
+  player.replay(late_dive().moves)
+  player
+}
+
+fn expect_quiet_at_home(tab: BrowserTab, saved: Chart) {
+  for _ in 0..20 {
+    expect tab.count(css("dialog")) == 0 and saved_chart(tab, :right) == saved
+    expect tab.has_text(css("#card-right"), "{saved.outline().size} of 12 edge points")
+    wait(500ms)
+  }
+}
+
+test "a remap that's left just after All done never asks to replace the map" {
+  set_time_limit(6m)
+  tab = make_late_remap(old_map(:right)).tab
+  wait(500ms)
+  tab.click("Home")
+  wait(each(1s, 3s))
+  tab.click("Leave")
+  expect_quiet_at_home(tab, old_map(:right))
 }
 
 test "a better map that another tab saves is asked about, even after a yes to another" {

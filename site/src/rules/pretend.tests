@@ -126,6 +126,12 @@ pub fn Patch.play(
   played
 }
 
+// The 1st, 22nd and 26th presses take two seconds. The spokes then start far from the circle's
+// middle, and two neighbors are given up, so the dive ends by itself with 10 true points.
+pub fn late_dive() -> Played {
+  circle.play(Dive(:right), List.filled_by(26, i => if i is 0 | 21 | 25 { 2s } else { 350ms }))
+}
+
 pub fn begun_check(saved: Chart) -> SeatCheck {
   var check = SeatCheck(saved)
   check.resize(1000)
