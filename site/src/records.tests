@@ -1,5 +1,5 @@
 import json
-import test_tabs { BrowserTab, css, open_tab, wait }
+import test_tabs { BrowserTab, becomes_true, css, open_tab, wait }
 import ./player { Player, logbook_text, open_sea }
 import ./rules/chart { Chart, Eye }
 import ./rules/dive { Dive }
@@ -171,6 +171,50 @@ test "a remap that's left just after All done never asks to replace the map" {
   wait(each(1s, 3s))
   tab.click("Leave")
   expect_quiet_at_home(tab, old_map(:right))
+}
+
+// Whether this is the only question that's open, for some time.
+fn expect_only_question(tab: BrowserTab, title: Str, time: Duration) {
+  for _ in 0..time.ms() / 50 {
+    wait(50ms)
+    expect tab.count(css("dialog")) == 1 and tab.has_text(css("dialog"), title)
+  }
+}
+
+test "whenever a finished dive is left, nothing of it is saved or asked about, until Stay" {
+  set_time_limit(10m)
+
+  // The question is due two seconds after the end, and a map that's no poorer is saved at once.
+  (old_chart, home_after, answer_after) = each(
+    (old_map(:right), 0s, 100ms),
+    (old_map(:right), 500ms, 1s),
+    (old_map(:right), 1950ms, 3s),
+    (chart_of(:right, samples.diamond), 0s, 1s),
+  )
+
+  player = make_late_remap(old_chart)
+  tab = player.tab
+  wait(home_after)
+  if player.hears()[0] != "All done" {
+    expect_tricks_in_new_map(player)
+    return
+  }
+
+  tab.click("Home")
+  expect_only_question(tab, "Leave this dive?", answer_after)
+  expect saved_chart(tab, :right) == old_chart
+  if each("Leave", "Stay") == "Leave" {
+    tab.click("Leave")
+    expect_quiet_at_home(tab, old_chart)
+  } else {
+    tab.click("Stay")
+    expect becomes_true(2100ms, () => tab.is_visible(question))
+    expect_only_question(tab, question, 3s)
+    tab.click("Keep the old map")
+    expect_tricks_in_old_map(player)
+    tab.click("Home")
+    expect_quiet_at_home(tab, old_chart)
+  }
 }
 
 test "a better map that another tab saves is asked about, even after a yes to another" {
