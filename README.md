@@ -154,6 +154,12 @@ dive has measured so far, and a tracing is the part of it that runs along the sp
   question is about that map and says the right things, and that a map which another tab has saved
   meanwhile gets a question of its own.
 
+**Once you've left a dive, nothing of it is saved or asked about.**
+- Checked by the compiler: a map is only saved by one task of the dive's screen, and a task ends
+  with its screen.
+- Only tested: that the question about replacing a map waits while "Leave this dive?" is open, never
+  comes after "Leave", and comes once after "Stay".
+
 **The tricks use the saved outline, or that outline carried by an accepted fit from one unbroken
 check of that eye, in a sea of this size.**
 - Proved: the fitted outline is used while the eye has a fit, and the sea is within 1% of its size

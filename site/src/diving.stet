@@ -11,13 +11,14 @@ import ./coaching { coaching, remap_question }
 import ./pass_controls { AnswerPad, Briefing, Move, PearlArrow, Tally, commands, random_arrow }
 import ./records
 import ./rules/chart { Chart, Eye, corners }
-import ./rules/dive { Dive, late_press }
+import ./rules/dive { Dive }
 import ./rules/sea { spoke_count }
 import ./sound
 import ./stage { Frame, Stage, sea_size }
 
 pub view Diving(eye: Eye, on.keep_new: Chart, on.keep_old: Chart, on.leave) {
   var dive = Dive(eye)
+  var is_cut_short = false
   var listener = shortcuts.Listener()
   live words = coaching(@dive)
   live kept = @dive.survey.edges().count(edge => edge is not none)
@@ -44,6 +45,41 @@ pub view Diving(eye: Eye, on.keep_new: Chart, on.keep_old: Chart, on.leave) {
     await router.ask_before_leaving("Leave this dive?")
   }
 
+  // A task ends with its screen, where an action or a handler would run on. So nothing is saved or
+  // asked about once the player has left.
+  claim never uses records.record except [save_map]
+
+  task save_map {
+    run while (@dive.phase is :finished or @is_cut_short) and not leave.running
+
+    chart = @dive.survey.chart() else panic("a dive only ends once it has a chart")
+    var better = records.record(chart, none)
+
+    // A dive that ends by itself takes the player by surprise, and a late press mustn't answer.
+    if better is not none and not @is_cut_short { await until not @dive.may_get_late_press() }
+
+    // Another tab may save a map while the question is open, and then that one is asked about too.
+    while better is some(saved) {
+      question = remap_question(chart, saved)
+      is_agreed = await dialog.confirm(
+        question.headline,
+        question.detail,
+        accept: "Use the new map",
+        decline: "Keep the old map",
+        is_destructive: true,
+      )
+
+      if not is_agreed {
+        on.keep_old(records.chart_for(eye) else saved)
+        return
+      }
+
+      better = records.record(chart, saved)
+    }
+
+    on.keep_new(chart)
+  }
+
   fn make(move: Move) {
     match move {
       :report => @dive.report(random_arrow())
@@ -64,37 +100,6 @@ pub view Diving(eye: Eye, on.keep_new: Chart, on.keep_old: Chart, on.leave) {
     @dive.resume()
   }
 
-  action finish() {
-    skip if running
-
-    chart = @dive.survey.chart() else return
-    var better = records.record(chart, none)
-
-    // A dive that ends by itself takes the player by surprise, and a late press mustn't answer.
-    if better is not none and @dive.phase is :finished { await sleep(late_press) }
-
-    // Another tab may save a map while the question is open, and then that one is asked about too.
-    while better is some(saved) {
-      question = remap_question(chart, saved)
-      is_agreed = await dialog.confirm(
-        question.headline,
-        question.detail,
-        accept: "Use the new map",
-        decline: "Keep the old map",
-        is_destructive: true,
-      )
-
-      if not is_agreed {
-        await on.keep_old(records.chart_for(eye) else saved)
-        return
-      }
-
-      better = records.record(chart, saved)
-    }
-
-    await on.keep_new(chart)
-  }
-
   action leave() {
     skip if running
 
@@ -113,7 +118,6 @@ pub view Diving(eye: Eye, on.keep_new: Chart, on.keep_old: Chart, on.leave) {
     @dive.resize(sea_size())
     @dive.advance(frame.seconds)
     draw(frame, @dive)
-    if @dive.phase is :finished { finish() }
   }
 
   <main
@@ -156,7 +160,7 @@ pub view Diving(eye: Eye, on.keep_new: Chart, on.keep_old: Chart, on.leave) {
               </button>
             }
             if @dive.survey.chart() is not none {
-              <button on.click={finish()}>"Finish with {@kept} points"</button>
+              <button on.click={@is_cut_short = true}>"Finish with {@kept} points"</button>
             }
           </div>
         }

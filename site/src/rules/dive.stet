@@ -117,12 +117,15 @@ pub fn Dive.has_changed_size(self) -> Bool {
   @point_sizes.any(size => 100 * (@sea_size - size).abs() > @point_sizes[0])
 }
 
+// Whether this phase began so lately that a press which was meant for a pass could still come.
+pub fn Dive.may_get_late_press(self) -> Bool { @elapsed < late_press.float_seconds() }
+
 // Whether to offer the ways out of a pause. One that the dive makes itself takes the player by
 // surprise, as does a change of size, so it waits until a late press can't be taken for a choice.
 pub fn Dive.offers_choices(self) -> Bool {
   match @phase {
     :paused(:briefing | :resting) if not @has_changed_size() => true
-    :paused(_) => @elapsed >= late_press.float_seconds()
+    :paused(_) => not @may_get_late_press()
     else => false
   }
 }
