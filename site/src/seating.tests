@@ -2,7 +2,7 @@ import math { tau }
 import test_tabs { becomes_true, css, wait }
 import ./player { Player, moves_for, open_sea }
 import ./rules/chart { Chart, Eye }
-import ./rules/pretend { Patch, begun_check, circle }
+import ./rules/pretend { Patch, begun_check, circle, late_dive }
 
 with test_tabs
 
@@ -92,6 +92,17 @@ test "a player who takes a second over every press gets a fit" {
   player = watch(:right)
   player.begin_check()
   player.replay(moved.persist(begun_check(circle.map(:right)), 1s).moves)
+  wait(200ms)
+  expect player.badge() == fit_at_110
+}
+
+test "the map of a late dive gets a fit at the first try" {
+  set_time_limit(4m)
+  saved = late_dive().dive.survey.chart() else panic("there's no chart")
+  player = Player { tab: open_sea(saved: [saved]), eye: :right }
+  player.tab.click("Watch the tricks with my right eye")
+  player.begin_check()
+  player.replay(moved.check_seat(begun_check(saved)).moves)
   wait(200ms)
   expect player.badge() == fit_at_110
 }

@@ -1,5 +1,5 @@
 import ./dive { Lure }
-import ./pretend { Patch, Shape, SteadyTicks, begun_check, circle, tick }
+import ./pretend { Patch, Shape, SteadyTicks, begun_check, circle, late_dive, tick }
 import ./props { Prop, fit }
 import ./ruler { tightest_clearance }
 import ./samples { chart_of }
@@ -61,6 +61,20 @@ test "a large patch isn't measured where its map's long sides cut across it" {
   checked = patch.at(120, 3).check_seat(begun_check(map_with(patch, gaps[each(0..3)])))
   expect checked.time <= 75s
   expect_fit(checked.check, patch, 120, 3)
+}
+
+test "the map of a late dive, whose longest side cuts off a third of the patch, gets a fit" {
+  dive = late_dive().dive
+  saved = dive.survey.chart() else panic("there's no chart")
+  expect dive.phase is :finished and saved.outline().size == 10
+  (percent, degrees) = each((110, 4), (100, 4), (120, 0))
+  checked = circle.at(percent, degrees).persist(begun_check(saved), each(200ms, 350ms, 1s))
+  expect_fit(checked.check, circle, percent, degrees)
+}
+
+test "a patch that ends six units short of the shore gets a fit" {
+  patch = Patch { center: Point { x: 900, y: 90 }, half_width: 195.0, half_height: 195.0 }
+  expect_fit(patch.at(120, 0).persist(begun_check(patch.map(:right)), 350ms).check, patch, 120, 0)
 }
 
 test "a first pass that's late and fails its arrow is discarded" {
