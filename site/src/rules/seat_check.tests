@@ -3,6 +3,7 @@ import ./pretend { Patch, Shape, SteadyTicks, begun_check, circle, late_dive, ti
 import ./props { Prop, fit }
 import ./ruler { tightest_clearance }
 import ./samples { chart_of }
+import ./sea { Spoke }
 
 // The seat is found to within 2 points and a degree, and every prop is staged and hidden.
 fn expect_fit(check: SeatCheck, patch: Patch, percent: Int, degrees: Int) {
@@ -181,6 +182,43 @@ test "from any usual seat, at any steady pace, a player has a true fit within si
     expect checked.time <= if pace == 350ms { 75s } else { 6m }
     expect_fit(checked.check, patch, percent, degrees)
   }
+}
+
+type LateTicks = Int where 7 <= it <= 70
+
+// Late presses in the sweeps can start the spokes anywhere in the patch. After that, a spoke whose
+// two tries both go wrong is given up, so long as the points still go all the way round.
+test "whatever slips a dive had, a true map that it leaves gets a fit within six minutes" (
+  shape: Shape,
+  sweep_delays: [LateTicks; 4],
+  given_up: [Spoke; 8],
+  percent: Percent,
+  degrees: Degrees,
+  delay: SteadyTicks,
+) {
+  set_time_limit(4m)
+  (patch, moved) = (shape.patch(), shape.patch().at(percent, degrees))
+  if not is_in_sea(moved) { return }
+  dive = patch.play(Dive(:right), sweep_delays.map(ticks => 50ms * ticks), patience: 10m).dive
+  var saved = dive.survey.chart() else panic("there's no chart")
+  for spoke in given_up {
+    var edges = saved.edges
+    edges[spoke] = none
+    saved = Chart.from_edges(:right, saved.center, edges) else continue
+  }
+
+  for pace in [350ms, 50ms * delay] {
+    check = moved.persist(begun_check(saved), pace).check
+    seat = check.fit_in_use()?.seat else panic("there's no fit")
+    expect (seat.percent() - percent).abs() <= 2 and (seat.degrees() - degrees).abs() <= 1
+    expect moved.shown_props(check.outline()).is_empty()
+  }
+}
+
+test "however near the shore a patch ends, a check finds its edge" {
+  patch = Patch { center: Point { x: 900, y: 90 }, half_width: 195.0, half_height: 195.0 }
+  moved = Patch { ..patch.at(120, 0), center: Point { x: each(1070..=1083), y: 108 } }
+  expect moved.check_seat(begun_check(patch.map(:right))).check.stage is :fitted(_)
 }
 
 type Step = wait(u8) | pass(u8) | miss_arrow | stop | resize(u8) | begin | try_again
