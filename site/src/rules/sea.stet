@@ -24,12 +24,12 @@ pub fn Point.is_in_sea(self) -> Bool {
 
 pub fn Point.distance_to(self, other: Point) -> F64 { F64(other.x - @x).hypot(F64(other.y - @y)) }
 
-// Goes this many hundredths of the way from the pearl to the point, or as far as the sea allows.
-pub fn Point.scaled_in_sea(self, percent: Size) -> Point {
+// Goes this many thousandths of the way from the pearl to the point, or as far as the sea allows.
+pub fn Point.scaled_in_sea(self, thousandths: Size) -> Point {
   claim result.is_in_sea()
 
-  for shortened in reverse 1..=percent {
-    point = Point { x: @x * shortened / 100, y: @y * shortened / 100 }
+  for shortened in reverse 1..=thousandths {
+    point = Point { x: @x * shortened / 1000, y: @y * shortened / 1000 }
     if point.is_in_sea() { return point }
   }
 

@@ -28,8 +28,8 @@ pub fn seat_sweep_out(saved: Chart, usual: Probe) -> Probe {
   if middle.x < usual.from.x or not middle.is_in_sea() { return usual }
   Probe {
     heading: :sweep,
-    from: middle.scaled_in_sea(45),
-    to: middle.scaled_in_sea(180),
+    from: middle.scaled_in_sea(450),
+    to: middle.scaled_in_sea(1800),
     speed: sweep_speed(saved, half_width, middle.x),
   }
 }
