@@ -22,7 +22,7 @@ fn sweep_speed(saved: Chart, radius: F64, distance: Int) -> F64 {
 
 // Leaning moves the patch along the line from the pearl, so that's where the first sweep runs.
 pub fn seat_sweep_out(saved: Chart, usual: Probe) -> Probe {
-  Oval { middle, half_width, .. } = Oval.around(saved.outline())
+  Oval { middle, half_width, .. } = Oval.through(saved.outline())
 
   // A map that's edited by hand can put the patch where no sweep could have found it.
   if middle.x < usual.from.x or not middle.is_in_sea() { return usual }
@@ -35,12 +35,12 @@ pub fn seat_sweep_out(saved: Chart, usual: Probe) -> Probe {
 }
 
 pub fn seat_sweep_down(saved: Chart, usual: Probe) -> Probe {
-  half_height = Oval.around(saved.outline()).half_height
+  half_height = Oval.through(saved.outline()).half_height
   Probe { ..usual, speed: sweep_speed(saved, half_height, usual.from.x) }
 }
 
 pub fn seat_tracing(saved: Chart, swept: Guess) -> Tracing {
-  oval = Oval.around(saved.outline())
+  oval = Oval.through(saved.outline())
   scale = F64(swept.center.x) / F64(saved.distance_out())
 
   // A sweep that only grazes the patch makes it look too small.
