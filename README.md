@@ -63,6 +63,9 @@ two sweeps find the patch, and the lure measures its edge in four places or more
 the way round. Each place follows the rules for a new edge point, and if one fails, other spokes stand
 in for it. With no slips, at 0.35 seconds a press, it takes about 55 seconds, and 75 at most.
 
+If a long side of the map cuts off much of the patch, the check takes longer. Its sweeps are then half
+as fast, and its spokes start off the middle, so that no place falls in the part that's cut off.
+
 Whatever would pause a dive ends the check and drops its places. The shrimp says why, and offers "Try
 again" and "Back to the tricks". They take two seconds to appear, so a late press chooses neither.
 "Try again" sets off at once, and keeps only what's known of your pace.
@@ -90,11 +93,16 @@ the tricks use the saved map. The eye still has its fit, so its card still gives
 **Its limits.** If you hold still and report truly, at any steady pace from 0.2 to 1 second, you
 should have a fit in which no prop shows within six minutes. That's for usual patches, from 85% to
 120% of the map's scale and turned up to 5° either way, where the fitted outline stays in the sea.
-The 75 seconds and the six minutes are only promised for a map whose dive ran to its end, and for a
-patch that doesn't reach past the shore.
-- The 50 units hold for every map. One that was finished early has long sides that cut across the
-  patch, so a check can take longer, and a large patch may be refused from every seat. The shrimp
-  then offers "Remap".
+The six minutes are for a map whose dive ended by itself, with its points within 8 units of the true
+edge, and for a patch that doesn't reach past the shore. The 75 seconds need a dive with no slips too.
+- **A very lopsided map can still get no fit,** and then needs a remap. It mostly takes spokes that began
+  near the patch's edge, and then two neighbors given up. It happened to none of 8,800 simulated
+  dives with up to ten late presses, and to one of as many on tilted patches. With spokes dropped at
+  random, and the points up to 8 units off, it was one map in a thousand. About as many of those
+  got a fit that was over 2 percentage points or 1.5° off, though no prop showed.
+- A map that was finished early is checked in the same way, but nothing is promised for it.
+- The fitted outline can be a few units off, so a patch within 8 units of the shore may be refused
+  with "That runs out of the sea".
 - The sweeps have to cross the patch itself. If that reaches past the shore, the check usually ends
   with "The light never came back", even if the outline would just have stayed in the sea.
 
@@ -174,8 +182,8 @@ check of that eye, in a sea of this size.**
 - Only tested: judging whether a place is inside the outline, and whether it's near. One part of that
   is proved: the distance from a place to a single side is never taken for less than it is.
 - Only tested: that the search finds the seat, to within 2 percentage points and 1.5°. So are the 75
-  seconds, the six minutes, and that no prop then shows. The tests' patches are those below, and most
-  have a full map. REVIEWS.md has two cases in which no fit comes.
+  seconds, the six minutes, and that no prop then shows. The tests' patches are those below. Their
+  maps come from dives with no slips, and from dives with late sweeps and spokes given up.
 - Only tested: that the page ends a check when it's disturbed, draws the outline in use, and says the
   right things.
 
@@ -269,7 +277,7 @@ page, so its speeds and tolerances are estimates. No test listens to the chimes.
 - "In the sea" means where the lure can go, which is 20 units short of each edge. If a fit fails both
   tests, the shrimp says that it doesn't match the map.
 - In a seat check, the lure waits two seconds at the end of a pass for a press that's on its way. Its
-  sweeps go by the saved map's size, and never slow down.
+  sweeps go by the saved map, and don't slow down after a failed try.
 - Opening "Find my seat" and going back without "Begin" keeps the fit. The light to lean by is in the
   middle of the saved map.
 - The shrimp's words about a new map or a fit stay above it until you choose another trick.

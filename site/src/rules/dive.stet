@@ -101,7 +101,7 @@ fn Dive.probe(self) -> Probe {
 // A new seat can put the patch's edge right by the shore, where a pass is cut short. So in a seat
 // check, the lure waits at the end of each pass for a press that's on its way.
 fn Dive.pass_seconds(self) -> F64 {
-  @probe().seconds() + if @survey.saved is none { 0.0 } else { late_press.float_seconds() }
+  @probe().seconds() + if @survey.plan is none { 0.0 } else { late_press.float_seconds() }
 }
 
 // During a pause the lure waits in the patch, so that the player can find their place again.

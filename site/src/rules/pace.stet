@@ -28,10 +28,12 @@ pub fn Pace.note_pair(edit self, inward: Int, outward: Int, speed: F64) {
 
 pub fn Pace.note_failed_search(edit self) { @failed_searches += 1 }
 
-// The time to allow for a press. It goes by the median of two pairs or more, so that one late press
-// can't slow the lure.
+// It takes two pairs or more, so that one late press can't slow the lure.
+pub fn Pace.is_known(self) -> Bool { @delays.size >= 2 }
+
+// The time to allow for a press, which goes by the median.
 pub fn Pace.seconds(self) -> F64 {
-  if @delays.size < 2 { return reaction_seconds }
+  if not @is_known() { return reaction_seconds }
   median = @delays.sorted()[(@delays.size - 1) / 2]
   if median > brisk_seconds { min(median, slowest_seconds) } else { reaction_seconds }
 }

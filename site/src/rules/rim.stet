@@ -2,7 +2,7 @@
 // past the straight sides, and no prop is ever fitted to it.
 import math { tau }
 import ./chart { middle_of }
-import ./sea { Point, Spoke }
+import ./sea { Point }
 
 // A direction from an oval's middle, and how far out something is, as a share of the oval.
 data Bearing { angle: F64, share: F64 }
@@ -62,6 +62,14 @@ fn Oval.error(self, corners: [Point]) -> F64 {
   misses.sum(miss => miss * miss) + (cost_of_stretch * (@half_height / @half_width).log2()).powi(2)
 }
 
+// The point that's this share of the way from the middle to the edge. The angle is in radians.
+pub fn Oval.point(self, share: F64, angle: F64) -> Point {
+  Point {
+    x: @middle.x + (share * @half_width * angle.cos()).round().to_int_clamped(),
+    y: @middle.y + (share * @half_height * angle.sin()).round().to_int_clamped(),
+  }
+}
+
 fn Oval.radius_at(self, angle: F64) -> F64 {
   (@half_width * angle.cos()).hypot(@half_height * angle.sin())
 }
@@ -71,12 +79,12 @@ fn Oval.bearing(self, x: F64, y: F64) -> Bearing {
   Bearing { angle: down.atan2(across), share: across.hypot(down) }
 }
 
-pub type Rim { oval: Oval, corners: List<Bearing> }
+pub type Rim { pub readonly outline: List<Point>, pub readonly oval: Oval, corners: List<Bearing> }
 
 pub fn Rim.of(outline: [Point]) -> Rim {
   oval = Oval.through(outline)
   corners = outline.map(corner => oval.bearing(F64(corner.x), F64(corner.y)))
-  Rim { oval, corners }
+  Rim { outline, oval, corners }
 }
 
 fn Rim.share_at(self, angle: F64) -> F64 {
@@ -92,9 +100,19 @@ pub fn Rim.gap(self, x: F64, y: F64) -> F64 {
   (share - @share_at(angle)) * @oval.radius_at(angle)
 }
 
-// Where a spoke from the outline's middle meets the rim.
-pub fn Rim.point(self, spoke: Spoke) -> Point {
-  far = @oval.middle.along(spoke, sea.width)
-  reach = F64(sea.width) - @gap(F64(far.x), F64(far.y))
-  @oval.middle.along(spoke, reach.round().to_int_clamped())
+// Where a ray from inside the rim meets it. The angle is in radians.
+pub fn Rim.point(self, from: Point, angle: F64) -> Point {
+  var x = F64(from.x), y = F64(from.y)
+  var step = 512.0
+  while step >= 1.0 {
+    (next_x, next_y) = (x + step * angle.cos(), y + step * angle.sin())
+    if @gap(next_x, next_y) < 0.0 {
+      x = next_x
+      y = next_y
+    }
+
+    step /= 2.0
+  }
+
+  Point { x: x.round().to_int_clamped(), y: y.round().to_int_clamped() }
 }

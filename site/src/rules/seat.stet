@@ -20,15 +20,15 @@ pub fn Seat.of(scale: F64, angle: F64) -> Seat {
   }
 }
 
-pub fn Seat.percent(self) -> Int {
-  (100.0 * F64(@out).hypot(F64(@down)) / F64(yardstick)).round().to_int_clamped()
-}
+pub fn Seat.scale(self) -> F64 { F64(@out).hypot(F64(@down)) / F64(yardstick) }
 
-pub fn Seat.degrees(self) -> Int {
-  F64(@down).atan2(F64(@out)).to_degrees().round().to_int_clamped()
-}
+pub fn Seat.angle(self) -> F64 { F64(@down).atan2(F64(@out)) }
 
-fn Seat.carry(self, point: Point) -> Point {
+pub fn Seat.percent(self) -> Int { (100.0 * @scale()).round().to_int_clamped() }
+
+pub fn Seat.degrees(self) -> Int { @angle().to_degrees().round().to_int_clamped() }
+
+pub fn Seat.carry(self, point: Point) -> Point {
   // It's exact, apart from rounding to the nearest unit.
   claim 2 * (yardstick * result.x - (@out * point.x - @down * point.y)).abs() <= yardstick
   claim 2 * (yardstick * result.y - (@down * point.x + @out * point.y)).abs() <= yardstick

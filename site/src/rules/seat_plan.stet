@@ -1,28 +1,42 @@
 // What a saved map tells a seat check about where to send the lure, and how fast. Like the sweeps,
 // none of this is part of the fit.
 import ./chart { Chart }
+import ./hub { Hub }
+import ./pace { Pace }
 import ./probe { Probe }
 import ./rim { Oval, Rim }
-import ./sea { Spoke, spoke_count }
-import ./seat { is_near }
-import ./tracing { Guess, Tracing, spoke_order }
+import ./sea { Point }
+import ./seat { Seat }
+import ./seat_search { likeliest_seat }
+import ./tracing { Guess, Tracing }
 
 // The smallest usual radius for a patch, as a share of its distance from the pearl.
 const least_radius = 0.14
 
-// A side that cuts this far inside the true edge leaves too little of the 50 units that a place may
-// lie outside it.
-const deepest_cut = 30.0
+// The usual seat from which the patch is largest, and so its map's sides cut deepest.
+const farthest_seat = Seat.of(1.2, 0.0)
 
-// A sweep takes two seconds over the patch's radius. So even a press that takes a second leaves the
-// spokes starting well inside, before anything is known of the player's pace.
-fn sweep_speed(saved: Chart, radius: F64, distance: Int) -> F64 {
-  max(radius / F64(saved.distance_out()), least_radius) * F64(distance) / 2.0
+pub type SeatPlan {
+  rim: Rim,
+  // How long a sweep takes over the patch's radius.
+  radius_seconds: F64,
+}
+
+// At two seconds, even a press that takes a second leaves the patch's middle well inside, before
+// anything is known of the player's pace. A hub that's nearer the edge has to be placed more
+// exactly.
+pub fn SeatPlan.new(saved: Chart) -> SeatPlan {
+  rim = Rim.of(saved.outline())
+  SeatPlan { rim, radius_seconds: if Hub.middle(rim, farthest_seat).is_safe() { 2.0 } else { 4.0 } }
+}
+
+fn SeatPlan.sweep_speed(self, radius: F64, distance: Int) -> F64 {
+  max(radius / F64(max(@rim.oval.middle.x, 1)), least_radius) * F64(distance) / @radius_seconds
 }
 
 // Leaning moves the patch along the line from the pearl, so that's where the first sweep runs.
-pub fn seat_sweep_out(saved: Chart, usual: Probe) -> Probe {
-  Oval { middle, half_width, .. } = Oval.through(saved.outline())
+pub fn SeatPlan.sweep_out(self, usual: Probe) -> Probe {
+  Oval { middle, half_width, .. } = @rim.oval
 
   // A map that's edited by hand can put the patch where no sweep could have found it.
   if middle.x < usual.from.x or not middle.is_in_sea() { return usual }
@@ -30,45 +44,30 @@ pub fn seat_sweep_out(saved: Chart, usual: Probe) -> Probe {
     heading: :sweep,
     from: middle.scaled_in_sea(450),
     to: middle.scaled_in_sea(1800),
-    speed: sweep_speed(saved, half_width, middle.x),
+    speed: @sweep_speed(half_width, middle.x),
   }
 }
 
-pub fn seat_sweep_down(saved: Chart, usual: Probe) -> Probe {
-  half_height = Oval.through(saved.outline()).half_height
-  Probe { ..usual, speed: sweep_speed(saved, half_height, usual.from.x) }
+pub fn SeatPlan.sweep_down(self, usual: Probe) -> Probe {
+  Probe { ..usual, speed: @sweep_speed(@rim.oval.half_height, usual.from.x) }
 }
 
-pub fn seat_tracing(saved: Chart, swept: Guess) -> Tracing {
-  oval = Oval.through(saved.outline())
-  scale = F64(swept.center.x) / F64(saved.distance_out())
+// `crossings` are the four places where the sweeps met the edge, which give the seat roughly.
+pub fn SeatPlan.tracing(self, swept: Guess, crossings: [Point], pace: Pace) -> Tracing {
+  seat = likeliest_seat(@rim.outline, crossings)
+
+  // A slow hand that wasn't allowed for has moved them all, and could move a hub out of the patch.
+  farthest_share = if pace.is_known() { 0.8 } else { 0.6 }
+  hub = Hub.best(@rim, seat, farthest_share) else return Tracing.brief(swept, [])
+  middle = seat.carry(@rim.oval.middle)
 
   // A sweep that only grazes the patch makes it look too small.
   guess = Guess {
-    center: swept.center,
-    half_width: max(swept.half_width, scale * oval.half_width),
-    half_height: max(swept.half_height, scale * oval.half_height),
+    center: hub.center,
+    half_width: max(swept.half_width, seat.scale() * @rim.oval.half_width),
+    half_height: max(swept.half_height, seat.scale() * @rim.oval.half_height),
+    offset: Point { x: hub.center.x - middle.x, y: hub.center.y - middle.y },
   }
 
-  Tracing.brief(guess, first_spokes(saved, scale))
-}
-
-// As few spokes as go all the way round. They're the usual four, unless the map was finished early
-// and one of those meets it in the middle of a long side.
-fn first_spokes(saved: Chart, scale: F64) -> List<Spoke> {
-  outline = saved.outline()
-  rim = Rim.of(outline)
-  slack = (deepest_cut / scale).to_int_clamped(0, sea.width)
-  worst_first = spoke_order.reversed().sorted_by(spoke => is_near(rim.point(spoke), outline, slack))
-  var spokes = spoke_order
-  for spoke in worst_first {
-    rest = spokes.filter(other => other != spoke)
-    if go_round(rest) { spokes = rest }
-  }
-
-  spokes
-}
-
-fn go_round(spokes: [Spoke]) -> Bool {
-  spoke_order.all(spoke => spokes.any(other => (other - spoke).floor_mod(spoke_count) < 3))
+  Tracing.brief(guess, hub.first_spokes(), last_resorts: hub.risky_spokes())
 }

@@ -4,7 +4,7 @@ import ./pace { Pace, reaction_seconds }
 import ./passes { Check, Pass, Reach }
 import ./probe { Heading, Probe }
 import ./sea { Point, Spoke, spoke_count }
-import ./seat_plan { seat_sweep_down, seat_sweep_out, seat_tracing }
+import ./seat_plan { SeatPlan }
 import ./tracing { Guess, Outcome, Tracing }
 
 // The first sweep slopes a little, since the patch lies just below the line of sight.
@@ -19,7 +19,7 @@ const spoke_down = 3
 const spoke_up = 9
 
 // The stretch of a sweep in which the lure was gone.
-pub data Crossing { middle: Point, length: F64 }
+pub data Crossing { middle: Point, length: F64, ends: List<Point> }
 
 pub type Stage = across | down(Crossing) | tracing(Tracing)
 
@@ -29,14 +29,14 @@ pub type Survey {
   pub readonly pace: Pace = Pace(),
   // Whether the player was known to be slow when the sweeps were read.
   were_sweeps_paced: Bool = false,
-  // The map that a seat check starts from. It's none while an eye is being mapped.
-  pub readonly saved: Chart? = none,
+  // What a seat check knows from the saved map. It's none while an eye is being mapped.
+  pub readonly plan: SeatPlan? = none,
 }
 
 pub fn Survey.new(eye: Eye) -> Survey { Survey { eye } }
 
 pub fn Survey.for_seat(saved: Chart, pace: Pace) -> Survey {
-  Survey { eye: saved.eye, pace, saved }
+  Survey { eye: saved.eye, pace, plan: SeatPlan(saved) }
 }
 
 // The next pass, or none when the survey is over.
@@ -49,10 +49,10 @@ pub fn Survey.probe(self) -> Probe? {
   }
 
   match @stage {
-    :across => @saved.map(saved => seat_sweep_out(saved, first_sweep)) else @paced(first_sweep)
+    :across => @plan?.sweep_out(first_sweep) else @paced(first_sweep)
     :down(crossing) => {
       sweep = sweep_down_through(crossing.middle)
-      @saved.map(saved => seat_sweep_down(saved, sweep)) else @paced(sweep)
+      @plan?.sweep_down(sweep) else @paced(sweep)
     }
     :tracing(tracing) => tracing.probe(@pace)
   }
@@ -77,6 +77,7 @@ fn crossing_of(probe: Probe, reports: [F64], pace: Pace) -> Crossing {
   Crossing {
     middle: probe.point((gone + back) / 2.0 - pace.seconds()),
     length: (back - gone) * probe.speed,
+    ends: [gone, back].map(report => probe.point(report - pace.seconds())),
   }
 }
 
@@ -134,8 +135,7 @@ pub fn Survey.record(edit self, reports: [F64], check: Check) -> Outcome {
       @were_sweeps_paced = @pace.is_slow()
       (half_width, half_height) = (across.length / 2.0, down.length / 2.0)
       guess = Guess { center: down.middle, half_width, half_height }
-      @stage =
-        :tracing(if @saved is some(saved) { seat_tracing(saved, guess) } else { Tracing(guess) })
+      @stage = :tracing(@plan?.tracing(guess, across.ends + down.ends, @pace) else Tracing(guess))
     }
     :tracing(tracing) => {
       spoke = tracing.spoke() else panic("a tracing that has a probe has a spoke")

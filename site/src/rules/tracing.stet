@@ -27,12 +27,27 @@ pub table Outcome | is_setback: Bool {
   unreported      | true
 }
 
-// A rough ellipse, which only decides where the passes start. It's no part of the outline.
-pub data Guess { center: Point, half_width: F64, half_height: F64 }
+// A rough ellipse, which only decides where the passes start. It's no part of the outline. The
+// spokes start at `center`, which only a seat check ever puts at an offset from the ellipse's
+// middle.
+pub data Guess {
+  center: Point,
+  half_width: F64,
+  half_height: F64,
+  offset: Point = Point { x: 0, y: 0 },
+}
 
 fn Guess.reach(self, spoke: Spoke) -> F64 {
   angle = F64(spoke * 360 / spoke_count).to_radians()
   1.0 / (angle.cos() / @half_width).hypot(angle.sin() / @half_height)
+}
+
+// How much longer the offset makes a spoke's way to the edge.
+fn Guess.extra_reach(self, spoke: Spoke) -> F64 {
+  angle = F64(spoke * 360 / spoke_count).to_radians()
+  (x, y) = (F64(@offset.x) / @half_width, F64(@offset.y) / @half_height)
+  ahead = @reach(spoke) * (x * angle.cos() / @half_width + y * angle.sin() / @half_height)
+  @reach(spoke) * (max(ahead * ahead + 1.0 - x * x - y * y, 0.0).sqrt() - ahead - 1.0)
 }
 
 // `halfway` is where the last try put the edge, if its passes were apart as a slow hand's are.
@@ -47,6 +62,8 @@ pub type Tracing {
   failed_retries: Int = 0,
   // A brief tracing has shorter outward passes, and is over once its points go all the way round.
   is_brief: Bool = false,
+  // These spokes wait behind all the others, and their retries too.
+  last_resorts: List<Spoke> = [],
 }
   claim are_in_place(@edges)
   claim every edge in @edges {
@@ -79,12 +96,14 @@ pub fn Tracing.new(guess: Guess) -> Tracing {
   }
 }
 
-// A tracing for a seat check, which tries these spokes before the rest.
-pub fn Tracing.brief(guess: Guess, first: [Spoke]) -> Tracing {
+// A tracing for a seat check, which tries the `first` spokes before the rest.
+pub fn Tracing.brief(guess: Guess, first: [Spoke], last_resorts: [Spoke] = []) -> Tracing {
   claim result.tries_left() <= 28
 
-  var tracing = Tracing { ..Tracing(guess), is_brief: true }
-  tracing.attempts.sort_by(attempt => not first.has(attempt.spoke))
+  var tracing = Tracing { ..Tracing(guess), is_brief: true, last_resorts }
+  tracing.attempts.sort_by(
+    attempt => (last_resorts.has(attempt.spoke), not first.has(attempt.spoke))
+  )
   tracing
 }
 
@@ -132,10 +151,14 @@ pub fn Tracing.probe(self, pace: Pace) -> Probe? {
     reach = halfway else if @is_brief { reach } else { max(reach, widest) }
   }
 
-  far = (reach * run_up).to_int_clamped(0, sea.width)
+  // A reach from the last try has the offset in it already.
+  extra = if pace.is_slow() and halfway is not none { 0.0 } else { @guess.extra_reach(spoke) }
+  far = (reach * run_up + extra).to_int_clamped(0, sea.width)
 
-  // A patch that's farther out on the screen is larger too, so the lure crosses it faster.
-  speed = pace.spoke_speed(F64(center.x) / 20.0, reach)
+  // A patch that's farther out on the screen is larger too, so the lure crosses it faster. It's
+  // slower on a spoke that the offset has shortened, whose passes are allowed less of a gap.
+  shortening = (1.0 + extra / reach).clamp(0.2, 1.0)
+  speed = shortening * pace.spoke_speed(F64(center.x) / 20.0, reach)
   if @inward is some(pass) {
     near = min(pass.reach, far) / if @is_brief { 2 } else { 4 }
     Probe.along(center, spoke, :outward, near, far * 5 / 4, speed)
@@ -203,6 +226,7 @@ pub fn Tracing.postpone_spoke(edit self, halfway: F64? = none) {
   failures = attempt.failures + 1
   if failures < tries_per_spoke or not is_closed(@edges) {
     @attempts.push(Attempt { ..attempt, failures, halfway })
+    @attempts.sort_by(it => @last_resorts.has(it.spoke))
   }
 }
 
