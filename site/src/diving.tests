@@ -406,3 +406,20 @@ test "turning the sound off isn't taken for a report, leaves Space to the dive, 
   player.begin()
   expect not player.tab.is_checked("Sound")
 }
+
+test "with storage full, the sound switch works, brings no scroll bar, and costs no points" {
+  set_time_limit(2m)
+  player = Player { tab: open_sea(), eye: :right }
+  tab = player.tab
+  tab.set_storage_full(true)
+  tab.click("Map my right eye")
+  tab.click("Sound")
+  player.replay(circle.play(Dive(:right)).moves_through_pass(8))
+  tab.press("escape")
+  for is_on in [false, true] {
+    wait(2100ms)
+    expect tab.is_checked("Sound") == is_on and tab.bounding_box(css("html")).height <= 450.0
+    expect player.choices() == ["Carry on"] and player.tally() == "3 of 12 edge points kept"
+    tab.click("Sound")
+  }
+}
