@@ -1,5 +1,5 @@
 // What counts as a change of the sea's size, on each screen that depends on it.
-import test_tabs { wait }
+import test_tabs { BoundingBox, css, wait }
 import ./player { Player, open_sea }
 import ./rules/dive { Dive }
 import ./rules/pretend { circle }
@@ -45,4 +45,28 @@ test "however the page is enlarged, a fit is used exactly when the sea is the sa
   with_each_enlargement(player, keeps_size => {
     expect (player.badge() != "Saved map") == keeps_size
   })
+}
+
+// The tests' scroll bars take up no room, so this checks that the page gives no cause for one.
+test "whatever the page shows or takes away, the sea fills the window and nothing can scroll" {
+  set_time_limit(4m)
+  (width, height) = each((800, 450), (375, 553))
+  window = BoundingBox { x: 0.0, y: 0.0, width: F64(width), height: F64(height) }
+  player = Player { tab: open_sea(saved: [circle.map(:right)]), eye: :right }
+  tab = player.tab
+  tab.resize(width, height)
+  tab.set_storage_full(true)
+  tab.click("Remap my right eye")
+  player.replay(circle.play(Dive(:right)).moves_through_pass(10))
+
+  // These bring up both questions, the warning, the news, and each screen's switches and buttons.
+  in_dive = ["Sound", "Home", "Stay", "Finish with 4 points", "Use the new map"]
+  in_check = ["Find my seat", "Sound", "Begin", "Sound", "Stop", "Back to the tricks"]
+  for label in in_dive[..] + in_check + ["Dismiss", "Next trick", "Outline"] {
+    tab.click(label)
+    wait(2100ms)
+    expect tab.bounding_box(css(".stage > canvas")) == window
+    expect tab.bounding_box(css("html")).height <= window.height
+    expect not tab.overflows_horizontally(css("html"))
+  }
 }
