@@ -132,7 +132,8 @@ dive has measured so far, and a tracing is the part of it that runs along the sp
   of the first. Any change of size pauses the dive, and loses no point.
 - Proved: you can carry on from a pause exactly when the sea is within that 1% of every point's
   size. "Start again" does nothing until it's offered.
-- Only tested: that the page measures the sea rightly, what the pause shows, and when.
+- Only tested: that the page measures the sea rightly, for each mix of window, zoom and pinch, and
+  that nothing which it shows or takes away changes that size. Also what the pause shows, and when.
 
 **A pass with a failed check on the shrimp is discarded.**
 - Proved: both passes of every edge point had their arrow named correctly. Recording a pass with a
@@ -292,9 +293,10 @@ page, so its speeds and tolerances are estimates. No test listens to the chimes.
 - A remap keeps none of the old map's points. If it ends by itself and has to ask, the question takes
   two seconds to appear. "Line up" counts as a trick. After a save that failed, a remap is compared
   with the map that this tab shows.
-- If the browser's storage is full, the page says each time that it couldn't save. The tab goes on
-  with the new map, but what was saved before comes back after a reload, unless a later save has
-  worked. If another tab saves meanwhile, this one can't save again until it's reloaded.
+- If the "Sound" switch can't be saved, it holds until a reload, and the page says nothing.
+- If the browser's storage is full, the page says each time that it couldn't save a map. The tab
+  goes on with the new map, but what was saved before comes back after a reload, unless a later save
+  has worked. If another tab saves meanwhile, this one can't save again until it's reloaded.
 - If an eye's saved map is damaged, or edited to break a rule, that eye shows as uncharted. Both do
   if the saved text is no longer JSON. The next save sets the damaged text aside.
 

@@ -120,7 +120,8 @@ button:not(.primary, .danger, [role="tab"]):hover { background: rgb(150 215 255 
 
 /* A dive. Its controls keep to the shrimp's side, out of the lure's way. */
 
-.screen { display: grid; height: 100dvh; outline: none }
+/* It's out of the page's flow, so no notice can bring a scroll bar, which would resize the sea. */
+.screen { position: fixed; inset: 0 0 auto; display: grid; height: 100dvh; outline: none }
 .running { touch-action: pinch-zoom; user-select: none }
 
 .bar {

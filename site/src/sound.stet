@@ -3,7 +3,8 @@ import browser
 import storage
 import ./rules/dive { Dive }
 
-live setting = storage.slot("sound", true)
+// If it can't be saved, the switch still works until a reload. A notice would hide the lure.
+live setting = storage.slot("sound", true, shows_notice: false)
 
 var audio: AudioContext? = none
 
