@@ -246,8 +246,9 @@ page, so its speeds and tolerances are estimates. No test listens to the chimes.
 
 **In an upright or square window of at least 360 by 550, every control can be seen and clicked.**
 - Only tested: in a dive, a seat check and the tricks, each control and each piece of text is wholly
-  in the window, and clear of the others, the pearl and the light. That's for 36 sizes, by mouse and
-  by touch, in the tests' fonts. The hint to turn the screen is left out where there's no room.
+  in the window, and clear of the others, the pearl and the light. That's for up to 36 sizes, with and
+  without a touch screen, in the tests' fonts. The hint to turn the screen is left out where there's
+  no room.
 
 ## Limits
 
@@ -257,6 +258,7 @@ page, so its speeds and tolerances are estimates. No test listens to the chimes.
 - **The tricks only know your seat if you choose "Find my seat",** and can't tell if you move after it.
 - **Pressing to a steady beat, without looking, can keep points.** The page can't see your eye, so
   it can't tell such a pair from a true one.
+- In a small wide window, the warning of a failed save lies over the last tabs until it's dismissed.
 - A press that's late by a second or so can still agree with its other pass. That puts its point up
   to 20 units from that pass, which can use up the whole margin.
 

@@ -1,5 +1,7 @@
 # Reviews
 
+Bugs 1 to 6 have since been fixed. The gaps for the owner are still open.
+
 ## 2027-01-09, at 331bcf4
 
 **Tried.** On the rules alone, with the pretend player: about 24,000 drawn patches, each mapped and
