@@ -261,6 +261,10 @@ page, so its speeds and tolerances are estimates. No test listens to the chimes.
 - In a small wide window, the warning of a failed save lies over the last tabs until it's dismissed.
 - A press that's late by a second or so can still agree with its other pass. That puts its point up
   to 20 units from that pass, which can use up the whole margin.
+- Two late presses on one spoke can agree on a false point, which was 61 units off in one case. After
+  that, or with a very uneven hand, a prop can show despite a fit.
+- With two tabs, "Forget" erases whichever map is saved when it's answered, and "Keep the old map"
+  doesn't bring back one that the other tab forgot. Open tricks keep their map and fit until "Home".
 
 ## Choices that the brief left open
 
