@@ -374,3 +374,22 @@ test "whatever the player does, the lure stays in the sea" (steps: List<Step>, p
     if dive.phase is :finished { expect dive.survey.chart() is not none }
   }
 }
+
+test "a dive with no slips starts its spokes at (702, 72), and finds these twelve corners" {
+  chart = circle.map(:right)
+  expect chart.center == Point { x: 702, y: 72 }
+  expect chart.outline().map(corner => (corner.x, corner.y)) == [
+    (830, 72),
+    (812, 136),
+    (766, 181),
+    (702, 200),
+    (637, 183),
+    (590, 138),
+    (571, 72),
+    (588, 5),
+    (635, -42),
+    (702, -59),
+    (768, -40),
+    (813, 7),
+  ]
+}

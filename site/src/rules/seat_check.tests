@@ -73,6 +73,27 @@ test "the map of a late dive, whose longest side cuts off a third of the patch, 
   expect_fit(checked.check, circle, percent, degrees)
 }
 
+fn places_of(check: SeatCheck) -> List<(Int, Int)> {
+  measured = check.fit_in_use()?.measured else panic("there's no fit")
+  measured.outline().map(place => (place.x, place.y))
+}
+
+test "a check at 110% and 4 degrees takes just these passes, and measures just these places" {
+  moved = circle.at(110, 4)
+  late_map = late_dive().dive.survey.chart() else panic("there's no chart")
+  checks = [circle.map(:right), late_map].map(begun_check)
+  usual = checks.map(check => moved.check_seat(check))
+  expect usual.map(checked => (checked.passes, checked.time)) == [(10, 54.2s), (12, 82.05s)]
+  expect places_of(usual[0].check) == [(905, 133), (763, 274), (620, 133), (763, -12)]
+  expect places_of(usual[1].check) == [(899, 173), (750, 273), (627, 173), (625, 99), (844, 13)]
+
+  slow = checks.map(check => moved.persist(check, 1s))
+  expect slow.map(checked => checked.passes) == [30, 16]
+  for checked in usual + slow {
+    expect checked.check.fit_in_use().map(it => (it.seat.percent(), it.seat.degrees())) == (110, 4)
+  }
+}
+
 test "a patch that ends six units short of the shore gets a fit" {
   patch = Patch { center: Point { x: 900, y: 90 }, half_width: 195.0, half_height: 195.0 }
   expect_fit(patch.at(120, 0).persist(begun_check(patch.map(:right)), 350ms).check, patch, 120, 0)
