@@ -1,62 +1,37 @@
-import ./pretend { Patch, Shape, SteadyTicks, between, circle, oval, tick }
+import ./pretend { Patch, Pretender, Shape, SteadyTicks, between, circle, idle, oval, tick }
 import ./props { Prop, fit }
 import ./ruler
 import ./thumbnail { sketch }
 
-// A pretend player, who reacts after a delay.
-data Player { patch: Patch, delay: F64 }
-
-fn player_at(x: Int, y: Int, delay: F64 = 0.35) -> Player {
-  patch = Patch { center: Point { x, y }, half_width: 0.19 * F64(x), half_height: 0.25 * F64(x) }
-  Player { patch, delay }
+fn patch_at(x: Int, y: Int) -> Patch {
+  Patch { center: Point { x, y }, half_width: 0.19 * F64(x), half_height: 0.25 * F64(x) }
 }
 
-// Plays until the shrimp asks, or the dive stops.
-fn Player.watch(self, edit dive: Dive) {
-  while dive.is_running() and dive.phase is not :checking(_, _) {
-    could_see = @patch.depth(dive.lure()) > 1.0
-    dive.advance(tick)
-    if dive.phase is :drifting(_) and could_see != (@patch.depth(dive.lure()) > 1.0) {
-      dive.advance(@delay)
-      dive.report(:up)
-    }
-  }
-}
-
-fn Player.play(self, passes: Int) -> Dive {
-  var dive = Dive(:right)
+// A dive in which this many passes have been made, unless it has paused or ended first.
+fn after_passes(patch: Patch, passes: Int, delay: Duration = 350ms) -> Dive {
+  var dive = Dive(:right), player = Pretender { patch, delay }
   dive.resume()
-  for _ in 0..passes {
-    @watch(edit dive)
-    dive.answer(:up)
-  }
-
+  player.make_passes(edit dive, most: passes)
   dive
-}
-
-fn idle(edit dive: Dive, seconds: Int) {
-  for _ in 0..seconds * 20 { dive.advance(tick) }
 }
 
 test "26 passes find the true edge, and every prop then hides in the true patch" {
   (x, y) = each((400, 30), (750, 75), (750, -20), (700, 150), (1000, 100))
-  player = player_at(x, y, delay: each(0.2, 0.55))
-  dive = player.play(26)
+  patch = patch_at(x, y)
+  dive = after_passes(patch, 26, delay: each(200ms, 550ms))
   expect dive.phase is :finished
   chart = dive.survey.chart() else panic("there's no chart")
   expect chart.outline().size == 12
-  for corner in chart.outline() {
-    expect player.patch.depth(Lure.at(corner)).is_near(1.0, 0.04)
-  }
+  for corner in chart.outline() { expect patch.depth(Lure.at(corner)).is_near(1.0, 0.04) }
 
   for prop in Prop.all {
     fitted = fit(prop, chart.outline()) else panic("it should fit")
-    expect fitted.footprint.all(corner => player.patch.depth(Lure.at(corner)) < 0.95)
+    expect fitted.footprint.all(corner => patch.depth(Lure.at(corner)) < 0.95)
   }
 }
 
 test "a player who presses as soon as the lure moves gets no points" {
-  var dive = player_at(750, 75).play(2)
+  var dive = after_passes(patch_at(750, 75), 2)
   for _ in 0..3000 {
     dive.resume()
     dive.advance(tick)
@@ -68,37 +43,36 @@ test "a player who presses as soon as the lure moves gets no points" {
 }
 
 test "the arrow is brief, and a check that isn't answered fails" {
-  player = player_at(750, 75)
-  var dive = player.play(3)
-  player.watch(edit dive)
-  expect dive.arrow() == :up
-  idle(edit dive, 1)
+  var player = Pretender { patch: patch_at(750, 75) }
+  var dive = after_passes(player.patch, 3)
+  expect player.watch(edit dive) and dive.arrow() == :up
+  idle(edit dive, 1s)
   expect dive.arrow() is none and dive.phase is :checking(_, _)
-  idle(edit dive, 5)
+  idle(edit dive, 5s)
   expect dive.last_outcome == :check_failed
 }
 
 test "a double press doesn't end a sweep" {
-  var dive = player_at(750, 75).play(0)
-  idle(edit dive, 5)
+  var dive = after_passes(patch_at(750, 75), 0)
+  idle(edit dive, 5s)
   dive.report(:up)
   dive.advance(0.2)
   dive.report(:up)
   expect dive.phase is :drifting([_])
-  idle(edit dive, 15)
+  idle(edit dive, 15s)
   expect dive.phase is :paused(:never_returned)
 }
 
 test "a pause between a spoke's two passes starts that spoke again" {
-  var dive = player_at(750, 75).play(3)
+  var dive = after_passes(patch_at(750, 75), 3)
   expect dive.probe().heading == :outward
   dive.pause(:resting)
   expect dive.probe().heading == :inward
 }
 
 test "the dive stops by itself if the player walks away" {
-  var dive = each(player_at(750, 75), Player { patch: circle, delay: 0.35 }).play(4)
-  idle(edit dive, 60)
+  var dive = after_passes(each(patch_at(750, 75), circle), 4)
+  idle(edit dive, 60s)
   expect dive.phase is :paused(:struggling)
   expect dive.survey.edges().count(edge => edge is not none) == 1
 }
@@ -150,7 +124,7 @@ test "sweeps that put the middle outside the patch, or on its edge, lose it and 
 test "walking away at any time in a dive that began slowly costs no points" {
   var dive = circle.play(Dive(:right), [1.8s], patience: 5s * each(4..36)).dive
   edges = dive.survey.edges()
-  idle(edit dive, 60)
+  idle(edit dive, 60s)
   expect not dive.is_running()
   dive.resume()
   expect dive.survey.edges() == edges
@@ -229,7 +203,7 @@ test "a resize during any pause holds back Start again, and putting it back rest
   var dive = circle_dive_at(1000)
   edges = dive.survey.edges()
   if each(true, false) { dive.pause(:resting) }
-  idle(edit dive, 60)
+  idle(edit dive, 60s)
   phase = dive.phase
   for size in [1100, 1200] {
     dive.resize(size)
@@ -244,7 +218,7 @@ test "a resize during any pause holds back Start again, and putting it back rest
 test "after starting again, a dive finishes at the new size" {
   var dive = circle_dive_at(1000)
   dive.resize(1200)
-  idle(edit dive, 3)
+  idle(edit dive, 3s)
   dive.start_again()
   played = circle.play(dive)
   expect played.passes == 26 and played.pauses.is_empty()
@@ -354,7 +328,7 @@ type Step = wait(u8) | report(Arrow) | answer(Arrow) | pass(u8) | pause | resume
 
 test "whatever the player does, the lure stays in the sea" (steps: List<Step>, passes: u8) {
   // The first patch nearly touches the sea floor, and the second is too low to sweep through.
-  var dive = each(player_at(1000, 150), player_at(1050, 190)).play(32 - Int(passes) % 33)
+  var dive = after_passes(each(patch_at(1000, 150), patch_at(1050, 190)), 32 - Int(passes) % 33)
   for step in steps {
     match step {
       :wait(ticks) => dive.advance(F64(ticks) * tick)

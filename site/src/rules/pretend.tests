@@ -1,5 +1,5 @@
-// A pretend player for tests that play a whole dive. They hold still, press whenever the lure goes
-// or comes back, name every arrow correctly, and carry on at each pause.
+// A pretend player for tests that play a dive or a seat check on the rules alone. They hold still,
+// press whenever the lure goes or comes back, and name every arrow correctly.
 import ./chart { Chart, Eye }
 import ./dive { Dive, Lure, Pause }
 import ./props { Prop }
@@ -21,6 +21,8 @@ pub fn Patch.depth(self, lure: Lure) -> F64 {
   (x, y) = turned(lure.x - F64(@center.x), lure.y - F64(@center.y), -@tilt)
   (x / @half_width).hypot(y / @half_height)
 }
+
+fn Patch.shows(self, lure: Lure) -> Bool { @depth(lure) > 1.0 }
 
 fn turned(x: F64, y: F64, angle: F64) -> (F64, F64) {
   (x * angle.cos() - y * angle.sin(), x * angle.sin() + y * angle.cos())
@@ -58,13 +60,119 @@ pub fn Shape.patch(self) -> Patch {
 
 pub type SteadyTicks = Int where 4 <= it <= 20
 
+// A dive or a seat check, as its player meets it.
+trait Game {
+  // The dive, for as long as its passes are under way.
+  under_way(self) -> read Dive?
+  wait(edit self, seconds: F64)
+  press(edit self)
+  name_arrow(edit self)
+}
+
+Dive is Game {
+  fn under_way(self) -> read Dive? {
+    if @is_running() { self } else { none }
+  }
+
+  fn wait(edit self, seconds: F64) { @advance(seconds) }
+  fn press(edit self) { @report(:up) }
+  fn name_arrow(edit self) { @answer(:up) }
+}
+
+SeatCheck is Game {
+  fn under_way(self) -> read Dive? {
+    if @stage is :measuring(dive) { dive } else { none }
+  }
+
+  fn wait(edit self, seconds: F64) { @advance(seconds) }
+  fn press(edit self) { @report(:up) }
+  fn name_arrow(edit self) { @answer(:up) }
+}
+
+// Lets time pass, with nobody playing.
+pub fn idle<G: Game>(edit game: G, time: Duration) {
+  for _ in 0..time.ms() / tick_duration.ms() { game.wait(tick) }
+}
+
 pub type Move = carry_on | press | answer
 
-pub data Played {
-  dive: Dive,
+// The player's first presses take `first_delays`, and all the rest take `delay`. Each has to be a
+// whole number of ticks. They stop playing once their patience has run out.
+pub data Pretender {
+  patch: Patch,
+  first_delays: List<Duration> = [],
+  delay: Duration = 350ms,
+  patience: Duration = 6m,
+  now: Duration = 0s,
+  // When each press lands, including any that are still on their way.
+  presses: List<Duration> = [],
   passes: Int = 0,
-  pauses: List<Pause> = [],
   moves: List<(Duration, Move)> = [],
+}
+
+fn Pretender.is_patient(self) -> Bool { @now < @patience }
+
+fn Pretender.note(edit self, move: Move, after: Duration = 0s) {
+  @now += after
+  @moves.push((@now, move))
+}
+
+// Follows the lure until the shrimp asks for the arrow, and returns false if it never does.
+pub fn Pretender.watch<G: Game>(edit self, edit game: G) -> Bool {
+  while @is_patient() {
+    before = game.under_way() else break
+    if before.phase is :checking(_, _) { return true }
+    was_drifting = before.phase is :drifting(_)
+    could_see = @patch.shows(before.lure())
+    game.wait(tick)
+    @now += tick_duration
+    if game.under_way() is some(after) and after.phase is :drifting(_) {
+      if not was_drifting { @passes += 1 }
+      if could_see != @patch.shows(after.lure()) {
+        @presses.push(@now + (@first_delays.get(@presses.size) else @delay))
+      }
+    }
+
+    if @presses.has(@now) {
+      @note(:press)
+      game.press()
+    }
+  }
+
+  false
+}
+
+// Makes pass after pass, until the game pauses or ends, or this many have been made in all.
+pub fn Pretender.make_passes<G: Game>(edit self, edit game: G, most: Int = Int.max_value()) {
+  while @passes < most and @watch(edit game) {
+    @note(:answer, after: 400ms)
+    game.name_arrow()
+  }
+}
+
+pub data Played { dive: Dive, passes: Int, pauses: List<Pause>, moves: List<(Duration, Move)> }
+
+// Plays a dive until it finishes, and carries on at each pause.
+pub fn Patch.play(
+  self,
+  dive: Dive,
+  first_delays: [Duration] = [],
+  delay: Duration = 350ms,
+  patience: Duration = 6m,
+) -> Played {
+  var player = Pretender { patch: self, first_delays, delay, patience }
+  var game = dive, pauses = List<Pause>()
+  while player.is_patient() and game.phase is not :finished {
+    if game.phase is :paused(reason) {
+      pauses.push(reason)
+      player.note(:carry_on, after: if game.offers_choices() { 500ms } else { 2500ms })
+      game.resume()
+    }
+
+    player.make_passes(edit game)
+  }
+
+  Played { dive: game, passes: player.passes, pauses, moves: player.moves }
 }
 
 // The moves up to the first pause that had this reason.
@@ -80,52 +188,6 @@ pub fn Played.moves_through_pass(self, passes: Int) -> List<(Duration, Move)> {
   @moves.filter(((time, _)) => time <= answered_at)
 }
 
-// Plays until the dive finishes, or the player's patience runs out. Their first presses take
-// `first_delays`, and all the rest take `delay`. Each has to be a whole number of ticks.
-pub fn Patch.play(
-  self,
-  dive: Dive,
-  first_delays: [Duration] = [],
-  delay: Duration = 350ms,
-  patience: Duration = 6m,
-) -> Played {
-  var played = Played { dive }
-  var presses = List<Duration>()
-  var now = 0s
-  while now < patience and played.dive.phase is not :finished {
-    // A dive that pauses or asks for the arrow has to wait a moment for the player.
-    if played.dive.phase is :paused(reason) {
-      now += if played.dive.offers_choices() { 500ms } else { 2500ms }
-      played.pauses.push(reason)
-      played.moves.push((now, :carry_on))
-      played.dive.resume()
-    } else if played.dive.phase is :checking(_, _) {
-      now += 400ms
-      played.moves.push((now, :answer))
-      played.dive.answer(:up)
-      continue
-    }
-
-    was_drifting = played.dive.phase is :drifting(_)
-    could_see = @depth(played.dive.lure()) > 1.0
-    played.dive.advance(tick)
-    now += tick_duration
-    if played.dive.phase is :drifting(_) {
-      if not was_drifting { played.passes += 1 }
-      if could_see != (@depth(played.dive.lure()) > 1.0) {
-        presses.push(now + (first_delays.get(presses.size) else delay))
-      }
-    }
-
-    if presses.has(now) {
-      played.moves.push((now, :press))
-      played.dive.report(:up)
-    }
-  }
-
-  played
-}
-
 // The 1st, 22nd and 26th presses take two seconds. The spokes then start far from the circle's
 // middle, and two neighbors are given up, so the dive ends by itself with 10 true points.
 pub fn late_dive() -> Played {
@@ -139,70 +201,33 @@ pub fn begun_check(saved: Chart) -> SeatCheck {
   check
 }
 
-pub data Checked {
-  check: SeatCheck,
-  time: Duration = 0s,
-  passes: Int = 0,
-  moves: List<(Duration, Move)> = [],
-}
+pub data Checked { check: SeatCheck, time: Duration, passes: Int, moves: List<(Duration, Move)> }
 
-// Plays a seat check that has begun, until it's over or the player's patience runs out. The presses
-// take as long as in `play`.
+// Plays a seat check that has begun, until it's over.
 pub fn Patch.check_seat(
   self,
   check: SeatCheck,
   first_delays: [Duration] = [],
   delay: Duration = 350ms,
   patience: Duration = 6m,
+  tries_again: Bool = false,
 ) -> Checked {
-  var checked = Checked { check }
-  var presses = List<Duration>()
-  while checked.time < patience {
-    :measuring(before) = checked.check.stage else break
-    if before.phase is :checking(_, _) {
-      checked.time += 400ms
-      checked.passes += 1
-      checked.moves.push((checked.time, :answer))
-      checked.check.answer(:up)
-      continue
-    }
-
-    could_see = @depth(before.lure()) > 1.0
-    checked.check.advance(tick)
-    checked.time += tick_duration
-    if checked.check.stage is :measuring(after) and after.phase is :drifting(_) {
-      if could_see != (@depth(after.lure()) > 1.0) {
-        presses.push(checked.time + (first_delays.get(presses.size) else delay))
-      }
-    }
-
-    if presses.has(checked.time) {
-      checked.moves.push((checked.time, :press))
-      checked.check.report(:up)
-    }
+  var player = Pretender { patch: self, first_delays, delay, patience }
+  var game = check
+  player.make_passes(edit game)
+  while tries_again and game.stage is :ended(_) and player.is_patient() {
+    game.advance(2.5)
+    player.note(:carry_on, after: 2500ms)
+    game.try_again()
+    player.make_passes(edit game)
   }
 
-  checked
+  Checked { check: game, time: player.now, passes: player.passes, moves: player.moves }
 }
 
 // Plays a seat check, and chooses "Try again" whenever it's offered.
 pub fn Patch.persist(self, check: SeatCheck, delay: Duration) -> Checked {
-  var checked = @check_seat(check, delay: delay)
-  while checked.check.stage is :ended(_) and checked.time < 6m {
-    checked.check.advance(2.5)
-    checked.check.try_again()
-    start = checked.time + 2500ms
-    again = @check_seat(checked.check, delay: delay, patience: 6m - start)
-    moves = checked.moves + [(start, Move.carry_on)]
-    checked = Checked {
-      check: again.check,
-      time: start + again.time,
-      passes: checked.passes + again.passes,
-      moves: moves + again.moves.map(((time, move)) => (start + time, move)),
-    }
-  }
-
-  checked
+  @check_seat(check, delay: delay, tries_again: true)
 }
 
 // The props that this player could see, if the tricks used this outline.

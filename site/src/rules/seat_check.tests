@@ -1,5 +1,5 @@
 import ./dive { Lure }
-import ./pretend { Patch, Shape, SteadyTicks, begun_check, circle, late_dive, tick }
+import ./pretend { Patch, Shape, SteadyTicks, begun_check, circle, idle, late_dive, tick }
 import ./props { Prop, fit }
 import ./ruler { tightest_clearance }
 import ./samples { chart_of }
@@ -14,10 +14,6 @@ fn expect_fit(check: SeatCheck, patch: Patch, percent: Int, degrees: Int) {
     fitted = fit(prop, check.outline()) else panic("it should fit")
     expect tightest_clearance(fitted.footprint, check.outline()) >= 19.999
   }
-}
-
-fn idle(edit check: SeatCheck, seconds: F64) {
-  for _ in 0..(seconds / tick).round().to_int_clamped() { check.advance(tick) }
 }
 
 test "at 110% and 4 degrees the clownfish shows, until a check of ten passes finds the seat" {
@@ -103,7 +99,7 @@ test "a first pass that's late and fails its arrow is discarded" {
   moved = circle.at(110, 4)
   var check = begun_check(circle.map(:right))
   while not (check.stage is :measuring(dive) and dive.phase is :checking(_, _)) {
-    idle(edit check, 1.35)
+    idle(edit check, 1.35s)
     check.report(:up)
   }
 
@@ -151,10 +147,10 @@ test "a second check ends the fit, and starts with no places after any break" {
     else => check.end(ending)
   }
 
-  idle(edit check, 1.9)
+  idle(edit check, 1.9s)
   check.try_again()
   expect check.stage == :ended(ending) and check.outline() == saved.outline()
-  idle(edit check, 0.2)
+  idle(edit check, 200ms)
   check.try_again()
   expect check.stage is :measuring(_) and check.places() == 0
   checked = moved.check_seat(check)
