@@ -1,8 +1,6 @@
-import json
 import test_tabs { BrowserTab, becomes_true, css, wait }
-import ./player { Player, open_sea, patch_radius, patch_x, patch_y }
+import ./player { Player, open_sea, saved_chart }
 import ./rules/dive { Dive, Pause }
-import ./rules/logbook { Logbook }
 import ./rules/pretend { circle, oval }
 import ./rules/samples { chart_of }
 
@@ -21,13 +19,10 @@ test "a whole dive saves the player's own patch, under that eye alone" {
   expect player.news() == ["Hooray, a new map!", "12 points, and room for about 100 full moons."]
   expect player.hears()[0] == "There's your blind patch"
 
-  logbook = json.decode<Logbook>(player.tab.stored(:local, "logbook") else "")
-  expect logbook.chart(:right) is none
-  outline = logbook.chart(:left)?.outline() else []
+  expect saved_chart(player.tab, :right) is none
+  outline = saved_chart(player.tab, :left)?.outline() else []
   expect outline.size == 12
-  for corner in outline {
-    expect (F64(corner.x) - patch_x).hypot(F64(corner.y) - patch_y).is_near(patch_radius, 4.0)
-  }
+  for corner in outline { expect circle.distance_to_edge(corner) <= 4.0 }
 }
 
 test "after a slow first press the tricks still open, and the other eye's map is unchanged" {
@@ -39,9 +34,8 @@ test "after a slow first press the tricks still open, and the other eye's map is
   wait(200ms)
   expect player.tab.texts(css("h1")) == ["Tricks for your left eye"]
 
-  logbook = json.decode<Logbook>(player.tab.stored(:local, "logbook") else "")
-  expect logbook.chart(:right) == right
-  outline = logbook.chart(:left)?.outline() else []
+  expect saved_chart(player.tab, :right) == right
+  outline = saved_chart(player.tab, :left)?.outline() else []
   expect outline.size == 12
   for corner in outline { expect oval.distance_to_edge(corner) <= 8.0 }
 }
@@ -54,8 +48,7 @@ test "a player who takes a second over every press gets to the tricks within ten
   wait(200ms)
   expect player.tab.texts(css("h1")) == ["Tricks for your right eye"]
 
-  logbook = json.decode<Logbook>(player.tab.stored(:local, "logbook") else "")
-  outline = logbook.chart(:right)?.outline() else []
+  outline = saved_chart(player.tab, :right)?.outline() else []
   expect outline.size == 12
   for corner in outline { expect circle.distance_to_edge(corner) <= 8.0 }
 }
@@ -81,7 +74,7 @@ test "the shrimp says when it has lost the patch, and carrying on starts the sea
 
 test "the shrimp says that two passes disagreed if the outward press took two seconds" {
   set_time_limit(2m)
-  moves = circle.play(Dive(:right), List.filled(5, 350ms) + [2s]).moves_through_pass(4)
+  moves = circle.play(Dive(:right), List.filled(5, 350ms) + [2s]).moves_through_spoke(1)
   player = Player { tab: open_sea(), eye: :right }
   player.tab.click("Map my right eye")
   player.replay(moves)
@@ -260,11 +253,10 @@ test "a pass that's interrupted is dropped, and starts again from its beginning"
   }
 }
 
-// Plays a dive with no slips until it has six points.
 fn keep_six_points() -> Player {
   player = Player { tab: open_sea(), eye: :right }
   player.tab.click("Map my right eye")
-  player.replay(circle.play(Dive(:right)).moves_through_pass(14))
+  player.keep_points(6)
   expect player.tally() == "6 of 12 edge points kept"
   player
 }
@@ -272,14 +264,15 @@ fn keep_six_points() -> Player {
 test "in a pause the lure is a green star, and the points don't glow" {
   set_time_limit(4m)
   player = keep_six_points()
-  beside_point = player.color(patch_x - patch_radius - 8.0, patch_y)
+  (x, y) = circle.edge_at(180.0)
+  beside_point = player.color(x - 8.0, y)
   player.tab.press("escape")
   wait(100ms)
   expect player.hears()[1].contains("her green light")
-  expect player.color(patch_x - patch_radius, patch_y).r > 150
-  expect player.color(patch_x - patch_radius - 8.0, patch_y) == beside_point
+  expect player.color(x, y).r > 150
+  expect player.color(x - 8.0, y) == beside_point
   for (dx, dy) in [(-18.0, 0.0), (18.0, 0.0), (0.0, 18.0)] {
-    expect player.color(patch_x + dx, patch_y + dy).g > 150
+    expect player.color(F64(circle.center.x) + dx, F64(circle.center.y) + dy).g > 150
   }
 }
 
@@ -308,8 +301,7 @@ test "a dive can't carry on in a larger window, but can once the window is put b
   tab.press("space")
   player.trace([300, 120, 240, 60, 330, 150])
   wait(200ms)
-  logbook = json.decode<Logbook>(tab.stored(:local, "logbook") else "")
-  outline = logbook.chart(:right)?.outline() else []
+  outline = saved_chart(tab, :right)?.outline() else []
   expect outline.size == 12
   for corner in outline { expect circle.distance_to_edge(corner) <= 8.0 }
 }
@@ -376,20 +368,20 @@ test "leaving asks before points are lost, and four points are enough to finish 
   player.begin()
   player.find_patch()
   player.trace([180, 0, 270])
-  expect player.color(patch_x - patch_radius, patch_y).r < 50
+  (x, y) = circle.edge_at(180.0)
+  expect player.color(x, y).r < 50
   tab.click("Home")
   expect tab.is_visible("You'll lose its 3 edge points.")
   tab.click("Stay")
   wait(100ms)
-  expect player.color(patch_x - patch_radius, patch_y).r > 150
+  expect player.color(x, y).r > 150
   expect tab.texts(css(".choices button")) == ["Carry on"]
 
   tab.click("Carry on")
   player.trace([90])
   tab.press("escape")
   tab.click("Finish with 4 points")
-  logbook = json.decode<Logbook>(tab.stored(:local, "logbook") else "")
-  expect logbook.chart(:right)?.outline().size == 4
+  expect saved_chart(tab, :right)?.outline().size == 4
 }
 
 test "turning the sound off isn't taken for a report, leaves Space to the dive, and is remembered" {
@@ -414,7 +406,7 @@ test "with storage full, the sound switch works, brings no scroll bar, and costs
   tab.set_storage_full(true)
   tab.click("Map my right eye")
   tab.click("Sound")
-  player.replay(circle.play(Dive(:right)).moves_through_pass(8))
+  player.keep_points(3)
   tab.press("escape")
   for is_on in [false, true] {
     wait(2100ms)

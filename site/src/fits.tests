@@ -1,7 +1,6 @@
 import test_tabs { BrowserTab, css, wait }
-import ./player { Player, is_within, logbook_text, moves_for, open_sea }
+import ./player { Player, is_within, logbook_text, moves_for, open_tricks, open_with_maps }
 import ./rules/chart { Eye }
-import ./rules/dive { Dive }
 import ./rules/pretend { Patch, circle }
 import ./rules/samples { chart_of }
 
@@ -38,16 +37,9 @@ const at_95 = Seen {
 
 const counts: Text = "12 of 12 edge points, and about 100 full moons in area."
 
-fn open_with_maps() -> BrowserTab { open_sea(saved: [circle.map(:left), circle.map(:right)]) }
-
 // Each of these helpers starts at Home.
-fn watch(tab: BrowserTab, eye: Eye) -> Player {
-  tab.click("Watch the tricks with my {eye.name} eye")
-  Player { tab, eye }
-}
-
 fn find_seat(tab: BrowserTab, eye: Eye, seen: Seen) {
-  watch(tab, eye).check_seat(circle.at(seen.percent, seen.degrees))
+  open_tricks(tab, eye).check_seat(circle.at(seen.percent, seen.degrees))
   tab.click("Home")
 }
 
@@ -57,7 +49,7 @@ fn expect_seat(tab: BrowserTab, eye: Eye, seen: Seen) {
   expect tab.texts(css("#card-{eye.name} :is(p, button)"))
     == [counts, "Watch the tricks", "Remap", ""] + fit
 
-  player = watch(tab, eye)
+  player = open_tricks(tab, eye)
   expect player.badge() == seen.badge and player.hears()[0] == "There's your blind patch"
   expect player.sees_outline_of(seen.percent, seen.degrees) and player.sees_light(seen.x, seen.y)
   expect player.badge() == seen.badge and player.news().is_empty()
@@ -78,7 +70,7 @@ test "the tricks open with the fit after Home, the clownfish is where it was, an
   tab = open_with_maps()
   saved_text = tab.stored(:local, "logbook")
   picture = tab.attribute(css("#card-right .thumbnail path"), "d")
-  player = watch(tab, :right)
+  player = open_tricks(tab, :right)
   tab.click("Swallow a fish")
   player.check_seat(circle.at(110, 4))
   expect player.news()[0] == "Found your seat!"
@@ -88,7 +80,7 @@ test "the tricks open with the fit after Home, the clownfish is where it was, an
   expect tab.attribute(css("#card-right .thumbnail path"), "d") == picture
 
   expect_seat(tab, :right, at_110)
-  _ = watch(tab, :right)
+  _ = open_tricks(tab, :right)
   tab.click("Swallow a fish")
   expect resting_fish(player) == fish
   expect tab.stored(:local, "logbook") == saved_text
@@ -115,19 +107,19 @@ test "Home before Begin keeps a fit, and Home in the middle of a check ends that
   tab = open_with_maps()
   find_seat(tab, :right, at_110)
   find_seat(tab, :left, at_88)
-  player = watch(tab, :right)
+  player = open_tricks(tab, :right)
   tab.click("Find my seat")
   tab.click("Home")
   expect_seat(tab, :right, at_110)
   expect_seat(tab, :left, at_88)
 
-  watch(tab, :right).begin_check()
+  open_tricks(tab, :right).begin_check()
   player.replay(moves_for(circle.at(110, 4), patience: 40s))
   expect player.tally() == "2 of 4 places measured"
   tab.click("Home")
   expect_seat(tab, :right, saved_map)
   expect_seat(tab, :left, at_88)
-  watch(tab, :right).begin_check()
+  open_tricks(tab, :right).begin_check()
   expect player.tally() == "0 of 4 places measured"
 }
 
@@ -138,7 +130,7 @@ test "a later check replaces the fit, and one that's refused ends it, even by wa
   find_seat(tab, :right, at_95)
   expect_seat(tab, :right, at_95)
 
-  watch(tab, :right).check_seat(Patch { ..circle, half_width: 80.0, half_height: 80.0 })
+  open_tricks(tab, :right).check_seat(Patch { ..circle, half_width: 80.0, half_height: 80.0 })
   wait(2s)
   tab.click("Remap")
   tab.click("Home")
@@ -150,7 +142,7 @@ test "a window that changes size at Home sets the fit aside, until it's put back
   tab = open_with_maps()
   find_seat(tab, :right, at_110)
   tab.resize(960, 540)
-  player = watch(tab, :right)
+  player = open_tricks(tab, :right)
   expect player.badge() == "Saved map" and player.news()[0] == "The sea has changed size"
   wait(100ms)
   expect tab.color_at(css(".stage > canvas"), 0.6 * 960.0, 0.6 * 470.0).g > 230
@@ -197,12 +189,11 @@ test "with both fits, the cards' words and buttons are clear of all else, on any
   }
 }
 
-fn finish_short_remap(tab: BrowserTab, answer: Str) {
-  tab.click("Remap my right eye")
-  Player { tab, eye: :right }.replay(circle.play(Dive(:right)).moves_through_pass(10))
-  tab.press("escape")
-  tab.click("Finish with 4 points")
-  tab.click(answer)
+fn finish_short_remap(player: Player, answer: Str) {
+  player.tab.click("Remap my {player.eye.name} eye")
+  player.pause_at_four_points()
+  player.tab.click("Finish with 4 points")
+  player.tab.click(answer)
   wait(200ms)
 }
 
@@ -215,10 +206,10 @@ test "a fit outlasts a remap that's left or turned down, but not one that replac
   tab.click("Home")
   expect_seat(tab, :right, at_110)
 
-  finish_short_remap(tab, "Keep the old map")
+  finish_short_remap(player, "Keep the old map")
   expect player.badge() == at_110.badge and player.news().is_empty()
   tab.click("Home")
-  finish_short_remap(tab, "Use the new map")
+  finish_short_remap(player, "Use the new map")
   expect player.badge() == "Saved map" and player.sees_outline_of(100, 0)
   tab.click("Home")
   expect tab.count(css(".fit")) == 0
@@ -241,7 +232,7 @@ test "a fit goes with a map that's forgotten, or that another tab replaces, and 
 
   tab.store(:local, "logbook", logbook_text([chart_of(:right, samples.diamond)]))
   expect tab.count(css(".fit")) == 0
-  player = watch(tab, :right)
+  player = open_tricks(tab, :right)
   wait(100ms)
   expect player.badge() == "Saved map" and player.sees_light(750.0, 75.0)
 }

@@ -3,16 +3,13 @@
 import json
 import test_tabs { BoundingBox, BrowserTab, TestColor, css, open_blank_tab, wait }
 import ./rules/chart { Chart, Eye }
+import ./rules/dive { Dive }
 import ./rules/logbook { Logbook }
 import ./rules/pretend { Move, Patch, begun_check, circle }
 import ./rules/sea { Point }
 
+// Their patch is `circle`.
 pub data Player { tab: BrowserTab, eye: Eye, uses_touch: Bool = false }
-
-// Their patch is a circle.
-pub const patch_x = 700.0
-pub const patch_y = 70.0
-pub const patch_radius = 130.0
 
 const lure_radius = 8.0
 
@@ -22,14 +19,34 @@ pub fn logbook_text(charts: [Chart]) -> Text {
   json.encode(logbook)
 }
 
+pub fn saved_chart(tab: BrowserTab, eye: Eye) -> Chart? {
+  json.decode<Logbook>(tab.stored(:local, "logbook") else "").chart(eye)
+}
+
 // In this window the sea is drawn at exactly half size.
-pub fn open_sea(saved: [Chart] = []) -> BrowserTab {
+pub fn open_sea(saved: [Chart] = [], has_touch_screen: Bool = false) -> BrowserTab {
   tab = open_blank_tab()
+  if has_touch_screen { tab.add_touch_screen() }
   if not saved.is_empty() { tab.store(:local, "logbook", logbook_text(saved)) }
   tab.resize(800, 450)
   tab.visit("/")
   tab.set_frame_rate(20)
   tab
+}
+
+// Both eyes have the circle's map.
+pub fn open_with_maps() -> BrowserTab { open_sea(saved: [circle.map(:left), circle.map(:right)]) }
+
+// Goes from Home to an eye's tricks. It doesn't wait for a frame to be drawn.
+pub fn open_tricks(tab: BrowserTab, eye: Eye) -> Player {
+  tab.click("Watch the tricks with my {eye.name} eye")
+  Player { tab, eye }
+}
+
+// Chooses a trick, and waits until it's drawn.
+pub fn Player.watch(self, trick: Str) {
+  @tab.click(trick)
+  wait(100ms)
 }
 
 pub fn is_within(inner: BoundingBox, outer: BoundingBox) -> Bool {
@@ -56,9 +73,8 @@ pub fn Player.choices(self) -> List<Text> { @tab.texts(css(".choices button")) }
 
 pub fn Player.tally(self) -> Text { @tab.name_of(css(".tally")) }
 
-fn Player.wait_for_light(self, degrees: F64, distance: F64, glance_every: Duration) {
-  x = patch_x + distance * degrees.to_radians().cos()
-  y = patch_y + distance * degrees.to_radians().sin()
+fn Player.wait_for_light(self, degrees: F64, beyond: F64, glance_every: Duration) {
+  (x, y) = circle.edge_at(degrees, beyond)
   for _ in 0..100 {
     if @sees_light(x, y) { return }
     wait(glance_every)
@@ -71,8 +87,8 @@ fn Player.wait_for_light(self, degrees: F64, distance: F64, glance_every: Durati
 // Reading a pixel is slow, so the player only glances now and then until the lure is close.
 pub fn Player.report_crossing(self, degrees: F64, is_inward: Bool, glance_every: Duration = 350ms) {
   ahead = if is_inward { -lure_radius } else { lure_radius }
-  @wait_for_light(degrees, patch_radius - ahead, glance_every)
-  @wait_for_light(degrees, patch_radius + ahead, 50ms)
+  @wait_for_light(degrees, -ahead, glance_every)
+  @wait_for_light(degrees, ahead, 50ms)
   wait(350ms)
   if @uses_touch { @tab.tap(css(".stage > canvas")) } else { @tab.press("space") }
 }
@@ -125,6 +141,17 @@ pub fn Player.replay(self, moves: [(Duration, Move)]) {
       :answer => @answer()
     }
   }
+}
+
+// Plays a dive with no slips from its briefing, until it has kept this many points.
+pub fn Player.keep_points(self, count: Int) {
+  @replay(circle.play(Dive(@eye)).moves_through_spoke(count))
+}
+
+// Four points are the fewest with which a dive can be finished early.
+pub fn Player.pause_at_four_points(self) {
+  @keep_points(4)
+  @tab.press("escape")
 }
 
 // Spreads two fingers until the page is at about 110%. A test's zoom ends when the last finger

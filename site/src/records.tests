@@ -1,9 +1,8 @@
 import json
 import test_tabs { BrowserTab, becomes_true, css, open_tab, wait }
-import ./player { Player, logbook_text, open_sea }
+import ./player { Player, logbook_text, open_sea, saved_chart }
 import ./rules/chart { Chart, Eye }
 import ./rules/dive { Dive }
-import ./rules/logbook { Logbook }
 import ./rules/pretend { Patch, circle, late_dive }
 import ./rules/samples { chart_of }
 import ./rules/sea { Point }
@@ -15,18 +14,8 @@ const unsaved_notice = "Your changes couldn't be saved on this device."
 // On the shrimp's side, this map ends at (490, 75), and the player's true patch at (570, 70).
 fn old_map(eye: Eye) -> Chart { chart_of(eye, [260; 12]) }
 
-fn saved_chart(tab: BrowserTab, eye: Eye) -> Chart? {
-  json.decode<Logbook>(tab.stored(:local, "logbook") else "").chart(eye)
-}
-
 fn point_counts(tab: BrowserTab) -> List<Int> {
   Eye.all.map(eye => tab.count(css("#card-{eye.name} circle")))
-}
-
-// Plays two sweeps and four spokes, and pauses where the dive can be finished early.
-fn trace_four_points(player: Player) {
-  player.replay(circle.play(Dive(player.eye)).moves_through_pass(10))
-  player.tab.press("escape")
 }
 
 fn expect_tricks_in_new_map(player: Player) {
@@ -58,7 +47,7 @@ test "a remap that's finished early keeps no old point, nor erases what another 
   player = Player { tab: open_sea(saved: [old_map(:left)]), eye: :left }
   tab = player.tab
   tab.click("Remap my left eye")
-  trace_four_points(player)
+  player.pause_at_four_points()
   expect saved_chart(tab, :left) == old_map(:left)
 
   right = chart_of(:right, samples.oval)
@@ -79,7 +68,7 @@ test "a remap with no slips replaces a map of as many points without a question"
   set_time_limit(6m)
   player = Player { tab: open_sea(saved: [old_map(:right)]), eye: :right }
   player.tab.click("Remap my right eye")
-  player.replay(circle.play(Dive(:right)).moves_through_pass(26))
+  player.keep_points(12)
   expect_tricks_in_new_map(player)
   expect saved_chart(player.tab, :right) != old_map(:right)
 }
@@ -100,7 +89,7 @@ test "a remap with fewer points asks first, and saves nothing unless the new map
   tab = player.tab
   before = tab.stored(:local, "logbook")
   tab.click("Remap my right eye")
-  trace_four_points(player)
+  player.pause_at_four_points()
   tab.click("Finish with 4 points")
   expect tab.is_visible(question) and tab.is_visible(fewer_points)
   expect tab.stored(:local, "logbook") == before
@@ -224,7 +213,7 @@ test "a better map that another tab saves is asked about, even after a yes to an
   player = Player { tab: open_sea(saved: [first]), eye: :right }
   tab = player.tab
   tab.click("Remap my right eye")
-  trace_four_points(player)
+  player.pause_at_four_points()
   if was_asked { tab.click("Finish with 4 points") }
   tab.store(:local, "logbook", logbook_text([old_map(:right)]), is_heard: false)
   tab.click(if was_asked { "Use the new map" } else { "Finish with 4 points" })
@@ -249,7 +238,7 @@ test "an older map whose passes are far apart still opens, and outlasts the othe
   expect older.outline() == chart_of(:left, samples.oval).outline()
 
   tab.click("Map my right eye")
-  trace_four_points(player)
+  player.pause_at_four_points()
   tab.click("Finish with 4 points")
   tab.reload()
   expect point_counts(tab) == [12, 4]
@@ -263,7 +252,7 @@ test "with storage full, a new map gets its tricks and a warning, and the saved 
   before = tab.stored(:local, "logbook")
   tab.set_storage_full(true)
   tab.click("Remap my right eye")
-  trace_four_points(player)
+  player.pause_at_four_points()
   tab.click("Finish with 4 points")
   tab.click("Use the new map")
   expect_tricks_in_new_map(player)
@@ -315,7 +304,7 @@ test "the browser asks before a reload loses a dive's points or an unsaved map, 
     player.begin()
   } else {
     tab.click("Map my right eye")
-    trace_four_points(player)
+    player.pause_at_four_points()
     tab.set_storage_full(moment == "unsaved")
     if moment != "points" { tab.click("Finish with 4 points") }
   }
@@ -356,7 +345,7 @@ test "after a failed save, the next change warns exactly when it isn't saved, an
 
   if each("remap", "forget") == "remap" {
     tab.click("Remap my right eye")
-    trace_four_points(player)
+    player.pause_at_four_points()
     tab.click("Finish with 4 points")
     tab.click("Use the new map")
   } else {

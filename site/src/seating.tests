@@ -1,6 +1,5 @@
-import math { tau }
 import test_tabs { becomes_true, css, wait }
-import ./player { Player, moves_for, open_sea }
+import ./player { Player, moves_for, open_sea, open_tricks, open_with_maps }
 import ./rules/chart { Chart, Eye }
 import ./rules/pretend { Patch, begun_check, circle, late_dive }
 
@@ -10,27 +9,18 @@ const moved = circle.at(110, 4)
 const no_fit = "Saved map"
 const fit_at_110 = "Seat fit: 110%, turned 4° down"
 
-// Both eyes have the circle's map.
-fn watch(eye: Eye, trick: Str = "Swallow a fish") -> Player {
-  tab = open_sea(saved: [circle.map(:left), circle.map(:right)])
-  tab.click("Watch the tricks with my {eye.name} eye")
-  tab.click(trick)
-  wait(100ms)
-  Player { tab, eye }
-}
-
 // Looks all round the edge of the patch. The water has very little red in it.
 fn Player.sees_creature_at_edge(self, patch: Patch) -> Bool {
-  List.filled_by(48, i => tau * F64(i) / 48.0).any(angle => {
-    x = F64(patch.center.x) + patch.half_width * angle.cos()
-    y = F64(patch.center.y) + patch.half_height * angle.sin()
+  List.filled_by(48, i => 7.5 * F64(i)).any(degrees => {
+    (x, y) = patch.edge_at(degrees)
     @color(x, y).r > 120
   })
 }
 
 test "after a check the trick starts again, every trick is where the patch is, and nothing is saved" {
   set_time_limit(6m)
-  player = watch(:right)
+  player = open_tricks(open_with_maps(), :right)
+  player.watch("Swallow a fish")
   tab = player.tab
   saved_text = tab.stored(:local, "logbook")
   wait(4s)
@@ -68,10 +58,9 @@ test "after a check the trick starts again, every trick is where the patch is, a
 
 test "the left eye is checked on its own side, and the right eye doesn't get its fit" {
   set_time_limit(4m)
-  tab = open_sea(saved: [circle.map(:left), circle.map(:right)])
+  tab = open_with_maps()
   cards = tab.texts(css(".eye-card p"))
-  player = Player { tab, eye: :left }
-  tab.click("Watch the tricks with my left eye")
+  player = open_tricks(tab, :left)
   tab.click("Find my seat")
   wait(100ms)
   expect tab.texts(css(".briefing strong"))[0] == "Cover your right eye"
@@ -83,13 +72,13 @@ test "the left eye is checked on its own side, and the right eye doesn't get its
   expect player.sees_light(618.0, 29.0) and player.sees_outline_of(88, -3)
   tab.click("Home")
   expect tab.texts(css(".eye-card > p")) == cards
-  tab.click("Watch the tricks with my right eye")
-  expect player.badge() == no_fit and Player { tab, eye: :right }.sees_outline_of(100, 0)
+  other_eye = open_tricks(tab, :right)
+  expect other_eye.badge() == no_fit and other_eye.sees_outline_of(100, 0)
 }
 
 test "a player who takes a second over every press gets a fit" {
   set_time_limit(6m)
-  player = watch(:right)
+  player = open_tricks(open_with_maps(), :right)
   player.begin_check()
   player.replay(moved.persist(begun_check(circle.map(:right)), 1s).moves)
   wait(200ms)
@@ -99,8 +88,7 @@ test "a player who takes a second over every press gets a fit" {
 test "the map of a late dive gets a fit at the first try" {
   set_time_limit(4m)
   saved = late_dive().dive.survey.chart() else panic("there's no chart")
-  player = Player { tab: open_sea(saved: [saved]), eye: :right }
-  player.tab.click("Watch the tricks with my right eye")
+  player = open_tricks(open_sea(saved: [saved]), :right)
   player.begin_check()
   player.replay(moved.check_seat(begun_check(saved)).moves)
   wait(200ms)
@@ -109,7 +97,7 @@ test "the map of a late dive gets a fit at the first try" {
 
 test "a late first pass with a wrong arrow is discarded, and the check goes on by touch" {
   set_time_limit(4m)
-  player = watch(:right)
+  player = open_tricks(open_with_maps(), :right)
   player.begin_check()
   moves = moves_for(moved)
   player.replay(moves[..2].map(((time, move)) => (time + 1s, move)))
@@ -134,7 +122,7 @@ test "a late first pass with a wrong arrow is discarded, and the check goes on b
 
 test "a patch that doesn't match gets no fit, and the offer of a remap" {
   set_time_limit(4m)
-  player = watch(:right, "Line up")
+  player = open_tricks(open_with_maps(), :right)
   player.check_seat(Patch { ..circle, half_width: 80.0, half_height: 80.0 })
   expect player.hears()
     == ["This doesn't match the map", "I found your edge too far inside the outline."]
@@ -152,7 +140,7 @@ test "a patch that doesn't match gets no fit, and the offer of a remap" {
 
 test "a second check ends the fit at Begin, and any break drops its places" {
   set_time_limit(10m)
-  player = watch(:right, "Line up")
+  player = open_tricks(open_with_maps(), :right)
   tab = player.tab
   player.check_seat(moved)
   tab.click("Find my seat")
@@ -198,7 +186,7 @@ test "a second check ends the fit at Begin, and any break drops its places" {
 
 test "a check in which the light never goes ends, and says so" {
   set_time_limit(2m)
-  player = watch(:left)
+  player = open_tricks(open_with_maps(), :left)
   player.begin_check()
   expect becomes_true(30s, () => player.hears()[0] == "The light never went")
   expect player.hears()[1].starts_with("Is your right eye covered?") and player.choices().is_empty()
@@ -208,7 +196,7 @@ test "a check in which the light never goes ends, and says so" {
 
 test "a fit isn't used in a sea of another size, or after a reload" {
   set_time_limit(4m)
-  player = watch(:right, "Line up")
+  player = open_tricks(open_with_maps(), :right)
   tab = player.tab
   player.check_seat(moved)
   tab.resize(960, 540)
@@ -230,7 +218,7 @@ test "a fit isn't used in a sea of another size, or after a reload" {
 
 test "a pinch sets a fit aside until it's pinched back, and ends a check" {
   set_time_limit(4m)
-  player = watch(:right, "Line up")
+  player = open_tricks(open_with_maps(), :right)
   player.check_seat(circle.at(115, -4))
   player.pinch()
   expect player.badge() == no_fit
@@ -250,7 +238,7 @@ test "a pinch sets a fit aside until it's pinched back, and ends a check" {
 
 test "every trick offers a check, and its controls keep out of each other's way on any screen" {
   set_time_limit(4m)
-  player = watch(each(Eye.left, Eye.right), "Line up")
+  player = open_tricks(open_with_maps(), each(Eye.left, Eye.right))
   tab = player.tab
   for (width, height) in [(390, 700), (667, 320), (800, 450), (1366, 640)] {
     tab.resize(width, height)

@@ -1,7 +1,6 @@
 // What counts as a change of the sea's size, on each screen that depends on it.
 import test_tabs { BoundingBox, css, wait }
-import ./player { Player, open_sea }
-import ./rules/dive { Dive }
+import ./player { Player, open_sea, open_tricks }
 import ./rules/pretend { circle }
 
 with test_tabs
@@ -29,7 +28,7 @@ test "however the page is enlarged, a dive carries on exactly when the sea is th
   set_time_limit(6m)
   player = Player { tab: open_sea(), eye: :right }
   player.tab.click("Map my right eye")
-  player.replay(circle.play(Dive(:right)).moves_through_pass(4))
+  player.keep_points(1)
   player.tab.press("escape")
   with_each_enlargement(player, keeps_size => {
     expect player.choices() == [if keeps_size { "Carry on" } else { "Start again" }]
@@ -39,8 +38,7 @@ test "however the page is enlarged, a dive carries on exactly when the sea is th
 
 test "however the page is enlarged, a fit is used exactly when the sea is the same size" {
   set_time_limit(6m)
-  player = Player { tab: open_sea(saved: [circle.map(:right)]), eye: :right }
-  player.tab.click("Watch the tricks with my right eye")
+  player = open_tricks(open_sea(saved: [circle.map(:right)]), :right)
   player.check_seat(circle.at(110, 4))
   with_each_enlargement(player, keeps_size => {
     expect (player.badge() != "Saved map") == keeps_size
@@ -57,7 +55,7 @@ test "whatever the page shows or takes away, the sea fills the window and nothin
   tab.resize(width, height)
   tab.set_storage_full(true)
   tab.click("Remap my right eye")
-  player.replay(circle.play(Dive(:right)).moves_through_pass(10))
+  player.keep_points(4)
 
   // These bring up both questions, the warning, the news, and each screen's switches and buttons.
   in_dive = ["Sound", "Home", "Stay", "Finish with 4 points", "Use the new map"]

@@ -1,16 +1,13 @@
-import test_tabs { css, wait }
-import ./player { Player, open_sea }
+import test_tabs { BrowserTab, wait }
+import ./player { Player, open_sea, open_tricks }
 import ./rules/chart { Eye }
 import ./rules/samples { chart_of }
 
 with test_tabs
 
 // The patch is a diamond around (750, 75), and reaches 150 each way. The other eye's is larger.
-fn take_seat(eye: Eye) -> Player {
-  tab = open_sea(saved: [chart_of(eye, samples.diamond), chart_of(eye.other(), [260; 12])])
-  tab.click("Watch the tricks with my {eye.name} eye")
-  wait(100ms)
-  Player { tab, eye }
+fn open_with_diamond(eye: Eye) -> BrowserTab {
+  open_sea(saved: [chart_of(eye, samples.diamond), chart_of(eye.other(), [260; 12])])
 }
 
 // The water has very little red in it, and the creatures have plenty.
@@ -29,7 +26,9 @@ fn is_margin_empty(player: Player) -> Bool {
 }
 
 test "lining up shows this eye's outline on this eye's side, with the lure inside it" {
-  player = take_seat(each(Eye.left, Eye.right))
+  eye = each(Eye.left, Eye.right)
+  player = open_tricks(open_with_diamond(eye), eye)
+  wait(100ms)
   expect player.hears()[1].starts_with("Cover your {player.eye.other().name} eye")
   expect player.sees_light(750.0, 75.0) and player.news().is_empty()
   for (x, y) in [(600.0, 75.0), (900.0, 75.0), (750.0, -75.0), (750.0, 225.0)] {
@@ -39,7 +38,7 @@ test "lining up shows this eye's outline on this eye's side, with the lure insid
 
 test "each fish swims in, rests clear of the margin, and swims on" {
   set_time_limit(2m)
-  player = take_seat(:left)
+  player = open_tricks(open_with_diamond(:left), :left)
   player.tab.press("space")
   for name in ["clownfish", "angelfish", "pufferfish"] {
     wait(500ms)
@@ -53,7 +52,7 @@ test "each fish swims in, rests clear of the margin, and swims on" {
 }
 
 test "the outline only shows during a trick if it's asked for" {
-  player = take_seat(:right)
+  player = open_tricks(open_with_diamond(:right), :right)
   player.tab.click("Swallow a fish")
   for is_shown in [false, true, false] {
     wait(100ms)
@@ -63,8 +62,7 @@ test "the outline only shows during a trick if it's asked for" {
 }
 
 test "a patch with no room says so, and nothing is drawn in it" {
-  player = Player { tab: open_sea(saved: [chart_of(:right, [30; 12])]), eye: :right }
-  player.tab.click("Watch the tricks with my right eye")
+  player = open_tricks(open_sea(saved: [chart_of(:right, [30; 12])]), :right)
   player.tab.click("Swallow a fish")
   wait(5s)
   expect player.hears()[0] == "No room for this one"
@@ -72,9 +70,8 @@ test "a patch with no room says so, and nothing is drawn in it" {
 }
 
 test "the kelp is whole through the margin, and only broken well inside the patch" {
-  player = take_seat(:right)
-  player.tab.click("Mend the kelp")
-  wait(100ms)
+  player = open_tricks(open_with_diamond(:right), :right)
+  player.watch("Mend the kelp")
   expect player.hears()[0] == "Is the kelp whole?"
   for dy in [-300.0, -150.0, -122.0, 122.0, 150.0, 300.0] {
     expect player.color(750.0, 75.0 + dy).g == 0xcf
@@ -84,9 +81,8 @@ test "the kelp is whole through the margin, and only broken well inside the patc
 }
 
 test "the starfish is in the patch, and the minnows are all round it" {
-  player = take_seat(:left)
-  player.tab.click("Close the shoal")
-  wait(100ms)
+  player = open_tricks(open_with_diamond(:left), :left)
+  player.watch("Close the shoal")
   expect player.hears()[0] == "Only minnows?"
   expect player.color(750.0, 75.0).r == 255
   for (dx, dy) in [(-160.0, 0.0), (160.0, 0.0), (0.0, -156.0), (0.0, 156.0), (80.0, 52.0)] {
@@ -95,9 +91,8 @@ test "the starfish is in the patch, and the minnows are all round it" {
 }
 
 test "the jelly is gold on both sides of the outline, and the last trick leads to the first" {
-  player = take_seat(:right)
-  player.tab.click("Gild the jelly")
-  wait(100ms)
+  player = open_tricks(open_with_diamond(:right), :right)
+  player.watch("Gild the jelly")
   expect player.hears()[0] == "Gold all through?"
   expect player.color(750.0, 75.0).g == 0x23
   for (dx, dy) in [(63.0, 63.0), (-63.0, -63.0), (175.0, 0.0), (0.0, -175.0)] {

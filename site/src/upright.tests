@@ -1,8 +1,7 @@
 // The layout of a dive, a seat check and the tricks, in windows that are upright or square.
-import test_tabs { BoundingBox, BrowserTab, becomes_true, css, open_blank_tab, wait }
-import ./player { Player, is_within, logbook_text, open_sea }
+import test_tabs { BoundingBox, BrowserTab, becomes_true, css, wait }
+import ./player { Player, is_within, open_sea, open_tricks, open_with_maps }
 import ./rules/chart { Eye }
-import ./rules/dive { Dive }
 import ./rules/pretend { Patch, circle }
 
 with test_tabs
@@ -21,8 +20,7 @@ fn expect_apart(tab: BrowserTab, width: Int, height: Int) {
 
 test "in a short upright window, the tricks' buttons and tabs are clear, and Find my seat works" {
   set_time_limit(2m)
-  tab = open_sea(saved: [circle.map(:left), circle.map(:right)])
-  tab.click("Watch the tricks with my {each(Eye.left, Eye.right).name} eye")
+  tab = open_tricks(open_with_maps(), each(Eye.left, Eye.right)).tab
   for (width, height) in [(640, 650), (560, 560), (720, 780), (375, 553)] {
     tab.resize(width, height)
     expect_apart(tab, width, height)
@@ -117,13 +115,7 @@ fn expect_usable_passes(tab: BrowserTab) {
 // A touch screen has larger controls, and the left eye's screens are mirrored.
 fn each_player() -> Player {
   (eye, has_touch_screen) = each((Eye.left, true), (Eye.right, false))
-  tab = open_blank_tab()
-  if has_touch_screen { tab.add_touch_screen() }
-  tab.store(:local, "logbook", logbook_text([circle.map(eye)]))
-  tab.resize(800, 450)
-  tab.visit("/")
-  tab.set_frame_rate(20)
-  Player { tab, eye }
+  Player { tab: open_sea(saved: [circle.map(eye)], has_touch_screen: has_touch_screen), eye }
 }
 
 test "in any upright window, all that a dive shows is in view, apart, and off the light" {
@@ -141,8 +133,7 @@ test "in any upright window, all that a dive shows is in view, apart, and off th
   expect becomes_true(20s, () => player.choices() == ["Carry on"])
   expect player.hears()[0] == "The light never came back"
   expect_usable_in_any_window(tab)
-  player.replay(circle.play(Dive(player.eye)).moves_through_pass(10))
-  tab.press("escape")
+  player.pause_at_four_points()
   expect player.choices() == ["Carry on", "Finish with 4 points"]
   expect_usable_in_any_window(tab)
 

@@ -1,6 +1,6 @@
 // These read the canvas all round the margin, to see that what's drawn keeps to it as the rules do.
 import test_tabs { TestColor, becomes_true, wait }
-import ../player { Player, open_sea }
+import ../player { Player, open_sea, open_tricks }
 import ../rules/chart { Chart }
 import ../rules/props { Fitted, Prop, fit }
 import ../rules/ruler { clearance, is_inside }
@@ -22,14 +22,15 @@ fn each_chart() -> Chart {
 }
 
 // With reduced motion the backdrop stands still, so only a prop can change a pixel.
-fn watch(chart: Chart, trick: Str) -> Player {
+fn still_scene(chart: Chart, trick: Str) -> Player {
   tab = open_sea(saved: [chart])
   tab.set_reduced_motion(true)
+  player = open_tricks(tab, chart.eye)
+  player.watch(trick)
+
+  // The fish take half a minute, which is quicker to play with few frames.
   tab.set_frame_rate(4)
-  tab.click("Watch the tricks with my {chart.eye.name} eye")
-  tab.click(trick)
-  wait(500ms)
-  Player { tab, eye: chart.eye }
+  player
 }
 
 fn staged(prop: Prop, chart: Chart) -> Fitted {
@@ -76,7 +77,7 @@ fn is_red(color: TestColor) -> Bool { color.r > color.g + 20 }
 test "a resting fish fills its footprint, and changes no pixel of the margin" {
   set_time_limit(4m)
   chart = each_chart()
-  player = watch(chart, "Swallow a fish")
+  player = still_scene(chart, "Swallow a fish")
   school = [Prop.clownfish, Prop.angelfish, Prop.pufferfish].map(prop => staged(prop, chart))
   ends = [-55.0, 55.0]
   water = school.map(fish => ends.map(end => color_on(player, fish, end)))
@@ -92,7 +93,7 @@ test "a resting fish fills its footprint, and changes no pixel of the margin" {
 test "the kelp's stem is whole right through the margin, and the crab stays out of it" {
   set_time_limit(2m)
   chart = each_chart()
-  player = watch(chart, "Mend the kelp")
+  player = still_scene(chart, "Mend the kelp")
   gap = staged(:kelp_gap, chart)
   expect is_red(color_on(player, gap, 20.0))
   expect not margin_colors(player, chart).any(is_red)
@@ -112,7 +113,7 @@ test "the kelp's stem is whole right through the margin, and the crab stays out 
 test "no minnow is missing from the margin or beyond it, and the starfish stays out of it" {
   set_time_limit(2m)
   chart = each_chart()
-  player = watch(chart, "Close the shoal")
+  player = still_scene(chart, "Close the shoal")
   starfish = staged(:starfish, chart)
   expect is_red(color_on(player, starfish, 15.0))
   expect not margin_colors(player, chart).any(is_red)
@@ -136,7 +137,7 @@ test "no minnow is missing from the margin or beyond it, and the starfish stays 
 test "the jelly is plain gold in the margin and just beyond, and its heart fills its footprint" {
   set_time_limit(2m)
   chart = each_chart()
-  player = watch(chart, "Gild the jelly")
+  player = still_scene(chart, "Gild the jelly")
   gold = TestColor { r: 0xff, g: 0xc9, b: 0x4d, a: 255 }
   for inset in [depth, -20.0] {
     expect margin_colors(player, chart, inset: inset).all(color => color == gold)
@@ -149,7 +150,7 @@ test "the jelly is plain gold in the margin and just beyond, and its heart fills
 test "the lure is lined up in the middle of its footprint, and not in the margin" {
   set_time_limit(2m)
   chart = each_chart()
-  player = watch(chart, "Line up")
+  player = still_scene(chart, "Line up")
   expect color_on(player, staged(:lure, chart), 0.0).g > 245
   expect margin_colors(player, chart).all(color => color.g <= 245)
 }

@@ -40,6 +40,14 @@ pub fn Patch.at(self, percent: Int, degrees: Int) -> Patch {
   }
 }
 
+// The spot on the edge at this angle from the middle, or some units beyond it.
+pub fn Patch.edge_at(self, degrees: F64, beyond: F64 = 0.0) -> (F64, F64) {
+  angle = degrees.to_radians()
+  (x, y) =
+    turned((@half_width + beyond) * angle.cos(), (@half_height + beyond) * angle.sin(), @tilt)
+  (F64(@center.x) + x, F64(@center.y) + y)
+}
+
 // It's measured along the line from the center, so it's never less than the shortest distance.
 pub fn Patch.distance_to_edge(self, point: Point) -> F64 {
   @center.distance_to(point) * (1.0 - 1.0 / @depth(Lure.at(point))).abs()
@@ -182,8 +190,9 @@ pub fn Played.moves_before(self, reason: Pause) -> List<(Duration, Move)> {
   @moves.filter(((time, _)) => time < resumed_at)
 }
 
-// The moves up to the answer that ends this many passes.
-pub fn Played.moves_through_pass(self, passes: Int) -> List<(Duration, Move)> {
+// The moves of the two sweeps, and then of both passes on this many spokes.
+pub fn Played.moves_through_spoke(self, spokes: Int) -> List<(Duration, Move)> {
+  passes = 2 + 2 * spokes
   (answered_at, _) = @moves.filter(((_, move)) => move == :answer)[passes - 1]
   @moves.filter(((time, _)) => time <= answered_at)
 }
