@@ -324,6 +324,22 @@ test "a dive can't carry on after a pinch, but can once it's pinched back" {
   expect player.news()[1].starts_with("12 points")
 }
 
+test "a pinch in an outward pass costs no points, but that spoke starts again" {
+  set_time_limit(4m)
+  player = keep_six_points()
+  player.report_crossing(300.0, true)
+  player.answer()
+  wait(2s)
+  expect player.hears()[0] == "Press when the light is back"
+  player.pinch()
+  expect player.hears()[0] == resized
+
+  player.pinch_back()
+  player.tab.click("Carry on")
+  expect player.tally() == "6 of 12 edge points kept"
+  expect player.hears()[0] == "Press when the light goes"
+}
+
 test "starting again in a larger window drops the points, and begins with the first sweep" {
   set_time_limit(4m)
   player = keep_six_points()

@@ -236,3 +236,14 @@ test "a fit goes with a map that's forgotten, or that another tab replaces, and 
   wait(100ms)
   expect player.badge() == "Saved map" and player.sees_light(750.0, 75.0)
 }
+
+test "open tricks keep their map and its fit until Home, though another tab has forgotten it" {
+  set_time_limit(4m)
+  tab = open_with_maps()
+  player = open_tricks(tab, :right)
+  player.check_seat(circle.at(110, 4))
+  tab.store(:local, "logbook", logbook_text([circle.map(:left)]))
+  expect player.sees_outline_of(110, 4) and player.badge() == at_110.badge
+  tab.click("Home")
+  expect tab.has_text(css("#card-right"), "Uncharted")
+}

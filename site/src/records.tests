@@ -224,6 +224,30 @@ test "a better map that another tab saves is asked about, even after a yes to an
   expect saved_chart(tab, :right) == old_map(:right)
 }
 
+test "keeping an old map that another tab has forgotten opens its tricks, but doesn't save it" {
+  set_time_limit(4m)
+  player = Player { tab: open_sea(saved: [old_map(:right)]), eye: :right }
+  tab = player.tab
+  tab.click("Remap my right eye")
+  player.pause_at_four_points()
+  tab.click("Finish with 4 points")
+  expect tab.is_visible(question)
+  tab.store(:local, "logbook", logbook_text([]))
+  tab.click("Keep the old map")
+  expect_tricks_in_old_map(player)
+  tab.click("Home")
+  expect tab.has_text(css("#card-right"), "Uncharted") and saved_chart(tab, :right) is none
+}
+
+test "Forget erases whichever map is saved when it's answered" {
+  tab = open_sea(saved: [chart_of(:right, samples.diamond)])
+  tab.click("Forget my right eye's map")
+  tab.store(:local, "logbook", logbook_text([old_map(:right)]))
+  expect point_counts(tab) == [0, 12]
+  tab.click("Forget")
+  expect point_counts(tab) == [0, 0] and saved_chart(tab, :right) is none
+}
+
 test "an older map whose passes are far apart still opens, and outlasts the other eye's dive" {
   set_time_limit(4m)
   text = logbook_text([chart_of(:left, samples.oval)])

@@ -2,6 +2,7 @@ import test_tabs { becomes_true, css, wait }
 import ./player { Player, moves_for, open_sea, open_tricks, open_with_maps }
 import ./rules/chart { Chart, Eye }
 import ./rules/pretend { Patch, begun_check, circle, late_dive }
+import ./rules/sea { Point }
 
 with test_tabs
 
@@ -192,6 +193,33 @@ test "a check in which the light never goes ends, and says so" {
   expect player.hears()[1].starts_with("Is your right eye covered?") and player.choices().is_empty()
   wait(2100ms)
   expect player.choices() == ["Try again", "Back to the tricks"]
+}
+
+test "a check that the player walks away from ends, and drops its places" {
+  set_time_limit(4m)
+  player = open_tricks(open_with_maps(), :right)
+  player.begin_check()
+  player.replay(moves_for(moved, patience: 40s))
+  expect player.tally() == "2 of 4 places measured"
+  expect becomes_true(60s, () => not player.choices().is_empty())
+  expect player.hears() == ["Have a blink", "Too many passes didn't count, so the check has ended."]
+  expect player.tally() == "0 of 4 places measured"
+  expect player.choices() == ["Try again", "Back to the tricks"]
+}
+
+test "an outline that would run out of the sea gets no fit, and the offer of a remap" {
+  set_time_limit(4m)
+  patch = Patch { center: Point { x: 950, y: 95 }, half_width: 190.0, half_height: 190.0 }
+  saved = patch.map(:right)
+  player = open_tricks(open_sea(saved: [saved]), :right)
+  player.begin_check()
+  player.replay(patch.at(116, -5).check_seat(begun_check(saved)).moves)
+  wait(2100ms)
+  expect player.hears() == [
+    "That runs out of the sea",
+    "The outline wouldn't all be in the sea from there. Try sitting nearer.",
+  ]
+  expect player.choices() == ["Try again", "Back to the tricks", "Remap"]
 }
 
 test "a fit isn't used in a sea of another size, or after a reload" {

@@ -175,3 +175,23 @@ test "in any upright window, so is all that a seat check and the tricks show" {
   expect becomes_true(3s, () => player.choices().has("Remap"))
   expect_usable_in_any_window(tab)
 }
+
+test "the hint to turn the screen shows in an upright window, wherever there's room for it" {
+  set_time_limit(2m)
+  hint = "This works best with the screen turned sideways."
+  tab = open_with_maps()
+  screen = each("Home", "Remap my right eye", "Watch the tricks with my right eye")
+  if screen != "Home" { tab.click(screen) }
+  for (width, height, has_room) in [
+    (390, 844, true),
+    (390, 700, true),
+    (390, 699, false),
+    (375, 553, false),
+  ] {
+    tab.resize(width, height)
+    expect tab.is_visible(hint) == (has_room or screen == "Home")
+  }
+
+  tab.resize(800, 450)
+  expect not tab.is_visible(hint)
+}
