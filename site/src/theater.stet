@@ -88,7 +88,7 @@ view Tricks(
     @seconds += frame.seconds
     draw_water(pen, time)
     draw_marine_snow(pen, time)
-    if @star is some(fitted) { draw_trick(pen, @trick, fitted, @seconds, time) }
+    if @star is some(hidden) { draw_trick(pen, @trick, hidden, @seconds, time) }
     if @wants_outline or @trick == :line_up { draw_outline(pen, @outline) }
     draw_shrimp(pen, time)
   }

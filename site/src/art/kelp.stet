@@ -1,6 +1,6 @@
 // A strand of kelp that a crab has cut. Both ends run into the patch, and the brain joins them.
 import browser
-import ../rules/props { Fitted }
+import ../rules/props { HiddenProp }
 import ../rules/scenery { kelp_cut }
 import ./brush { Pen, at, dot, fill, scatter, shade, stroke }
 import ./water { draw_sea_floor }
@@ -8,7 +8,7 @@ import ./water { draw_sea_floor }
 const stem_color = "#8fcf4e"
 
 // The stem is straight and plain, since that's the easiest kind of line to fill in.
-pub fn draw_kelp(pen: Pen, gap: Fitted, time: F64) {
+pub fn draw_kelp(pen: Pen, gap: HiddenProp, time: F64) {
   size = F64(gap.pose.size)
   cut = kelp_cut(gap)
   at(pen, F64(cut.center.x), F64(cut.center.y), () => {

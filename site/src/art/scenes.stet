@@ -1,7 +1,7 @@
 // Each trick has scenery that stays in sight, and a prop that vanishes.
 import browser
 import ../rules/dive { Lure }
-import ../rules/props { Fitted }
+import ../rules/props { HiddenProp }
 import ../rules/tricks { Trick, journey }
 import ./angler { draw_angler, draw_halo, draw_lure }
 import ./brush { Pen, at, polygon, within }
@@ -11,43 +11,43 @@ import ./kelp { draw_kelp, draw_kelp_gap }
 import ./shoal { draw_shoal, draw_starfish }
 
 // `seconds` is how long the trick has run, and `time` drives the motion that's only for show.
-pub fn draw_trick(pen: Pen, trick: Trick, fitted: Fitted, seconds: F64, time: F64) {
+pub fn draw_trick(pen: Pen, trick: Trick, hidden: HiddenProp, seconds: F64, time: F64) {
   pen.save()
   match trick {
-    :line_up => draw_angler(pen, Lure.at(fitted.pose.center), time)
-    :fish => swim(pen, fitted, journey(seconds))
-    :kelp => draw_kelp(pen, fitted, time)
-    :shoal => draw_shoal(pen, fitted, 1.9 * patch_radius(fitted), time)
-    :jelly => draw_jelly(pen, fitted.pose.center, 1.3 * patch_radius(fitted), time)
+    :line_up => draw_angler(pen, Lure.at(hidden.pose.center), time)
+    :fish => swim(pen, hidden, journey(seconds))
+    :kelp => draw_kelp(pen, hidden, time)
+    :shoal => draw_shoal(pen, hidden, 1.9 * patch_radius(hidden), time)
+    :jelly => draw_jelly(pen, hidden.pose.center, 1.3 * patch_radius(hidden), time)
   }
 
-  draw_prop(pen, fitted, time)
+  draw_prop(pen, hidden, time)
   pen.restore()
 }
 
 // Scenery has to reach past this on every side, or the brain has nothing to fill the patch with.
-fn patch_radius(fitted: Fitted) -> F64 {
-  distances = fitted.outline.map(corner => corner.distance_to(fitted.pose.center))
+fn patch_radius(hidden: HiddenProp) -> F64 {
+  distances = hidden.outline.map(corner => corner.distance_to(hidden.pose.center))
   distances.max() else panic("an outline has corners")
 }
 
 // Moves the pen along the way that the fish faces, and fades it at each end of its journey.
-fn swim(pen: Pen, fitted: Fitted, progress: F64) {
-  distance = progress * 0.62 * F64(fitted.pose.center.x)
-  angle = F64(fitted.pose.tilt).to_radians()
+fn swim(pen: Pen, hidden: HiddenProp, progress: F64) {
+  distance = progress * 0.62 * F64(hidden.pose.center.x)
+  angle = F64(hidden.pose.tilt).to_radians()
   pen.translate(distance * angle.cos(), distance * angle.sin())
   pen.global_alpha = min(4.0 * (1.0 - progress.abs()), 1.0)
 }
 
-// Every prop is drawn here, clipped to the footprint that's known to fit. So a stray fin would be
-// cut off, and couldn't poke into the margin.
-fn draw_prop(pen: Pen, fitted: Fitted, time: F64) {
-  pose = fitted.pose
-  within(pen, polygon(fitted.footprint), () => {
+// Every prop is drawn here, clipped to the footprint that's known to keep the margin. So a stray
+// fin would be cut off, and couldn't poke into the margin.
+fn draw_prop(pen: Pen, hidden: HiddenProp, time: F64) {
+  pose = hidden.pose
+  within(pen, polygon(hidden.footprint), () => {
     pen.translate(pose.center.x, pose.center.y)
     pen.rotate(F64(pose.tilt).to_radians())
     pen.scale(F64(pose.size) / 100.0, F64(pose.size) / 100.0)
-    match fitted.prop {
+    match hidden.prop {
       :lure => {
         draw_halo(pen, Lure { x: 0.0, y: 0.0 }, 70.0)
         draw_lure(pen, Lure { x: 0.0, y: 0.0 })

@@ -2,7 +2,7 @@
 import test_tabs { TestColor, becomes_true, wait }
 import ../player { Player, open_sea, open_tricks }
 import ../rules/chart { Chart }
-import ../rules/props { Fitted, Prop, fit }
+import ../rules/props { HiddenProp, Prop, hide }
 import ../rules/ruler { clearance, is_inside }
 import ../rules/samples { chart_of, lopsided }
 import ../rules/scenery { whole_shoal }
@@ -33,8 +33,8 @@ fn still_scene(chart: Chart, trick: Str) -> Player {
   player
 }
 
-fn staged(prop: Prop, chart: Chart) -> Fitted {
-  fit(prop, chart.outline()) else panic("it should fit")
+fn staged(prop: Prop, chart: Chart) -> HiddenProp {
+  hide(prop, chart.outline()) else panic("there should be room")
 }
 
 // The colors all round the outline, at most 8 units apart. Unless it's told otherwise, it reads
@@ -58,8 +58,8 @@ fn margin_colors(player: Player, chart: Chart, inset: F64 = depth) -> List<TestC
 }
 
 // The color at a place on a prop, in hundredths of its size.
-fn color_on(player: Player, fitted: Fitted, forward: F64) -> TestColor {
-  pose = fitted.pose
+fn color_on(player: Player, hidden: HiddenProp, forward: F64) -> TestColor {
+  pose = hidden.pose
   (distance, angle) = (forward * F64(pose.size) / 100.0, F64(pose.tilt).to_radians())
   player.color(
     F64(pose.center.x) + distance * angle.cos(),

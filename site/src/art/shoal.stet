@@ -1,14 +1,14 @@
 // A shoal with a starfish in its middle. The brain patches the hole with more of the shoal.
 import browser
 import math { tau }
-import ../rules/props { Fitted }
+import ../rules/props { HiddenProp }
 import ../rules/scenery { parted_shoal, whole_shoal }
 import ./brush { Pen, at, dot, fill }
 
 // This keeps within `minnow_bounds` in rules/scenery.stet.
 const minnow = "M16 0Q5 -11 -9 -2L-16 -7V7L-9 2Q5 11 16 0Z"
 
-pub fn draw_shoal(pen: Pen, starfish: Fitted, radius: F64, time: F64) {
+pub fn draw_shoal(pen: Pen, starfish: HiddenProp, radius: F64, time: F64) {
   center = starfish.pose.center
   for place in parted_shoal(whole_shoal(center, radius), starfish) {
     at(pen, F64(place.x), F64(place.y), () => {

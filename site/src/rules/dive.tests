@@ -1,5 +1,5 @@
 import ./pretend { Patch, Pretender, Shape, SteadyTicks, between, circle, idle, oval, tick }
-import ./props { Prop, fit }
+import ./props { Prop, hide }
 import ./ruler
 import ./thumbnail { sketch }
 
@@ -25,8 +25,8 @@ test "26 passes find the true edge, and every prop then hides in the true patch"
   for corner in chart.outline() { expect patch.depth(Lure.at(corner)).is_near(1.0, 0.04) }
 
   for prop in Prop.all {
-    fitted = fit(prop, chart.outline()) else panic("it should fit")
-    expect fitted.footprint.all(corner => patch.depth(Lure.at(corner)) < 0.95)
+    hidden = hide(prop, chart.outline()) else panic("there should be room")
+    expect hidden.footprint.all(corner => patch.depth(Lure.at(corner)) < 0.95)
   }
 }
 
@@ -82,7 +82,7 @@ fn expect_true_map(dive: Dive, patch: Patch) {
   expect dive.phase is :finished
   chart = dive.survey.chart() else panic("there's no chart")
   for corner in chart.outline() { expect patch.distance_to_edge(corner) <= 8.0 }
-  for prop in Prop.all { expect fit(prop, chart.outline()) is not none }
+  for prop in Prop.all { expect hide(prop, chart.outline()) is not none }
 }
 
 test "one slow press in a sweep still leads to a true map within six minutes" {
@@ -295,7 +295,7 @@ test "however late the sweeps' presses are, what's shown goes by where the patch
 
   // The player lines up by these two, so they have to be deep inside the patch.
   expect patch.depth(dive.lure()) < 0.3
-  lure = fit(:lure, chart.outline()) else panic("it should fit")
+  lure = hide(:lure, chart.outline()) else panic("there should be room")
   expect patch.depth(Lure.at(lure.pose.center)) < 0.5
 }
 

@@ -1,4 +1,4 @@
-// What it means for a prop to fit inside an outline with a margin.
+// What it means for a prop to lie inside an outline with a margin.
 import ./sea { Point }
 
 part proofs/margin
@@ -19,7 +19,7 @@ fn clears(point: Point, from: Point, to: Point) -> Bool {
 
 // Every corner has to clear every edge's whole line. That's stricter than it need be where the
 // outline has a dent, but it means that whatever lies between the corners is clear too.
-pub fn fits(corners: [Point], outline: [Point]) -> Bool {
+pub fn keeps_margin(corners: [Point], outline: [Point]) -> Bool {
   claim result
     == (outline.size >= 3 and every i in 0..outline.size {
       every corner in corners {
@@ -92,7 +92,7 @@ pub spec fn Place.is_apart_from(self, other: Place, distance: Int) -> Bool {
   dx * dx + dy * dy >= least * least
 }
 
-// The same goes for the whole of a shape that fits, and not just its corners: no place in it is
+// The same goes for the whole of a shape that passes, and not just its corners: no place in it is
 // within 20 units of any place that's on an edge of the outline, or beyond one.
 pub proof fn whole_shape_keeps_away_from_sight(
   corners: [Point],
@@ -104,7 +104,7 @@ pub proof fn whole_shape_keeps_away_from_sight(
   edge: Int,
   seen: Place,
 ) {
-  require fits(corners, outline)
+  require keeps_margin(corners, outline)
   require corners.has(a) and corners.has(b) and corners.has(c) and mix.is_valid()
   require 0 <= edge < outline.size and seen.per == mix.of(a, b, c).per
   require seen.side(outline[edge], outline[(edge + 1) % outline.size]) <= 0

@@ -5,17 +5,17 @@ const square = [
   Point { x: 0, y: 100 },
 ]
 
-test "a point fits in a square only if it's 20 inside every side" {
+test "a point keeps the margin of a square only if it's 20 inside every side" {
   (x, y) = (each(-30, 0, 19, 20, 50, 80, 81, 130), each(-30, 19, 20, 80, 81, 130))
-  expect fits([Point { x, y }], square) == (20 <= x <= 80 and 20 <= y <= 80)
+  expect keeps_margin([Point { x, y }], square) == (20 <= x <= 80 and 20 <= y <= 80)
 }
 
 test "one corner that sticks out is enough to refuse a prop" {
-  expect not fits([Point { x: 50, y: 50 }, Point { x: 10, y: 50 }], square)
+  expect not keeps_margin([Point { x: 50, y: 50 }, Point { x: 10, y: 50 }], square)
 }
 
-test "nothing fits in an outline that has no inside" {
+test "nothing keeps the margin of an outline that has no inside" {
   middle = Point { x: 50, y: 50 }
-  expect not fits([middle], square[..each(0..3)])
-  expect not fits([middle], [middle, middle, middle])
+  expect not keeps_margin([middle], square[..each(0..3)])
+  expect not keeps_margin([middle], [middle, middle, middle])
 }

@@ -242,8 +242,8 @@ pub fn Patch.persist(self, check: SeatCheck, delay: Duration) -> Checked {
 // The props that this player could see, if the tricks used this outline.
 pub fn Patch.shown_props(self, outline: [Point]) -> List<Prop> {
   cast = Trick.all.flat_map(trick => trick.cast(outline))
-  shown = cast.filter(fitted => fitted.footprint.any(corner => @depth(Lure.at(corner)) >= 1.0))
-  shown.map(fitted => fitted.prop)
+  shown = cast.filter(hidden => hidden.footprint.any(corner => @depth(Lure.at(corner)) >= 1.0))
+  shown.map(hidden => hidden.prop)
 }
 
 // The map that a dive with no slips makes.

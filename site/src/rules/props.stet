@@ -1,6 +1,6 @@
 // The things that vanish, and how each is sized, turned and placed to suit a measured outline.
 import ./chart { middle_of }
-import ./margin { fits }
+import ./margin { keeps_margin }
 import ./sea { Point }
 
 pub type Prop = lure | clownfish | angelfish | pufferfish | kelp_gap | starfish | jelly_heart
@@ -42,31 +42,31 @@ fn Prop.footprint(self, pose: Pose) -> List<Point> {
 
 // A prop in its hiding place. A trick can only stage one of these, and clips the prop's drawing to
 // its footprint.
-pub type Fitted {
+pub type HiddenProp {
   pub readonly prop: Prop,
   pub readonly pose: Pose,
   pub readonly footprint: List<Point>,
   pub readonly outline: List<Point>,
 }
-  claim fits(@footprint, @outline)
+  claim keeps_margin(@footprint, @outline)
 
 // Anything smaller would be hard to see out there, even without a blind spot.
 const smallest_size = 16
 const largest_size = 400
 
 // Makes the prop as large as the search can, or returns none if there's too little room. The search
-// only proposes a pose, and the check at the end decides.
-pub fn fit(prop: Prop, outline: [Point]) -> Fitted? {
-  claim if result is some(fitted) {
-    fitted.prop == prop
-      and fitted.outline == outline
-      and fitted.footprint == prop.footprint(fitted.pose)
+// only proposes a pose, and `keeps_margin` decides.
+pub fn hide(prop: Prop, outline: [Point]) -> HiddenProp? {
+  claim if result is some(hidden) {
+    hidden.prop == prop
+      and hidden.outline == outline
+      and hidden.footprint == prop.footprint(hidden.pose)
   }
 
   pose = try roomiest_pose(prop, outline)
   footprint = prop.footprint(pose)
-  if not fits(footprint, outline) { return none }
-  Fitted { prop, pose, footprint, outline }
+  if not keeps_margin(footprint, outline) { return none }
+  HiddenProp { prop, pose, footprint, outline }
 }
 
 fn roomiest_pose(prop: Prop, outline: [Point]) -> Pose? {
@@ -74,7 +74,8 @@ fn roomiest_pose(prop: Prop, outline: [Point]) -> Pose? {
   var size = smallest_size
   for tilt in prop.tilts() {
     for center in likely_centers(outline) {
-      while size <= largest_size and fits(prop.footprint(Pose { center, size, tilt }), outline) {
+      while size <= largest_size
+          and keeps_margin(prop.footprint(Pose { center, size, tilt }), outline) {
         best = Pose { center, size, tilt }
         size += 1
       }

@@ -1,5 +1,5 @@
 // A rim is a smooth curve through an outline's corners. It's a guess at the true edge, which bulges
-// past the straight sides, and no prop is ever fitted to it.
+// past the straight sides, and no prop is ever sized by it.
 import math { tau }
 import ./chart { middle_of }
 import ./sea { Point }

@@ -1,4 +1,4 @@
-// These measure a fit in the textbook way, and share nothing with `fits`.
+// These measure shapes in the textbook way, and share nothing with the rules that they check.
 import ./sea { Point }
 
 pub fn is_inside(x: F64, y: F64, outline: [Point]) -> Bool {

@@ -1,7 +1,7 @@
 // Scenery stays in sight, so it isn't clipped to a footprint. But a hole in it has to vanish just
 // as a prop does, so this file decides what's left out, and keeps each hole to the margin.
-import ./margin { fits }
-import ./props { Fitted }
+import ./margin { keeps_margin }
+import ./props { HiddenProp }
 import ./sea { Point }
 
 pub data Rectangle { center: Point, half_width: Int, half_height: Int }
@@ -18,14 +18,14 @@ pub fn Rectangle.corners(self) -> List<Point> {
 }
 
 // The piece that's missing from the kelp's stem, which is as wide as the stem. It has no height if
-// it wouldn't fit, and then the stem is whole.
-pub fn kelp_cut(gap: Fitted) -> Rectangle {
-  claim result.half_height == 0 or fits(result.corners(), gap.outline)
+// it wouldn't keep the margin, and then the stem is whole.
+pub fn kelp_cut(gap: HiddenProp) -> Rectangle {
+  claim result.half_height == 0 or keeps_margin(result.corners(), gap.outline)
 
   size = gap.pose.size
   half_width = (12 * size).ceil_div(100)
   cut = Rectangle { center: gap.pose.center, half_width, half_height: 90 * size / 100 }
-  if fits(cut.corners(), gap.outline) { cut } else { Rectangle { ..cut, half_height: 0 } }
+  if keeps_margin(cut.corners(), gap.outline) { cut } else { Rectangle { ..cut, half_height: 0 } }
 }
 
 // All that a minnow covers, however it wriggles.
@@ -47,16 +47,16 @@ pub fn whole_shoal(center: Point, radius: F64) -> List<Point> {
 }
 
 // The minnows that are left once the starfish has barged in.
-pub fn parted_shoal(whole: [Point], starfish: Fitted) -> List<Point> {
+pub fn parted_shoal(whole: [Point], starfish: HiddenProp) -> List<Point> {
   claim every place in whole {
-    result.has(place) or fits(minnow_bounds(place).corners(), starfish.outline)
+    result.has(place) or keeps_margin(minnow_bounds(place).corners(), starfish.outline)
   }
 
   whole.filter(place => not makes_way(place, starfish))
 }
 
-fn makes_way(minnow: Point, starfish: Fitted) -> Bool {
+fn makes_way(minnow: Point, starfish: HiddenProp) -> Bool {
   pose = starfish.pose
   is_in_the_way = pose.center.distance_to(minnow) + 18.0 < 0.97 * F64(pose.size)
-  is_in_the_way and fits(minnow_bounds(minnow).corners(), starfish.outline)
+  is_in_the_way and keeps_margin(minnow_bounds(minnow).corners(), starfish.outline)
 }

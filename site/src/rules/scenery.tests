@@ -1,5 +1,5 @@
 import ./chart { Chart }
-import ./props { fit }
+import ./props { hide }
 import ./ruler { tightest_clearance }
 import ./samples { chart_of, lopsided }
 
@@ -11,12 +11,12 @@ test "a rectangle's corners go all the way round it" {
 
 // Each hole is really made, and is as far from the outline as a prop is.
 fn expect_hidden_holes(chart: Chart) {
-  gap = fit(:kelp_gap, chart.outline()) else panic("it should fit")
+  gap = hide(:kelp_gap, chart.outline()) else panic("there should be room")
   cut = kelp_cut(gap)
   expect cut.half_height * 10 > gap.pose.size * 8
   expect tightest_clearance(cut.corners(), chart.outline()) >= 19.999
 
-  starfish = fit(:starfish, chart.outline()) else panic("it should fit")
+  starfish = hide(:starfish, chart.outline()) else panic("there should be room")
   whole = whole_shoal(starfish.pose.center, 400.0)
   parted = parted_shoal(whole, starfish)
   expect whole.has(starfish.pose.center) and not parted.has(starfish.pose.center)

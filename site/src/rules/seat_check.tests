@@ -1,6 +1,6 @@
 import ./dive { Lure }
 import ./pretend { Patch, Shape, SteadyTicks, begun_check, circle, idle, late_dive, tick }
-import ./props { Prop, fit }
+import ./props { Prop, hide }
 import ./ruler { tightest_clearance }
 import ./samples { chart_of }
 import ./sea { Spoke }
@@ -11,8 +11,8 @@ fn expect_fit(check: SeatCheck, patch: Patch, percent: Int, degrees: Int) {
   expect (seat.percent() - percent).abs() <= 2 and (seat.degrees() - degrees).abs() <= 1
   expect patch.at(percent, degrees).shown_props(check.outline()).is_empty()
   for prop in Prop.all {
-    fitted = fit(prop, check.outline()) else panic("it should fit")
-    expect tightest_clearance(fitted.footprint, check.outline()) >= 19.999
+    hidden = hide(prop, check.outline()) else panic("there should be room")
+    expect tightest_clearance(hidden.footprint, check.outline()) >= 19.999
   }
 }
 
@@ -29,8 +29,10 @@ test "at 88% and -3 degrees, the props are sized afresh" {
   saved = circle.map(:left)
   check = circle.at(88, -3).check_seat(begun_check(saved)).check
   expect_fit(check, circle, 88, -3)
-  (some(before), some(after)) =
-    (fit(:clownfish, saved.outline()), fit(:clownfish, check.outline())) else panic("it should fit")
+  (some(before), some(after)) = (
+    hide(:clownfish, saved.outline()),
+    hide(:clownfish, check.outline()),
+  ) else panic("there should be room")
   expect after.pose.size < before.pose.size
 }
 

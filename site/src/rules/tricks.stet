@@ -1,6 +1,6 @@
 // The tricks that can be staged in a measured patch, and their timing.
-import ./margin
-import ./props { Fitted, Prop, fit }
+import ./margin { keeps_margin }
+import ./props { HiddenProp, Prop, hide }
 import ./sea { Point }
 
 pub table Trick | label: Str {
@@ -23,14 +23,14 @@ fn Trick.props(self) -> List<Prop> {
   }
 }
 
-// The trick's props that there's room for. One that doesn't fit is left out.
-pub fn Trick.cast(self, outline: [Point]) -> List<Fitted> {
-  claim every fitted in result { margin.fits(fitted.footprint, outline) }
-  claim every fitted in result { fitted.outline == outline }
+// The trick's props that there's room for. Any other is left out.
+pub fn Trick.cast(self, outline: [Point]) -> List<HiddenProp> {
+  claim every hidden in result { keeps_margin(hidden.footprint, outline) }
+  claim every hidden in result { hidden.outline == outline }
 
-  var cast = List<Fitted>()
+  var cast = List<HiddenProp>()
   for prop in @props() {
-    if fit(prop, outline) is some(fitted) { cast.push(fitted) }
+    if hide(prop, outline) is some(hidden) { cast.push(hidden) }
   }
 
   cast
@@ -41,7 +41,7 @@ const hidden_seconds = 4.0
 const turn_seconds = swim_seconds + hidden_seconds + swim_seconds
 
 // The props take turns, over and over.
-pub fn on_stage(cast: [Fitted], seconds: F64) -> Fitted? {
+pub fn on_stage(cast: [HiddenProp], seconds: F64) -> HiddenProp? {
   if cast.is_empty() { return none }
   cast[(seconds / turn_seconds).to_int_clamped(0) % cast.size]
 }
