@@ -18,7 +18,7 @@ pub fn coaching(dive: Dive) -> Words {
       detail: "Put the window back, or pinch back, to keep your points. Or start again.",
     }
     :paused(reason) => Words { headline: pause_headline(reason), detail: advice(dive, reason) }
-    :checking(_, _) => Words { headline: "Which way did it point?", detail: "" }
+    :asking(_, _) => Words { headline: "Which way did it point?", detail: "" }
     :finished => Words { headline: "All done", detail: "" }
     :drifting([_, ..]) => Words { headline: "Press when the light is back", detail: "" }
     else => {
@@ -44,7 +44,7 @@ table verdict(outcome: Outcome) -> Str {
   :half_traced  => "Now she drifts out again."
   :kept         => "Those two agreed. Point kept."
   :disagreed    => "Those two disagreed, so no point."
-  :check_failed => "You missed my arrow, so that pass is discarded."
+  :arrow_missed => "You missed my arrow, so that pass is discarded."
   :unreported   => "You didn't press, so that pass is skipped."
 }
 

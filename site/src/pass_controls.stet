@@ -50,7 +50,7 @@ pub view PearlArrow(dive: Dive) {
 }
 
 pub view AnswerPad(dive: Dive, on.answer: Arrow) {
-  if dive.phase is :checking(_, _) and dive.arrow() is none {
+  if dive.phase is :asking(_, _) and dive.arrow() is none {
     <div class="choices" role="group" aria-label="Which way did it point?">
       for arrow in [Arrow.left, Arrow.up, Arrow.down, Arrow.right] {
         <button class="icon" aria-label={arrow.name} on.click={on.answer(arrow)}>

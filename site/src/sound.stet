@@ -17,7 +17,7 @@ pub fn wake() {
 pub fn tune_for(dive: Dive) -> List<F64> {
   match (dive.phase, dive.last_outcome) {
     (:drifting([_]), _) => [440.0]
-    (:checking(_, _), _) => [587.0]
+    (:asking(_, _), _) => [587.0]
     (:approaching(_), some(:kept)) => [659.0, 784.0, 1047.0]
     (:approaching(_), some(outcome)) => if outcome.is_setback { [262.0, 196.0] } else { [784.0] }
     else => []

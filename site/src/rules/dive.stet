@@ -1,8 +1,8 @@
 // A dive plays a survey out in time. For each pass the lure swims dark to its start, lights up and
-// drifts until the player has reported, and then the shrimp checks that they were watching.
+// drifts until the player has reported, and then the shrimp asks which arrow it showed.
 import ./chart { Chart, Eye }
 import ./pace { Pace }
-import ./passes { Arrow, Check }
+import ./passes { Arrow, Quiz }
 import ./probe { Probe }
 import ./sea { Point }
 import ./survey { Survey }
@@ -38,7 +38,7 @@ pub type Phase =
   | paused(Pause)
   | approaching(from: Point)
   | drifting(reports: List<F64>)
-  | checking(reports: List<F64>, shown: Arrow)
+  | asking(reports: List<F64>, shown: Arrow)
   | finished
 
 // `glow` runs from 0 for dark to 1 for lit.
@@ -187,7 +187,7 @@ pub fn Dive.resize(edit self, size: Size) {
 }
 
 pub fn Dive.advance(edit self, seconds: F64) {
-  // Waiting never earns a point, even if a check runs out of time.
+  // Waiting never earns a point, even if a quiz runs out of time.
   claim @survey.edges() == (old @survey).edges()
   claim @survey.eye == old @survey.eye
   claim @sea_size == old @sea_size and @point_sizes == old @point_sizes
@@ -196,7 +196,7 @@ pub fn Dive.advance(edit self, seconds: F64) {
   match @phase {
     :approaching(_) if @elapsed >= approach_seconds => @enter(:drifting([]))
     :drifting(reports) if @elapsed >= @pass_seconds() => @miss(reports.size)
-    :checking(_, _) if @elapsed >= answer_seconds => @answer(none)
+    :asking(_, _) if @elapsed >= answer_seconds => @answer(none)
     else => {}
   }
 }
@@ -212,17 +212,17 @@ pub fn Dive.report(edit self, arrow: Arrow) {
   if reports.size < @probe().heading.reports {
     @phase = :drifting(reports)
   } else {
-    @enter(:checking(reports, arrow))
+    @enter(:asking(reports, arrow))
   }
 }
 
 pub fn Dive.answer(edit self, answered: Arrow?) {
   // Nothing but naming the arrow that was shown can change the outline.
   claim @survey.edges() == (old @survey).edges()
-    or (old @phase is :checking(_, arrow) and answered == some(arrow))
+    or (old @phase is :asking(_, arrow) and answered == some(arrow))
 
   // Nor is a pass with any other answer kept for later, or a sweep taken in.
-  claim if old @phase is :checking(_, arrow) and answered != some(arrow) {
+  claim if old @phase is :asking(_, arrow) and answered != some(arrow) {
     @survey.center() == (old @survey).center()
       and (@survey.waiting() == (old @survey).waiting() or @survey.waiting() is none)
   }
@@ -234,9 +234,9 @@ pub fn Dive.answer(edit self, answered: Arrow?) {
 
   claim @survey.eye == old @survey.eye
 
-  :checking(reports, shown) = @phase else return
+  :asking(reports, shown) = @phase else return
   stop = @probe().point(reports[reports.size - 1])
-  outcome = @survey.record(reports, Check { shown, answered })
+  outcome = @survey.record(reports, Quiz { shown, answered })
   if outcome == :kept { @point_sizes.push(@sea_size) }
   @move_on(outcome, stop)
 }
@@ -272,7 +272,7 @@ fn Dive.move_on(edit self, outcome: Outcome, from: Point) {
 
 // The arrow that's in the pearl at this moment.
 pub fn Dive.arrow(self) -> Arrow? {
-  if @phase is :checking(_, shown) and @elapsed < arrow_seconds { shown } else { none }
+  if @phase is :asking(_, shown) and @elapsed < arrow_seconds { shown } else { none }
 }
 
 pub fn Dive.lure(self) -> Lure {
@@ -283,7 +283,7 @@ pub fn Dive.lure(self) -> Lure {
       (x, y) = @probe().position(@elapsed)
       Lure { x, y }
     }
-    :checking(reports, _) => {
+    :asking(reports, _) => {
       (x, y) = @probe().position(reports[reports.size - 1])
       Lure { x, y, glow: (1.0 - 2.0 * (@elapsed - arrow_seconds)).clamp(0.0, 1.0) }
     }

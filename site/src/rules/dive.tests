@@ -42,14 +42,14 @@ test "a player who presses as soon as the lure moves gets no points" {
   expect dive.survey.edges().all(edge => edge is none)
 }
 
-test "the arrow is brief, and a check that isn't answered fails" {
+test "the arrow is brief, and a quiz that isn't answered fails" {
   var player = Pretender { patch: patch_at(750, 75) }
   var dive = after_passes(player.patch, 3)
   expect player.watch(edit dive) and dive.arrow() == :up
   idle(edit dive, 1s)
-  expect dive.arrow() is none and dive.phase is :checking(_, _)
+  expect dive.arrow() is none and dive.phase is :asking(_, _)
   idle(edit dive, 5s)
-  expect dive.last_outcome == :check_failed
+  expect dive.last_outcome == :arrow_missed
 }
 
 test "a double press doesn't end a sweep" {

@@ -8,13 +8,14 @@ pub type Reach = Int where 0 <= it <= 1600
 
 pub type Arrow = up | right | down | left
 
-// As the player reports, the shrimp's pearl shows an arrow that's too small and brief to read from
-// the corner of an eye. `answered` is none if they didn't answer in time.
-pub data Check { shown: Arrow, answered: Arrow? }
+// A quiz tells whether the player was watching the shrimp. As they report, its pearl shows an arrow
+// that's too small and brief to read from the corner of an eye. `answered` is none if they didn't
+// answer in time.
+pub data Quiz { shown: Arrow, answered: Arrow? }
 
-pub fn Check.is_passed(self) -> Bool { @answered == some(@shown) }
+pub fn Quiz.is_passed(self) -> Bool { @answered == some(@shown) }
 
-pub data Pass { spoke: Spoke, heading: Heading, reach: Reach, check: Check }
+pub data Pass { spoke: Spoke, heading: Heading, reach: Reach, quiz: Quiz }
 
 fn are_there_and_back(first: Pass, second: Pass) -> Bool {
   first.heading == :inward and second.heading == :outward and first.spoke == second.spoke
@@ -28,17 +29,17 @@ fn roughly_agree(a: Reach, b: Reach) -> Bool { 3 * (a - b).abs() <= max(a, b) }
 pub type EdgePoint { pub readonly inward: Pass, pub readonly outward: Pass }
   claim @inward.heading == :inward and @outward.heading == :outward
   claim @inward.spoke == @outward.spoke
-  claim @inward.check.answered == some(@inward.check.shown)
-  claim @outward.check.answered == some(@outward.check.shown)
+  claim @inward.quiz.answered == some(@inward.quiz.shown)
+  claim @outward.quiz.answered == some(@outward.quiz.shown)
   claim 2 * @inward.reach <= 3 * @outward.reach and 2 * @outward.reach <= 3 * @inward.reach
 
 pub fn EdgePoint.from_passes(inward: Pass, outward: Pass) -> EdgePoint? {
-  spec were_watched = inward.check.is_passed() and outward.check.is_passed()
+  spec were_watched = inward.quiz.is_passed() and outward.quiz.is_passed()
   spec do_match = are_there_and_back(inward, outward) and roughly_agree(inward.reach, outward.reach)
   claim (result is not none) == (were_watched and do_match)
   claim if result is some(point) { point.inward == inward and point.outward == outward }
 
-  if not inward.check.is_passed() or not outward.check.is_passed() { return none }
+  if not inward.quiz.is_passed() or not outward.quiz.is_passed() { return none }
   if not are_there_and_back(inward, outward) { return none }
   if not roughly_agree(inward.reach, outward.reach) { return none }
   EdgePoint { inward, outward }

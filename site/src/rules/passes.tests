@@ -1,5 +1,5 @@
 fn inward(reach: Reach, answered: Arrow? = some(:up)) -> Pass {
-  Pass { spoke: 5, heading: :inward, reach, check: Check { shown: :up, answered } }
+  Pass { spoke: 5, heading: :inward, reach, quiz: Quiz { shown: :up, answered } }
 }
 
 fn outward(reach: Reach, answered: Arrow? = some(:up)) -> Pass {

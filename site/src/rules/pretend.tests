@@ -129,7 +129,7 @@ fn Pretender.note(edit self, move: Move, after: Duration = 0s) {
 pub fn Pretender.watch<G: Game>(edit self, edit game: G) -> Bool {
   while @is_patient() {
     before = game.under_way() else break
-    if before.phase is :checking(_, _) { return true }
+    if before.phase is :asking(_, _) { return true }
     was_drifting = before.phase is :drifting(_)
     could_see = @patch.shows(before.lure())
     game.wait(tick)

@@ -1,6 +1,6 @@
 // Charts for other tests to use.
 import ./chart { Chart, Edges, Eye }
-import ./passes { Check, EdgePoint, Pass }
+import ./passes { Quiz, EdgePoint, Pass }
 import ./sea { Point }
 
 pub const center = Point { x: 750, y: 75 }
@@ -26,10 +26,10 @@ pub fn lopsided(spoke: Int) -> List<Int> {
 
 // A reach of 0 stands for a spoke that has no point.
 pub fn edges_of(reaches: [Int]) -> Edges {
-  check = Check { shown: :up, answered: some(:up) }
+  quiz = Quiz { shown: :up, answered: some(:up) }
   List.filled_by(reaches.size, spoke => {
     if reaches[spoke] == 0 { return none }
-    inward = Pass { spoke, heading: :inward, reach: reaches[spoke], check }
+    inward = Pass { spoke, heading: :inward, reach: reaches[spoke], quiz }
     EdgePoint.from_passes(inward, Pass { ..inward, heading: :outward })
   })
 }

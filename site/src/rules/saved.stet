@@ -2,11 +2,12 @@
 // text gives both. So no text, even one that's edited by hand, can put a pass in the wrong place.
 import json { Json }
 import ./chart { Chart, Eye }
-import ./passes { Check, EdgePoint, Pass, Reach }
+import ./passes { Quiz, EdgePoint, Pass, Reach }
 import ./probe { Heading }
 import ./sea { Point, Spoke, spoke_count }
 
-data SavedPass { reach: Reach, check: Check }
+// The saved text has always called a quiz a check.
+data SavedPass { reach: Reach, check: Quiz }
 data SavedPoint { inward: SavedPass, outward: SavedPass }
 type SavedEdges = List<SavedPoint?> where it.size == spoke_count
 
@@ -14,7 +15,7 @@ pub type SavedChart { eye: Eye, center: Point, edges: SavedEdges }
 
 pub SavedChart is Json
 
-fn SavedPass.of(pass: Pass) -> SavedPass { SavedPass { reach: pass.reach, check: pass.check } }
+fn SavedPass.of(pass: Pass) -> SavedPass { SavedPass { reach: pass.reach, check: pass.quiz } }
 
 fn SavedPoint.of(point: EdgePoint) -> SavedPoint {
   SavedPoint { inward: SavedPass.of(point.inward), outward: SavedPass.of(point.outward) }
@@ -26,7 +27,7 @@ pub fn SavedChart.of(chart: Chart) -> SavedChart {
 }
 
 fn SavedPass.pass(self, spoke: Spoke, heading: Heading) -> Pass {
-  Pass { spoke, heading, reach: @reach, check: @check }
+  Pass { spoke, heading, reach: @reach, quiz: @check }
 }
 
 fn SavedPoint.point(self, spoke: Spoke) -> EdgePoint? {

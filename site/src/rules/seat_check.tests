@@ -100,7 +100,7 @@ test "a patch that ends six units short of the shore gets a fit" {
 test "a first pass that's late and fails its arrow is discarded" {
   moved = circle.at(110, 4)
   var check = begun_check(circle.map(:right))
-  while not (check.stage is :measuring(dive) and dive.phase is :checking(_, _)) {
+  while not (check.stage is :measuring(dive) and dive.phase is :asking(_, _)) {
     idle(edit check, 1.35s)
     check.report(:up)
   }

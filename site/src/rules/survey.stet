@@ -1,7 +1,7 @@
 // A survey of one eye finds the patch with two sweeps, one across and one down, and then traces it.
 import ./chart { Chart, Edges, Eye }
 import ./pace { Pace, reaction_seconds }
-import ./passes { Check, Pass, Reach }
+import ./passes { Quiz, Pass, Reach }
 import ./probe { Heading, Probe }
 import ./sea { Point, Spoke, spoke_count }
 import ./seat_plan { SeatPlan }
@@ -101,16 +101,16 @@ pub spec fn Survey.waiting(self) -> Pass? {
 }
 
 // Takes the result of the current pass. Each report is a time in seconds since it began.
-pub fn Survey.record(edit self, reports: [F64], check: Check) -> Outcome {
-  claim if check.answered != some(check.shown) {
-    result == :check_failed and identical(self, old self)
+pub fn Survey.record(edit self, reports: [F64], quiz: Quiz) -> Outcome {
+  claim if quiz.answered != some(quiz.shown) {
+    result == :arrow_missed and identical(self, old self)
   }
 
   claim @eye == old @eye
 
-  // The only pass that's taken in is the one that the lure has just made, with its own check.
+  // The only pass that's taken in is the one that the lure has just made, with its own quiz.
   claim if @waiting() is some(pass) and @waiting() != (old self).waiting() {
-    (old self).course() == some((Heading.inward, pass.spoke)) and pass.check == check
+    (old self).course() == some((Heading.inward, pass.spoke)) and pass.quiz == quiz
   }
 
   claim every spoke in 0..spoke_count {
@@ -118,7 +118,7 @@ pub fn Survey.record(edit self, reports: [F64], check: Check) -> Outcome {
       or (@edges()[spoke] is some(point)
         and (old self).waiting() == some(point.inward)
         and (old self).course() == some((Heading.outward, spoke))
-        and point.outward.check == check)
+        and point.outward.quiz == quiz)
   }
 
   claim if result == :kept { not @has_no_points() } else { @edges() == (old self).edges() }
@@ -126,7 +126,7 @@ pub fn Survey.record(edit self, reports: [F64], check: Check) -> Outcome {
   // The spokes stay where they are.
   claim if old @stage is :tracing(_) { @center() == (old self).center() }
 
-  if not check.is_passed() { return :check_failed }
+  if not quiz.is_passed() { return :arrow_missed }
   probe = @probe() else panic("the survey is over")
   match edit @stage {
     :across => @stage = :down(crossing_of(probe, reports, @pace))
@@ -141,7 +141,7 @@ pub fn Survey.record(edit self, reports: [F64], check: Check) -> Outcome {
       spoke = tracing.spoke() else panic("a tracing that has a probe has a spoke")
       reach = reach_of(probe, reports[0], tracing.guess.center)
       if tracing.inward is some(inward) { @pace.note_pair(inward.reach, reach, probe.speed) }
-      return tracing.record(Pass { spoke, heading: probe.heading, reach, check })
+      return tracing.record(Pass { spoke, heading: probe.heading, reach, quiz })
     }
   }
 

@@ -1,4 +1,4 @@
-const passed = Check { shown: :left, answered: some(:left) }
+const passed = Quiz { shown: :left, answered: some(:left) }
 
 test "two sweeps find the middle of the patch, allowing for late reports" {
   var survey = Survey(:left)
@@ -15,9 +15,9 @@ test "two sweeps find the middle of the patch, allowing for late reports" {
   expect survey.chart() is none
 }
 
-test "a sweep is discarded too if its check fails" {
+test "a sweep is discarded too if its arrow is missed" {
   var survey = Survey(:left)
-  expect survey.record([5.0, 7.0], Check { shown: :up, answered: none }) == :check_failed
+  expect survey.record([5.0, 7.0], Quiz { shown: :up, answered: none }) == :arrow_missed
   expect survey.center() is none
 }
 

@@ -23,7 +23,7 @@ pub table Outcome | is_setback: Bool {
   half_traced     | false
   kept            | false
   disagreed       | true
-  check_failed    | true
+  arrow_missed    | true
   unreported      | true
 }
 
@@ -74,7 +74,7 @@ pub type Tracing {
     @edges[spoke] is not none or @attempts.any(attempt => attempt.spoke == spoke)
   }
   claim if @inward is some(pass) {
-    pass.check.is_passed() and pass.heading == :inward and @attempts.first()?.spoke == pass.spoke
+    pass.quiz.is_passed() and pass.heading == :inward and @attempts.first()?.spoke == pass.spoke
   }
 
 // At most this many more tries of a spoke can come before the tracing is over or lost. Each try
@@ -171,12 +171,12 @@ pub fn Tracing.record(edit self, pass: Pass) -> Outcome {
   // The pass has to be the one that `probe` asked for.
   proved require @spoke() == some(pass.spoke) and @heading() == pass.heading
 
-  claim if not pass.check.is_passed() { identical(self, old self) }
+  claim if not pass.quiz.is_passed() { identical(self, old self) }
   claim @inward is none or @inward == old @inward or @inward == some(pass)
 
   // A spoke's second pass uses up a try, whether or not the two agree.
   claim @tries_left() <= (old self).tries_left()
-  claim if pass.check.is_passed() and old @inward is not none and not (old self).is_lost() {
+  claim if pass.quiz.is_passed() and old @inward is not none and not (old self).is_lost() {
     @tries_left() < (old self).tries_left()
   }
 
@@ -196,7 +196,7 @@ pub fn Tracing.record(edit self, pass: Pass) -> Outcome {
         and made.outward == pass)
   }
 
-  if not pass.check.is_passed() { return :check_failed }
+  if not pass.quiz.is_passed() { return :arrow_missed }
   inward = @inward else {
     @inward = pass
     return :half_traced

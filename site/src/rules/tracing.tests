@@ -1,4 +1,4 @@
-import ./passes { Arrow, Check }
+import ./passes { Arrow, Quiz }
 
 fn begin() -> Tracing {
   Tracing(Guess { center: Point { x: 800, y: 80 }, half_width: 100.0, half_height: 200.0 })
@@ -7,8 +7,8 @@ fn begin() -> Tracing {
 // Makes the pass that the tracing asks for.
 fn pass_at(edit tracing: Tracing, reach: Int, answered: Arrow = :up) -> Outcome {
   spoke = tracing.spoke() else panic("the tracing is over")
-  check = Check { shown: :up, answered }
-  tracing.record(Pass { spoke, heading: tracing.heading(), reach, check })
+  quiz = Quiz { shown: :up, answered }
+  tracing.record(Pass { spoke, heading: tracing.heading(), reach, quiz })
 }
 
 fn probe_spoke(edit tracing: Tracing, inward: Int, outward: Int) -> Outcome {
@@ -38,11 +38,11 @@ test "a pair is kept if it's at most 40 units apart, and the shorter is two thir
   expect tracing.edges[6]?.reach() == point
 }
 
-test "a pass whose check failed is run again, and leaves no trace" {
+test "a pass whose arrow was missed is run again, and leaves no trace" {
   var tracing = begin()
-  expect pass_at(edit tracing, 90, answered: :left) == :check_failed
+  expect pass_at(edit tracing, 90, answered: :left) == :arrow_missed
   expect pass_at(edit tracing, 100) == :half_traced
-  expect pass_at(edit tracing, 100, answered: :down) == :check_failed
+  expect pass_at(edit tracing, 100, answered: :down) == :arrow_missed
   expect pass_at(edit tracing, 140) == :kept
   expect tracing.edges[6]?.reach() == 120
 }
