@@ -74,7 +74,7 @@ fn advice(dive: Dive, reason: Pause) -> Text {
 pub const seat_briefing = Words { headline: pause_headline(:briefing), detail: lean_advice }
 
 pub fn seat_coaching(check: SeatCheck) -> Words {
-  match check.stage {
+  match check.progress {
     :measuring(dive) => coaching(dive)
     :ended(ending) => Words {
       headline: ending_headline(ending),
@@ -86,7 +86,7 @@ pub fn seat_coaching(check: SeatCheck) -> Words {
 
 fn ending_headline(ending: Ending) -> Str {
   match ending {
-    :stopped | :left_window | :window_resized | :resized => "The check has ended"
+    :stopped | :left_window | :window_resized | :sea_resized => "The check has ended"
     :paused(reason) => pause_headline(reason)
     :refused(:place_inside | :place_outside) => "This doesn't match the map"
     :refused(:out_of_sea) => "That runs out of the sea"
@@ -98,7 +98,7 @@ fn cause(ending: Ending, eye: Eye) -> Text {
     :stopped => "You stopped it, so its places are dropped."
     :left_window => "You left the window, so its places are dropped."
     :window_resized => "The window changed size, so its places are dropped."
-    :resized => "The sea changed size, so its places are dropped."
+    :sea_resized => "The sea changed size, so its places are dropped."
     :paused(:never_vanished) =>
       "Is your {eye.other().name} eye covered? Lean until her green light is gone."
     :paused(:never_returned) =>

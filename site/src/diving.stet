@@ -8,7 +8,7 @@ import ./art/outline { draw_edge_marks }
 import ./art/shrimp { draw_shrimp }
 import ./art/water { draw_water }
 import ./coaching { coaching, remap_question }
-import ./pass_controls { AnswerPad, Briefing, Move, PearlArrow, Tally, commands, random_arrow }
+import ./pass_controls { AnswerPad, Briefing, Input, PearlArrow, Tally, commands, random_arrow }
 import ./records
 import ./rules/chart { Chart, Eye, corners }
 import ./rules/dive { Dive }
@@ -34,7 +34,7 @@ pub view Diving(eye: Eye, on.keep_new: Chart, on.keep_old: Chart, on.leave) {
   task pause_when_disturbed {
     loop {
       await Window.wait_for(["blur", "resize", "visibilitychange"])
-      make(:pause)
+      obey(:pause)
       @dive.resize(sea_size())
     }
   }
@@ -80,8 +80,8 @@ pub view Diving(eye: Eye, on.keep_new: Chart, on.keep_old: Chart, on.leave) {
     on.keep_new(chart)
   }
 
-  fn make(move: Move) {
-    match move {
+  fn obey(input: Input) {
+    match input {
       :report => @dive.report(random_arrow())
       :answer(arrow) => @dive.answer(arrow)
       :pause => @dive.pause(:resting)
@@ -91,7 +91,7 @@ pub view Diving(eye: Eye, on.keep_new: Chart, on.keep_old: Chart, on.leave) {
   fn press_key(event: KeyEvent) {
     // During a pause, Space belongs to whichever button has the focus.
     if not @dive.is_running() { return }
-    if @listener.press(event, commands) is some(move) and not event.repeat { make(move) }
+    if @listener.press(event, commands) is some(input) and not event.repeat { obey(input) }
   }
 
   fn resume() {
@@ -103,7 +103,7 @@ pub view Diving(eye: Eye, on.keep_new: Chart, on.keep_old: Chart, on.leave) {
   action leave() {
     skip if running
 
-    make(:pause)
+    obey(:pause)
     if @kept > 0 {
       detail = "You'll lose its {@kept.with_noun("edge point", "edge points")}."
       if not await dialog.confirm("Leave this dive?", detail, accept: "Leave", decline: "Stay") {
@@ -130,14 +130,14 @@ pub view Diving(eye: Eye, on.keep_new: Chart, on.keep_old: Chart, on.leave) {
       eye={eye}
       label="The shrimp, and the drifting lure"
       on.frame={run_frame(value)}
-      on.pointerdown={if event.button == 0 { make(:report) }}
+      on.pointerdown={if event.button == 0 { obey(:report) }}
     >
       <header class="bar" on.pointerdown={event.stop_propagation()}>
         <button class="ghost" on.click={leave()}><Icon name={icons.house}/>"Home"</button>
         <h1>"Mapping your {eye.name} eye"</h1>
         <sound.Switch/>
         if @dive.is_running() {
-          <button class="ghost" on.click={make(:pause)}><Icon name={icons.pause}/>"Pause"</button>
+          <button class="ghost" on.click={obey(:pause)}><Icon name={icons.pause}/>"Pause"</button>
         }
       </header>
       if @dive.phase is :paused(:briefing) {
@@ -148,7 +148,7 @@ pub view Diving(eye: Eye, on.keep_new: Chart, on.keep_old: Chart, on.leave) {
       <PearlArrow dive={@dive}/>
       <div class="caption">
         <p role="status"><strong>{@words.headline}</strong><span>{@words.detail}</span></p>
-        <AnswerPad dive={@dive} on.answer={make(:answer(value))}/>
+        <AnswerPad dive={@dive} on.answer={obey(:answer(value))}/>
         if @dive.phase is :paused(reason) and @dive.offers_choices() {
           <div class="choices">
             if @dive.has_changed_size() {

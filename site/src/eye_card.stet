@@ -7,7 +7,7 @@ import ./fits
 import ./records
 import ./rules/chart { Chart, Eye }
 import ./rules/sea { spoke_count }
-import ./rules/thumbnail { dot_radius, frame_around, sketch }
+import ./rules/thumbnail { dot_radius, view_box_around, sketch }
 
 pub view EyeCard(eye: Eye, on.dive, on.watch: Chart) {
   action forget() {
@@ -63,11 +63,11 @@ pub view EyeCard(eye: Eye, on.dive, on.watch: Chart) {
 
 view Thumbnail(chart: Chart) {
   corners = sketch(chart)
-  frame = frame_around(corners)
+  box = view_box_around(corners)
 
   <svg
     class="thumbnail"
-    viewBox="{frame.left} {frame.top} {frame.side} {frame.side}"
+    viewBox="{box.left} {box.top} {box.side} {box.side}"
     role="img"
     aria-label="The patch's outline"
   >

@@ -5,9 +5,9 @@ import ./rules/chart { Eye }
 import ./rules/dive { Dive }
 import ./rules/passes { Arrow }
 
-pub type Move = report | answer(Arrow) | pause
+pub type Input = report | answer(Arrow) | pause
 
-pub const commands: List<Command<Move>> = [
+pub const commands: List<Command<Input>> = [
   Command { id: :report, label: "Report", keys: "space" },
   Command { id: :answer(:up), label: "Up", keys: "up" },
   Command { id: :answer(:right), label: "Right", keys: "right" },

@@ -5,7 +5,7 @@ import ./art/angler { draw_angler, draw_angler_shadow, draw_beacon, draw_lure }
 import ./art/shrimp { draw_shrimp }
 import ./art/water { draw_water }
 import ./coaching { seat_briefing, seat_coaching, seat_figures }
-import ./pass_controls { AnswerPad, Briefing, Move, PearlArrow, Tally, commands, random_arrow }
+import ./pass_controls { AnswerPad, Briefing, Input, PearlArrow, Tally, commands, random_arrow }
 import ./rules/dive { Lure }
 import ./rules/seat_check { SeatCheck }
 import ./sound
@@ -19,9 +19,9 @@ pub view Seating(edit check: SeatCheck, on.fit, on.back, on.remap, on.leave) {
   var has_begun = false
   var listener = shortcuts.Listener()
   live eye = @check.saved.eye
-  live is_running = @check.stage is :measuring(_)
+  live is_running = @check.progress is :measuring(_)
   live words = if @has_begun { seat_coaching(@check) } else { seat_briefing }
-  live tune = if @check.stage is :measuring(dive) { sound.tune_for(dive) } else { [] }
+  live tune = if @check.progress is :measuring(dive) { sound.tune_for(dive) } else { [] }
 
   task chime {
     restart on @tune
@@ -43,8 +43,8 @@ pub view Seating(edit check: SeatCheck, on.fit, on.back, on.remap, on.leave) {
     }
   }
 
-  fn make(move: Move) {
-    match move {
+  fn obey(input: Input) {
+    match input {
       :report => @check.report(random_arrow())
       :answer(arrow) => @check.answer(arrow)
       :pause => @check.end(:stopped)
@@ -54,7 +54,7 @@ pub view Seating(edit check: SeatCheck, on.fit, on.back, on.remap, on.leave) {
   fn press_key(event: KeyEvent) {
     // Otherwise Space belongs to whichever button has the focus.
     if not @is_running { return }
-    if @listener.press(event, commands) is some(move) and not event.repeat { make(move) }
+    if @listener.press(event, commands) is some(input) and not event.repeat { obey(input) }
   }
 
   fn start() {
@@ -68,7 +68,7 @@ pub view Seating(edit check: SeatCheck, on.fit, on.back, on.remap, on.leave) {
     @check.resize(sea_size())
     @check.advance(frame.seconds)
     draw(frame, @check)
-    if @has_begun and @check.stage is :fitted(_) { on.fit() }
+    if @has_begun and @check.progress is :fitted(_) { on.fit() }
   }
 
   <main class="screen" class.running={@is_running} tabindex="-1" on.keydown={press_key(event)}>
@@ -76,7 +76,7 @@ pub view Seating(edit check: SeatCheck, on.fit, on.back, on.remap, on.leave) {
       eye={@eye}
       label="The shrimp, and the drifting lure"
       on.frame={run_frame(value)}
-      on.pointerdown={if event.button == 0 { make(:report) }}
+      on.pointerdown={if event.button == 0 { obey(:report) }}
     >
       <header class="bar" on.pointerdown={event.stop_propagation()}>
         <button class="ghost" on.click={on.leave()}><Icon name={icons.house}/>"Home"</button>
@@ -84,7 +84,7 @@ pub view Seating(edit check: SeatCheck, on.fit, on.back, on.remap, on.leave) {
         <FitBadge check={@check}/>
         <sound.Switch/>
         if @is_running {
-          <button class="ghost" on.click={make(:pause)}>
+          <button class="ghost" on.click={obey(:pause)}>
             <Icon name={icons.circle_stop}/>"Stop"
           </button>
         }
@@ -95,18 +95,18 @@ pub view Seating(edit check: SeatCheck, on.fit, on.back, on.remap, on.leave) {
       } else {
         <Briefing eye={@eye}/>
       }
-      if @check.stage is :measuring(dive) { <PearlArrow dive={dive}/> }
+      if @check.progress is :measuring(dive) { <PearlArrow dive={dive}/> }
       <div class="caption">
         <p role="status"><strong>{@words.headline}</strong><span>{@words.detail}</span></p>
-        if @check.stage is :measuring(dive) {
-          <AnswerPad dive={dive} on.answer={make(:answer(value))}/>
+        if @check.progress is :measuring(dive) {
+          <AnswerPad dive={dive} on.answer={obey(:answer(value))}/>
         } else if not @has_begun or @check.offers_choices() {
           <div class="choices">
             <button class="primary" autofocus on.click={start()}>
               if @has_begun { "Try again" } else { "Begin" }
             </button>
             <button on.click={on.back()}>"Back to the tricks"</button>
-            if @has_begun and @check.stage is :ended(:refused(_)) {
+            if @has_begun and @check.progress is :ended(:refused(_)) {
               <button on.click={on.remap()}>"Remap"</button>
             }
           </div>
@@ -128,7 +128,7 @@ pub view FitBadge(check: SeatCheck) {
 fn draw(frame: Frame, check: SeatCheck) {
   pen = frame.pen
   draw_water(pen, 0.0)
-  if check.stage is :measuring(dive) {
+  if check.progress is :measuring(dive) {
     draw_angler_shadow(pen, dive.lure())
     draw_lure(pen, dive.lure())
   } else {

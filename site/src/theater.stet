@@ -73,7 +73,7 @@ view Tricks(
   live cast = @trick.cast(@outline)
   live star = on_stage(@cast, @seconds)
   live words = patter(@eye, @star?.prop, is_resting: journey(@seconds) == 0.0)
-  live is_fit_set_aside = @check.stage is :fitted(_) and @check.fit_in_use() is none
+  live is_fit_set_aside = @check.progress is :fitted(_) and @check.fit_in_use() is none
   live remark = if @is_fit_set_aside { some(resized_news) } else { @news }
 
   fn choose(choice: Trick) {

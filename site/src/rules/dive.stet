@@ -80,7 +80,7 @@ pub fn Dive.new(eye: Eye) -> Dive {
 
 // A seat check is a short dive, which is under way from the start.
 pub fn Dive.for_seat(saved: Chart, pace: Pace) -> Dive {
-  claim result.survey.eye == saved.eye and result.survey.stage is :across and result.is_running()
+  claim result.survey.eye == saved.eye and result.survey.step is :across and result.is_running()
 
   Dive { survey: Survey.for_seat(saved, pace), phase: :approaching(saved.middle()) }
 }
@@ -133,7 +133,7 @@ pub fn Dive.offers_choices(self) -> Bool {
 pub fn Dive.resume(edit self) {
   // Only a survey that has lost the patch starts again, and it keeps only its eye and pace.
   claim identical(@survey, old @survey)
-    or ((old @survey).is_lost() and @survey.stage is :across and @survey.eye == old @survey.eye)
+    or ((old @survey).is_lost() and @survey.step is :across and @survey.eye == old @survey.eye)
 
   claim @survey.has_no_points() or @point_sizes == old @point_sizes
   claim if old @phase is :paused(_) { @is_running() == not (old self).has_changed_size() }
@@ -148,7 +148,7 @@ pub fn Dive.resume(edit self) {
 // The way on from a sea that has changed size, for a player who would rather not put it back.
 pub fn Dive.start_again(edit self) {
   claim if (old self).has_changed_size() and (old self).offers_choices() {
-    @survey.stage is :across and @survey.eye == old @survey.eye and @is_running()
+    @survey.step is :across and @survey.eye == old @survey.eye and @is_running()
   } else {
     identical(self, old self)
   }

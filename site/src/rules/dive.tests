@@ -191,7 +191,7 @@ test "no two points are over 1% apart in size, even if each is within 1% of the 
 
 test "a resize before the first point is an ordinary pause, and sets the size to keep to" {
   var dive = circle_dive_at(1000, patience: 18s)
-  expect dive.survey.stage is :tracing(_) and dive.survey.edges().all(edge => edge is none)
+  expect dive.survey.step is :tracing(_) and dive.survey.edges().all(edge => edge is none)
   dive.resize(1200)
   expect dive.phase is :paused(:resting) and dive.offers_choices()
   dive = circle.play(dive, patience: 20s).dive
@@ -319,18 +319,18 @@ test "wherever the sweeps' presses fall, a steady player then gets a true map" (
     dive.answer(:up)
   }
 
-  expect dive.survey.stage is :tracing(_)
+  expect dive.survey.step is :tracing(_)
   patch = shape.patch()
   expect_true_map(patch.play(dive, delay: 50ms * delay, patience: 20m).dive, patch)
 }
 
-type Step = wait(u8) | report(Arrow) | answer(Arrow) | pass(u8) | pause | resume
+type Action = wait(u8) | report(Arrow) | answer(Arrow) | pass(u8) | pause | resume
 
-test "whatever the player does, the lure stays in the sea" (steps: List<Step>, passes: u8) {
+test "whatever the player does, the lure stays in the sea" (actions: List<Action>, passes: u8) {
   // The first patch nearly touches the sea floor, and the second is too low to sweep through.
   var dive = after_passes(each(patch_at(1000, 150), patch_at(1050, 190)), 32 - Int(passes) % 33)
-  for step in steps {
-    match step {
+  for action in actions {
+    match action {
       :wait(ticks) => dive.advance(F64(ticks) * tick)
       :report(arrow) => dive.report(arrow)
       :answer(arrow) => dive.answer(arrow)

@@ -5,8 +5,8 @@ import ./seat { SeatFit }
 import ./seat_check { SeatCheck }
 
 pub type KeptFits { left: SeatCheck? = none, right: SeatCheck? = none }
-  claim if @left is some(check) { check.saved.eye == :left and check.stage is :fitted(_) }
-  claim if @right is some(check) { check.saved.eye == :right and check.stage is :fitted(_) }
+  claim if @left is some(check) { check.saved.eye == :left and check.progress is :fitted(_) }
+  claim if @right is some(check) { check.saved.eye == :right and check.progress is :fitted(_) }
 
 pub fn KeptFits.new() -> KeptFits {
   claim every chart: Chart { result.fit_for(chart) is none }
@@ -24,7 +24,7 @@ fn KeptFits.check_of(self, eye: Eye) -> SeatCheck? {
 // What this map's tricks open with. A fit is only good for the very map that it was made for.
 pub fn KeptFits.check_for(self, chart: Chart) -> SeatCheck {
   claim result.saved == chart
-  claim result.stage is :unchecked | :fitted(_)
+  claim result.progress is :unchecked | :fitted(_)
 
   if @check_of(chart.eye) is some(check) and check.saved == chart {
     check
@@ -38,20 +38,20 @@ pub fn KeptFits.fit_for(self, chart: Chart) -> SeatFit? {
   claim if result is some(fit) { fit.saved == chart and fit.measured.eye == chart.eye }
 
   // A card never says one thing while the tricks open with another.
-  claim @check_for(chart).stage == if result is some(fit) { :fitted(fit) } else { :unchecked }
+  claim @check_for(chart).progress == if result is some(fit) { :fitted(fit) } else { :unchecked }
 
-  if @check_for(chart).stage is :fitted(fit) { fit } else { none }
+  if @check_for(chart).progress is :fitted(fit) { fit } else { none }
 }
 
 // The player leaves the tricks with this check. Unless it has a fit, that eye is left with none.
 pub fn KeptFits.keep(edit self, check: SeatCheck) {
   // Props are placed by the outline alone, so none has moved if the player comes straight back.
   claim @check_for(check.saved).outline() == check.outline()
-  claim if check.stage is :fitted(_) { identical(@check_for(check.saved), check) }
+  claim if check.progress is :fitted(_) { identical(@check_for(check.saved), check) }
   claim every chart: Chart {
     if chart.eye != check.saved.eye {
       identical(@check_for(chart), (old self).check_for(chart))
-    } else if chart == check.saved and check.stage is :fitted(fit) {
+    } else if chart == check.saved and check.progress is :fitted(fit) {
       @fit_for(chart) == some(fit)
     } else {
       @fit_for(chart) is none
@@ -59,7 +59,7 @@ pub fn KeptFits.keep(edit self, check: SeatCheck) {
   }
 
   @drop(check.saved.eye)
-  if check.stage is not :fitted(_) { return }
+  if check.progress is not :fitted(_) { return }
   match check.saved.eye {
     :left => @left = check
     :right => @right = check

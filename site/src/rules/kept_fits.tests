@@ -35,7 +35,7 @@ test "a check that's left halfway ends that eye's fit, and isn't taken up again"
   expect check.places() == 2
   kept.keep(check)
   expect percents(kept) == [some(88), none]
-  expect kept.check_for(circle.map(:right)).stage == :unchecked
+  expect kept.check_for(circle.map(:right)).progress == :unchecked
 }
 
 test "a fit isn't used with another map of its eye" {

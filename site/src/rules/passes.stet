@@ -3,7 +3,7 @@
 import ./probe { Heading }
 import ./sea { Spoke }
 
-// A distance from the middle of the patch, in sea units. Nothing is longer than the sea is wide.
+// A distance along a spoke from its start, in sea units. Nothing is longer than the sea is wide.
 pub type Reach = Int where 0 <= it <= 1600
 
 pub type Arrow = up | right | down | left

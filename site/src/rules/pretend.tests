@@ -89,7 +89,7 @@ Dive is Game {
 
 SeatCheck is Game {
   fn under_way(self) -> read Dive? {
-    if @stage is :measuring(dive) { dive } else { none }
+    if @progress is :measuring(dive) { dive } else { none }
   }
 
   fn wait(edit self, seconds: F64) { @advance(seconds) }
@@ -224,7 +224,7 @@ pub fn Patch.check_seat(
   var player = Pretender { patch: self, first_delays, delay, patience }
   var game = check
   player.make_passes(edit game)
-  while tries_again and game.stage is :ended(_) and player.is_patient() {
+  while tries_again and game.progress is :ended(_) and player.is_patient() {
     game.advance(2.5)
     player.note(:carry_on, after: 2500ms)
     game.try_again()

@@ -9,13 +9,21 @@ import ./seat { Misfit, SeatFit }
 import ./seat_search { likeliest_seat }
 
 // Why a check gave no fit.
-pub type Ending = stopped | left_window | window_resized | resized | paused(Pause) | refused(Misfit)
+pub type Ending =
+  | stopped
+  | left_window
+  // The browser said that the window was resized, which needn't have changed the sea's size.
+  | window_resized
+  // The sea was measured at another size, with no word from the browser. A pinch does that.
+  | sea_resized
+  | paused(Pause)
+  | refused(Misfit)
 
 pub type Progress = unchecked | measuring(Dive) | ended(Ending) | fitted(SeatFit)
 
 pub type SeatCheck {
   pub readonly saved: Chart,
-  pub readonly stage: Progress = :unchecked,
+  pub readonly progress: Progress = :unchecked,
   // How large the sea is drawn now.
   pub readonly sea_size: Size = 0,
   // What the last try showed of the player's pace, and how many seconds ago it ended.
@@ -23,10 +31,10 @@ pub type SeatCheck {
   waited: F64 = 0.0,
 }
   // A dive is thrown away as soon as it pauses, so its places all come from one unbroken run.
-  claim if @stage is :measuring(dive) { dive.is_running() and dive.survey.eye == @saved.eye }
-  claim if @stage is :fitted(fit) { fit.saved == @saved }
+  claim if @progress is :measuring(dive) { dive.is_running() and dive.survey.eye == @saved.eye }
+  claim if @progress is :fitted(fit) { fit.saved == @saved }
   // Each place of a fit keeps the rule for a new edge point.
-  claim if @stage is :fitted(fit) {
+  claim if @progress is :fitted(fit) {
     every edge in fit.measured.edges {
       if edge is some(point) { (point.inward.reach - point.outward.reach).abs() <= 40 }
     }
@@ -34,76 +42,76 @@ pub type SeatCheck {
   claim every method { @saved == old @saved }
   // No place outlasts an ending, a fit or a change of size.
   claim every method {
-    if @stage is :measuring(dive) and not dive.survey.has_no_points() {
-      old @stage is :measuring(_) and @sea_size == old @sea_size
+    if @progress is :measuring(dive) and not dive.survey.has_no_points() {
+      old @progress is :measuring(_) and @sea_size == old @sea_size
     }
   }
   // A fit only comes from the check that's under way, and notes the size of its sea.
   claim every method {
-    if @stage is :fitted(fit) and @stage != old @stage {
-      old @stage is :measuring(_) and fit.sea_size == old @sea_size
+    if @progress is :fitted(fit) and @progress != old @progress {
+      old @progress is :measuring(_) and fit.sea_size == old @sea_size
     }
   }
 
 pub fn SeatCheck.new(saved: Chart) -> SeatCheck {
-  claim result.saved == saved and result.stage is :unchecked
+  claim result.saved == saved and result.progress is :unchecked
 
   SeatCheck { saved }
 }
 
 pub fn SeatCheck.begin(edit self) {
-  claim @stage is :measuring(dive) and dive.survey.has_no_points()
+  claim @progress is :measuring(dive) and dive.survey.has_no_points()
 
-  @stage = :measuring(Dive.for_seat(@saved, Pace()))
+  @progress = :measuring(Dive.for_seat(@saved, Pace()))
 }
 
 // An ending takes the player by surprise, so the choices wait until a late press can't be one.
 pub fn SeatCheck.offers_choices(self) -> Bool {
-  @stage is :ended(_) and @waited >= late_press.float_seconds()
+  @progress is :ended(_) and @waited >= late_press.float_seconds()
 }
 
 pub fn SeatCheck.try_again(edit self) {
   claim if (old self).offers_choices() {
-    @stage is :measuring(dive) and dive.survey.has_no_points()
+    @progress is :measuring(dive) and dive.survey.has_no_points()
   } else {
     identical(self, old self)
   }
 
-  if @offers_choices() { @stage = :measuring(Dive.for_seat(@saved, @pace)) }
+  if @offers_choices() { @progress = :measuring(Dive.for_seat(@saved, @pace)) }
 }
 
 pub fn SeatCheck.end(edit self, ending: Ending) {
-  claim if old @stage is :measuring(_) {
-    @stage == :ended(ending)
+  claim if old @progress is :measuring(_) {
+    @progress == :ended(ending)
   } else {
     identical(self, old self)
   }
 
-  :measuring(dive) = @stage else return
+  :measuring(dive) = @progress else return
   @pace = dive.survey.pace
   @waited = 0.0
-  @stage = :ended(ending)
+  @progress = :ended(ending)
 }
 
 // The sea is now drawn at this size.
 pub fn SeatCheck.resize(edit self, size: Size) {
   claim @sea_size == size
-  claim if size != old @sea_size { @stage is not :measuring(_) }
+  claim if size != old @sea_size { @progress is not :measuring(_) }
 
-  if size != @sea_size { @end(:resized) }
+  if size != @sea_size { @end(:sea_resized) }
   @sea_size = size
 }
 
 pub fn SeatCheck.advance(edit self, seconds: F64) {
   @waited += seconds
-  :measuring(dive) = @stage else return
+  :measuring(dive) = @progress else return
   var next = dive
   next.advance(seconds)
   @go_on(next)
 }
 
 pub fn SeatCheck.report(edit self, arrow: Arrow) {
-  :measuring(dive) = @stage else return
+  :measuring(dive) = @progress else return
   var next = dive
   next.report(arrow)
   @go_on(next)
@@ -111,25 +119,25 @@ pub fn SeatCheck.report(edit self, arrow: Arrow) {
 
 pub fn SeatCheck.answer(edit self, answered: Arrow) {
   // A fit's places are those that its check had already kept, and the one that's just been made.
-  claim if old @stage is :measuring(before) and @stage is :fitted(fit) {
+  claim if old @progress is :measuring(before) and @progress is :fitted(fit) {
     every spoke, edge in fit.measured.edges {
       edge == before.survey.edges()[spoke]
         or (edge is some(point) and before.survey.waiting() == some(point.inward))
     }
   }
 
-  :measuring(dive) = @stage else return
+  :measuring(dive) = @progress else return
   var next = dive
   next.answer(answered)
   @go_on(next)
 }
 
 fn SeatCheck.go_on(edit self, take dive: Dive) {
-  proved require @stage is :measuring(_) and dive.survey.eye == @saved.eye
+  proved require @progress is :measuring(_) and dive.survey.eye == @saved.eye
 
   @pace = dive.survey.pace
   @waited = 0.0
-  @stage = match dive.phase {
+  @progress = match dive.phase {
     :paused(reason) => :ended(:paused(reason))
     :finished => @verdict(dive.survey.chart() else panic("a finished dive has a chart"))
     else => :measuring(dive)
@@ -149,18 +157,18 @@ fn SeatCheck.verdict(self, measured: Chart) -> Progress {
 
 // How many places the check that's under way has measured.
 pub fn SeatCheck.places(self) -> Int {
-  :measuring(dive) = @stage else return 0
+  :measuring(dive) = @progress else return 0
   dive.survey.edges().count(edge => edge is not none)
 }
 
 pub fn SeatCheck.fit_in_use(self) -> SeatFit? {
-  if @stage is :fitted(fit) and fit.suits(@sea_size) { fit } else { none }
+  if @progress is :fitted(fit) and fit.suits(@sea_size) { fit } else { none }
 }
 
 // The outline that the tricks use.
 pub fn SeatCheck.outline(self) -> List<Point> {
   claim result
-    == if @stage is :fitted(fit) and 99 * fit.sea_size <= 100 * @sea_size <= 101 * fit.sea_size {
+    == if @progress is :fitted(fit) and 99 * fit.sea_size <= 100 * @sea_size <= 101 * fit.sea_size {
       fit.seat.outline(@saved)
     } else {
       @saved.outline()

@@ -100,7 +100,7 @@ test "a patch that ends six units short of the shore gets a fit" {
 test "a first pass that's late and fails its arrow is discarded" {
   moved = circle.at(110, 4)
   var check = begun_check(circle.map(:right))
-  while not (check.stage is :measuring(dive) and dive.phase is :asking(_, _)) {
+  while not (check.progress is :measuring(dive) and dive.phase is :asking(_, _)) {
     idle(edit check, 1.35s)
     check.report(:up)
   }
@@ -123,7 +123,7 @@ test "a patch of another size gets no fit, and leaves the saved outline in use" 
   saved = circle.map(:right)
   patch = Patch { ..circle, half_width: radius, half_height: radius }
   check = patch.check_seat(begun_check(saved)).check
-  expect check.stage == :ended(:refused(misfit)) and check.outline() == saved.outline()
+  expect check.progress == :ended(:refused(misfit)) and check.outline() == saved.outline()
 }
 
 test "an edge right by the shore can be measured, but an outline that crosses it gets no fit" {
@@ -132,7 +132,7 @@ test "an edge right by the shore can be measured, but an outline that crosses it
   delay = each(350ms, 1s)
   expect_fit(patch.at(115, 0).persist(begun_check(saved), delay).check, patch, 115, 0)
   expect patch.at(116, -5).persist(begun_check(saved), delay).check.fit_in_use() is none
-  expect patch.at(116, -5).check_seat(begun_check(saved)).check.stage
+  expect patch.at(116, -5).check_seat(begun_check(saved)).check.progress
     == :ended(:refused(:out_of_sea))
 }
 
@@ -142,19 +142,19 @@ test "a second check ends the fit, and starts with no places after any break" {
   check.begin()
   check = moved.check_seat(check, patience: 40s).check
   expect check.places() == 2
-  ending = each(Ending.stopped, Ending.resized, Ending.paused(:struggling))
+  ending = each(Ending.stopped, Ending.sea_resized, Ending.paused(:struggling))
   match ending {
-    :resized => check.resize(1001)
-    :paused(_) => while check.stage is :measuring(_) { check.advance(tick) }
+    :sea_resized => check.resize(1001)
+    :paused(_) => while check.progress is :measuring(_) { check.advance(tick) }
     else => check.end(ending)
   }
 
   idle(edit check, 1.9s)
   check.try_again()
-  expect check.stage == :ended(ending) and check.outline() == saved.outline()
+  expect check.progress == :ended(ending) and check.outline() == saved.outline()
   idle(edit check, 200ms)
   check.try_again()
-  expect check.stage is :measuring(_) and check.places() == 0
+  expect check.progress is :measuring(_) and check.places() == 0
   checked = moved.check_seat(check)
   expect checked.passes == 10
   expect_fit(checked.check, circle, 110, 4)
@@ -174,7 +174,7 @@ test "a fit is set aside while the sea is over 1% larger or smaller" {
 test "a map that's been edited to lie round the pearl gets no fit" {
   edges = samples.edges_of(each([1600; 12], [1600, 0, 0, 1, 0, 0, 1600, 0, 0, 1, 0, 0]))
   saved = Chart.from_edges(:right, Point { x: 1, y: 0 }, edges) else panic("it's a chart")
-  expect circle.check_seat(begun_check(saved)).check.stage is :ended(_)
+  expect circle.check_seat(begun_check(saved)).check.progress is :ended(_)
 }
 
 type Percent = Int where 85 <= it <= 120
@@ -237,18 +237,18 @@ test "whatever slips a dive had, a true map that it leaves gets a fit within six
 test "however near the shore a patch ends, a check finds its edge" {
   patch = Patch { center: Point { x: 900, y: 90 }, half_width: 195.0, half_height: 195.0 }
   moved = Patch { ..patch.at(120, 0), center: Point { x: each(1070..=1083), y: 108 } }
-  expect moved.check_seat(begun_check(patch.map(:right))).check.stage is :fitted(_)
+  expect moved.check_seat(begun_check(patch.map(:right))).check.progress is :fitted(_)
 }
 
-type Step = wait(u8) | pass(u8) | miss_arrow | stop | resize(u8) | begin | try_again
+type Action = wait(u8) | pass(u8) | miss_arrow | stop | resize(u8) | begin | try_again
 
 test "whatever the player does, with any map, the lure stays in the sea" (
   reaches: [u8; 12],
-  steps: List<Step>,
+  actions: List<Action>,
 ) {
   var check = begun_check(chart_of(:left, reaches.map(reach => 1 + 6 * Int(reach))))
-  for step in steps {
-    match step {
+  for action in actions {
+    match action {
       :wait(ticks) => check.advance(F64(ticks) * tick)
       :pass(ticks) => for _ in 0..3 {
         check.advance(F64(ticks) * tick)
@@ -262,7 +262,7 @@ test "whatever the player does, with any map, the lure stays in the sea" (
       :try_again => check.try_again()
     }
 
-    if check.stage is :measuring(dive) and dive.phase is :drifting(_) {
+    if check.progress is :measuring(dive) and dive.phase is :drifting(_) {
       expect -240.0 <= dive.lure().x <= 1320.0 and -380.0 <= dive.lure().y <= 480.0
     }
   }

@@ -21,11 +21,11 @@ const spoke_up = 9
 // The stretch of a sweep in which the lure was gone.
 pub data Crossing { middle: Point, length: F64, ends: List<Point> }
 
-pub type Stage = across | down(Crossing) | tracing(Tracing)
+pub type Step = across | down(Crossing) | tracing(Tracing)
 
 pub type Survey {
   pub readonly eye: Eye,
-  pub readonly stage: Stage = :across,
+  pub readonly step: Step = :across,
   pub readonly pace: Pace = Pace(),
   // Whether the player was known to be slow when the sweeps were read.
   were_sweeps_paced: Bool = false,
@@ -48,7 +48,7 @@ pub fn Survey.probe(self) -> Probe? {
       and probe.runs_along(center, spoke)
   }
 
-  match @stage {
+  match @step {
     :across => @plan?.sweep_out(first_sweep) else @paced(first_sweep)
     :down(crossing) => {
       sweep = sweep_down_through(crossing.middle)
@@ -88,7 +88,7 @@ fn reach_of(probe: Probe, report: F64, center: Point) -> Reach {
 
 // The way that the lure is being sent, and the spoke. `probe` claims that its path is just that.
 spec fn Survey.course(self) -> (Heading, Spoke)? {
-  if @stage is :tracing(tracing) and tracing.spoke() is some(spoke) {
+  if @step is :tracing(tracing) and tracing.spoke() is some(spoke) {
     (tracing.heading(), spoke)
   } else {
     none
@@ -97,7 +97,7 @@ spec fn Survey.course(self) -> (Heading, Spoke)? {
 
 // The inward pass that's waiting for its outward one, if there is one.
 pub spec fn Survey.waiting(self) -> Pass? {
-  if @stage is :tracing(tracing) { tracing.inward } else { none }
+  if @step is :tracing(tracing) { tracing.inward } else { none }
 }
 
 // Takes the result of the current pass. Each report is a time in seconds since it began.
@@ -124,18 +124,18 @@ pub fn Survey.record(edit self, reports: [F64], quiz: Quiz) -> Outcome {
   claim if result == :kept { not @has_no_points() } else { @edges() == (old self).edges() }
 
   // The spokes stay where they are.
-  claim if old @stage is :tracing(_) { @center() == (old self).center() }
+  claim if old @step is :tracing(_) { @center() == (old self).center() }
 
   if not quiz.is_passed() { return :arrow_missed }
   probe = @probe() else panic("the survey is over")
-  match edit @stage {
-    :across => @stage = :down(crossing_of(probe, reports, @pace))
+  match edit @step {
+    :across => @step = :down(crossing_of(probe, reports, @pace))
     :down(across) => {
       down = crossing_of(probe, reports, @pace)
       @were_sweeps_paced = @pace.is_slow()
       (half_width, half_height) = (across.length / 2.0, down.length / 2.0)
       guess = Guess { center: down.middle, half_width, half_height }
-      @stage = :tracing(@plan?.tracing(guess, across.ends + down.ends, @pace) else Tracing(guess))
+      @step = :tracing(@plan?.tracing(guess, across.ends + down.ends, @pace) else Tracing(guess))
     }
     :tracing(tracing) => {
       spoke = tracing.spoke() else panic("a tracing that has a probe has a spoke")
@@ -152,26 +152,26 @@ pub fn Survey.record(edit self, reports: [F64], quiz: Quiz) -> Outcome {
 // is asked to shift their seat, so the search starts again.
 pub fn Survey.miss(edit self, report_count: Int) {
   claim @edges() == (old self).edges() and @eye == old @eye and @waiting() is none
-  claim if old @stage is :tracing(_) { @center() == (old self).center() }
+  claim if old @step is :tracing(_) { @center() == (old self).center() }
 
   // If the first sweep got no press at all, that's not down to a slow hand.
-  if @stage is :down(_) or (@stage is :across and report_count > 0) { @pace.note_failed_search() }
-  if edit @stage is :tracing(tracing) { tracing.postpone_spoke() } else { @stage = :across }
+  if @step is :down(_) or (@step is :across and report_count > 0) { @pace.note_failed_search() }
+  if edit @step is :tracing(tracing) { tracing.postpone_spoke() } else { @step = :across }
 }
 
 // Drops the sweeps and the points, but keeps what's known of the player's pace.
 pub fn Survey.start_again(edit self) {
-  claim @stage is :across and @eye == old @eye
+  claim @step is :across and @eye == old @eye
 
   if @is_lost() { @pace.note_failed_search() }
-  @stage = :across
+  @step = :across
 }
 
 pub fn Survey.interrupt(edit self) {
   claim @edges() == (old self).edges() and @eye == old @eye and @waiting() is none
   claim @center() == (old self).center()
 
-  if edit @stage is :tracing(tracing) { tracing.restart_spoke() }
+  if edit @step is :tracing(tracing) { tracing.restart_spoke() }
 }
 
 // Whether the sweeps were so far off that the patch can't be traced from them.
@@ -179,15 +179,16 @@ pub fn Survey.is_lost(self) -> Bool {
   // Points that already make a map are never given up.
   claim if result { @chart() is none }
 
-  :tracing(tracing) = @stage else return false
+  :tracing(tracing) = @step else return false
 
   // Sweeps that didn't allow for a slow hand are known to be off, so they're given up sooner.
   tracing.is_lost() or (@pace.is_slow() and not @were_sweeps_paced and tracing.is_in_doubt())
 }
 
-// The middle of the patch, as far as it's known.
+// Where the spokes start, or until then the middle of the first sweep's crossing. It needn't be the
+// middle of the patch: a late press can move it, and a seat check may move it on purpose.
 pub fn Survey.center(self) -> Point? {
-  match @stage {
+  match @step {
     :across => none
     :down(crossing) => crossing.middle
     :tracing(tracing) => tracing.guess.center
@@ -195,7 +196,7 @@ pub fn Survey.center(self) -> Point? {
 }
 
 pub fn Survey.edges(self) -> Edges {
-  if @stage is :tracing(tracing) { tracing.edges } else { List.filled(spoke_count, none) }
+  if @step is :tracing(tracing) { tracing.edges } else { List.filled(spoke_count, none) }
 }
 
 pub spec fn Survey.has_no_points(self) -> Bool {

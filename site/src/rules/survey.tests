@@ -25,7 +25,7 @@ test "a downward sweep that finds nothing starts the search again" {
   var survey = Survey(:right)
   _ = survey.record([5.0, 7.0], passed)
   survey.miss(0)
-  expect survey.stage is :across
+  expect survey.step is :across
 }
 
 test "a press counts where the lure was 0.35 seconds before, on every spoke and both ways" {

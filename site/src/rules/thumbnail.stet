@@ -4,14 +4,14 @@ import ./sea { Point }
 
 pub const dot_radius = 5
 
-// A usual patch fits in a frame of this size. Only one that doesn't is shown any smaller.
+// A usual patch fits in a view box of this size. Only one that doesn't is shown any smaller.
 const usual_side = 200
 
 // Room for a dot on every side, and for the line through it.
 const padding = 8
 
 // The square part of the picture that shows.
-pub data Frame { left: Int, top: Int, side: Int }
+pub data ViewBox { left: Int, top: Int, side: Int }
 
 // The outline, the same way round as the player saw it. Its scale follows the patch's distance from
 // the shrimp, so two eyes compare fairly even if they were mapped from different seats.
@@ -24,8 +24,8 @@ pub fn sketch(chart: Chart) -> List<Point> {
   })
 }
 
-// The frame is centered on the corners, since the spokes may have started near one edge.
-pub fn frame_around(corners: [Point]) -> Frame {
+// The view box is centered on the corners, since the spokes may have started near one edge.
+pub fn view_box_around(corners: [Point]) -> ViewBox {
   claim every corner in corners {
     result.left + dot_radius <= corner.x <= result.left + result.side - dot_radius
       and result.top + dot_radius <= corner.y <= result.top + result.side - dot_radius
@@ -34,5 +34,5 @@ pub fn frame_around(corners: [Point]) -> Frame {
   (left, right) = range_of(corners.map(corner => corner.x))
   (top, bottom) = range_of(corners.map(corner => corner.y))
   side = max(usual_side, max(right - left, bottom - top) + 2 * padding)
-  Frame { left: (left + right - side) / 2, top: (top + bottom - side) / 2, side }
+  ViewBox { left: (left + right - side) / 2, top: (top + bottom - side) / 2, side }
 }
