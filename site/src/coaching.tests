@@ -9,7 +9,7 @@ test "a player who has held still isn't told to move away from the points that t
   var dive = circle.play(Dive(:right), delays, patience: last_move + 1s).dive
   while dive.is_running() { dive.advance(pretend.tick) }
   expect dive.phase is :paused(:struggling)
-  expect dive.survey.edges().count(edge => edge is not none) == 2
+  expect dive.survey.point_count() == 2
   expect circle.depth(dive.lure()) > 0.95
   expect not coaching(dive).detail.contains("Lean")
 }

@@ -21,7 +21,7 @@ pub view Diving(eye: Eye, on.keep_new: Chart, on.keep_old: Chart, on.leave) {
   var is_cut_short = false
   var listener = shortcuts.Listener()
   live words = coaching(@dive)
-  live kept = @dive.survey.edges().count(edge => edge is not none)
+  live kept = @dive.survey.point_count()
   live tune = sound.tune_for(@dive)
 
   task chime {

@@ -1,7 +1,7 @@
 // A chart is the measured outline of one eye's blind patch.
 import ./passes { EdgePoint }
 import ./saved { SavedChart }
-import ./sea { Point, spoke_count }
+import ./sea { Point, goes_round, spoke_count }
 
 pub type Eye = left | right
 
@@ -32,12 +32,7 @@ pub fn is_closed(edges: Edges) -> Bool {
     any ahead in 0..3 { edges[(spoke + ahead) % spoke_count] is not none }
   }
 
-  for spoke in 0..spoke_count {
-    (second, third) = ((spoke + 1) % spoke_count, (spoke + 2) % spoke_count)
-    if edges[spoke] is none and edges[second] is none and edges[third] is none { return false }
-  }
-
-  true
+  goes_round(spoke => edges[spoke] is not none)
 }
 
 // The kept points in clockwise order. A spoke that has none is skipped, and never guessed at.

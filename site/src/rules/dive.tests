@@ -74,7 +74,7 @@ test "the dive stops by itself if the player walks away" {
   var dive = after_passes(each(patch_at(750, 75), circle), 4)
   idle(edit dive, 60s)
   expect dive.phase is :paused(:struggling)
-  expect dive.survey.edges().count(edge => edge is not none) == 1
+  expect dive.survey.point_count() == 1
 }
 
 // Every point is within 8 units of the true edge, and every trick has its props.

@@ -3,7 +3,7 @@
 // hub moves away from that side, until two spokes can straddle it.
 import math { tau }
 import ./rim { Rim }
-import ./sea { Point, Spoke, spoke_count }
+import ./sea { Point, Spoke, goes_round, spoke_count }
 import ./seat { Seat, is_near }
 import ./tracing { spoke_order }
 
@@ -22,7 +22,15 @@ const directions = 24
 // taken to be as bad as this much more of a cut.
 const cost_of_edge = 30.0
 
-const distances = List.filled_by(200, units => units)
+// A cut this deep is four times what a fit allows, so any deeper one counts as just this much.
+const deepest_cut = 200
+const shallower_cuts = List.filled_by(deepest_cut, units => units)
+
+// How far a place is from the outline, rounded up to a whole unit. A fit's places are judged by
+// `is_near`, which only says yes or no. So to measure as it will, this finds its least yes.
+fn cut_at(place: Point, outline: [Point]) -> Int {
+  shallower_cuts.partition_point(units => not is_near(place, outline, units))
+}
 
 // `cuts` has how far outside the outline each spoke is likely to meet the edge.
 pub type Hub { pub readonly center: Point, share: F64, cuts: List<F64> }
@@ -32,7 +40,7 @@ fn Hub.of(rim: Rim, seat: Seat, share: F64, angle: F64) -> Hub {
   start = rim.oval.point(share, angle)
   cuts = List.filled_by(spoke_count, spoke => {
     place = rim.point(start, tau * F64(spoke) / F64(spoke_count) - seat.angle())
-    seat.scale() * F64(distances.partition_point(units => not is_near(place, rim.outline, units)))
+    seat.scale() * F64(cut_at(place, rim.outline))
   })
 
   Hub { center: seat.carry(start), share, cuts }
@@ -68,7 +76,7 @@ pub fn Hub.first_spokes(self) -> List<Spoke> {
   var spokes = spoke_order
   for spoke in worst_first {
     rest = spokes.filter(other => other != spoke)
-    if go_round(rest) { spokes = rest }
+    if goes_round(other => rest.has(other)) { spokes = rest }
   }
 
   spokes
@@ -78,8 +86,4 @@ pub fn Hub.first_spokes(self) -> List<Spoke> {
 pub fn Hub.risky_spokes(self) -> List<Spoke> {
   limit = max(@worst_cut(), risky_cut)
   spoke_order.filter(spoke => @cuts[spoke] > limit)
-}
-
-fn go_round(spokes: [Spoke]) -> Bool {
-  spoke_order.all(spoke => spokes.any(other => (other - spoke).floor_mod(spoke_count) < 3))
 }

@@ -40,6 +40,16 @@ pub fn Point.scaled_in_sea(self, thousandths: Size) -> Point {
 pub const spoke_count = 12
 pub type Spoke = Int where 0 <= it < spoke_count
 
+// Whether the spokes that count go all the way round, with no gap of more than a quarter turn.
+pub fn goes_round(counts: fn(Spoke) -> Bool) -> Bool {
+  for spoke in 0..spoke_count {
+    (second, third) = ((spoke + 1) % spoke_count, (spoke + 2) % spoke_count)
+    if not counts(spoke) and not counts(second) and not counts(third) { return false }
+  }
+
+  true
+}
+
 // A triangle with sides of 33, 56 and 65 has a right angle and very nearly one of 30 degrees. That
 // keeps the outline in whole numbers, which proofs can reason about.
 const hypotenuse = 65

@@ -158,7 +158,7 @@ fn SeatCheck.verdict(self, measured: Chart) -> Progress {
 // How many places the check that's under way has measured.
 pub fn SeatCheck.places(self) -> Int {
   :measuring(dive) = @progress else return 0
-  dive.survey.edges().count(edge => edge is not none)
+  dive.survey.point_count()
 }
 
 pub fn SeatCheck.fit_in_use(self) -> SeatFit? {

@@ -199,6 +199,8 @@ pub fn Survey.edges(self) -> Edges {
   if @step is :tracing(tracing) { tracing.edges } else { List.filled(spoke_count, none) }
 }
 
+pub fn Survey.point_count(self) -> Int { @edges().count(edge => edge is not none) }
+
 pub spec fn Survey.has_no_points(self) -> Bool {
   every edge in @edges() { edge is none }
 }
