@@ -2,9 +2,10 @@
 // none of this is part of the fit.
 import ./chart { Chart }
 import ./hub { Hub }
+import ./oval { Oval }
 import ./pace { Pace }
 import ./probe { Probe }
-import ./rim { Oval, Rim }
+import ./rim { Rim }
 import ./sea { Point }
 import ./seat { Seat }
 import ./seat_search { likeliest_seat }
