@@ -2,10 +2,10 @@
 // none may be far outside the outline. So if one of the map's sides cuts off much of the patch, the
 // hub moves away from that side, until two spokes can straddle it.
 import math { tau }
+import ./attempt { spoke_order }
 import ./rim { Rim }
 import ./sea { Point, Spoke, goes_round, spoke_count }
 import ./seat { Seat, is_near }
-import ./tracing { spoke_order }
 
 // A place may lie 50 units outside the outline, and a cut is only a guess at how far out it will
 // be. So a hub moves for a cut that's more than safe, and until that's slight. A risky spoke is put

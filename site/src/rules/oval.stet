@@ -1,6 +1,6 @@
 // An upright oval is a rough shape for a patch. It guides the lure, and is no part of an outline.
 import ./chart { middle_of }
-import ./sea { Point }
+import ./sea { Point, Spoke, spoke_count }
 
 // A direction from an oval's middle, and how far out something is, as a share of the oval.
 pub data Bearing { angle: F64, share: F64 }
@@ -67,6 +67,7 @@ pub fn Oval.point(self, share: F64, angle: F64) -> Point {
   }
 }
 
+// The angle is a bearing's, which is measured as if the oval were squashed into a circle.
 pub fn Oval.radius_at(self, angle: F64) -> F64 {
   (@half_width * angle.cos()).hypot(@half_height * angle.sin())
 }
@@ -74,4 +75,20 @@ pub fn Oval.radius_at(self, angle: F64) -> F64 {
 pub fn Oval.bearing(self, x: F64, y: F64) -> Bearing {
   (across, down) = ((x - F64(@middle.x)) / @half_width, (y - F64(@middle.y)) / @half_height)
   Bearing { angle: down.atan2(across), share: across.hypot(down) }
+}
+
+fn angle_of(spoke: Spoke) -> F64 { F64(spoke * 360 / spoke_count).to_radians() }
+
+// How far it is from the middle to the edge, along a spoke.
+pub fn Oval.reach(self, spoke: Spoke) -> F64 {
+  angle = angle_of(spoke)
+  1.0 / (angle.cos() / @half_width).hypot(angle.sin() / @half_height)
+}
+
+// How much farther it is if the spoke starts somewhere else. That's negative if it's nearer.
+pub fn Oval.extra_reach(self, start: Point, spoke: Spoke) -> F64 {
+  angle = angle_of(spoke)
+  (x, y) = (F64(start.x - @middle.x) / @half_width, F64(start.y - @middle.y) / @half_height)
+  ahead = @reach(spoke) * (x * angle.cos() / @half_width + y * angle.sin() / @half_height)
+  @reach(spoke) * (max(ahead * ahead + 1.0 - x * x - y * y, 0.0).sqrt() - ahead - 1.0)
 }

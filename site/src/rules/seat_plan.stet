@@ -8,8 +8,8 @@ import ./probe { Probe }
 import ./rim { Rim }
 import ./sea { Point }
 import ./seat { Seat }
+import ./seat_route { SeatRoute }
 import ./seat_search { likeliest_seat }
-import ./tracing { Guess, Tracing }
 
 // The smallest usual radius for a patch, as a share of its distance from the pearl.
 const least_radius = 0.14
@@ -54,21 +54,20 @@ pub fn SeatPlan.sweep_down(self, usual: Probe) -> Probe {
 }
 
 // `crossings` are the four places where the sweeps met the edge, which give the seat roughly.
-pub fn SeatPlan.tracing(self, swept: Guess, crossings: [Point], pace: Pace) -> Tracing {
+pub fn SeatPlan.route(self, swept: Oval, crossings: [Point], pace: Pace) -> SeatRoute {
   seat = likeliest_seat(@rim.outline, crossings)
 
   // A slow hand that wasn't allowed for has moved them all, and could move a hub out of the patch.
   farthest_share = if pace.is_known() { 0.8 } else { 0.6 }
-  hub = Hub.best(@rim, seat, farthest_share) else return Tracing.brief(swept, [])
-  middle = seat.carry(@rim.oval.middle)
+  hub = Hub.best(@rim, seat, farthest_share)
+    else return SeatRoute { patch: swept, hub: swept.middle }
 
   // A sweep that only grazes the patch makes it look too small.
-  guess = Guess {
-    center: hub.center,
+  patch = Oval {
+    middle: seat.carry(@rim.oval.middle),
     half_width: max(swept.half_width, seat.scale() * @rim.oval.half_width),
     half_height: max(swept.half_height, seat.scale() * @rim.oval.half_height),
-    offset: Point { x: hub.center.x - middle.x, y: hub.center.y - middle.y },
   }
 
-  Tracing.brief(guess, hub.first_spokes(), last_resorts: hub.risky_spokes())
+  SeatRoute { patch, hub: hub.center, first: hub.first_spokes(), risky: hub.risky_spokes() }
 }

@@ -1,11 +1,12 @@
 // A survey of one eye finds the patch with two sweeps, one across and one down, and then traces it.
 import ./chart { Chart, Edges, Eye }
+import ./oval { Oval }
 import ./pace { Pace, reaction_seconds }
 import ./passes { Quiz, Pass, Reach }
 import ./probe { Heading, Probe }
 import ./sea { Point, Spoke, spoke_count }
 import ./seat_plan { SeatPlan }
-import ./tracing { Guess, Outcome, Tracing }
+import ./tracing { Outcome, Tracing }
 
 // The first sweep slopes a little, since the patch lies just below the line of sight.
 const first_sweep = Probe {
@@ -134,12 +135,13 @@ pub fn Survey.record(edit self, reports: [F64], quiz: Quiz) -> Outcome {
       down = crossing_of(probe, reports, @pace)
       @were_sweeps_paced = @pace.is_slow()
       (half_width, half_height) = (across.length / 2.0, down.length / 2.0)
-      guess = Guess { center: down.middle, half_width, half_height }
-      @step = :tracing(@plan?.tracing(guess, across.ends + down.ends, @pace) else Tracing(guess))
+      swept = Oval { middle: down.middle, half_width, half_height }
+      route = @plan?.route(swept, across.ends + down.ends, @pace)
+      @step = :tracing(Tracing(if route is some(it) { :seating(it) } else { :mapping(swept) }))
     }
     :tracing(tracing) => {
       spoke = tracing.spoke() else panic("a tracing that has a probe has a spoke")
-      reach = reach_of(probe, reports[0], tracing.guess.center)
+      reach = reach_of(probe, reports[0], tracing.route.center())
       if tracing.inward is some(inward) { @pace.note_pair(inward.reach, reach, probe.speed) }
       return tracing.record(Pass { spoke, heading: probe.heading, reach, quiz })
     }
@@ -191,7 +193,7 @@ pub fn Survey.center(self) -> Point? {
   match @step {
     :across => none
     :down(crossing) => crossing.middle
-    :tracing(tracing) => tracing.guess.center
+    :tracing(tracing) => tracing.route.center()
   }
 }
 

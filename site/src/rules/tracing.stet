@@ -1,21 +1,16 @@
 // Once the patch has been found, its edge is traced a spoke at a time, inward and then outward.
+import ./attempt { Attempt, spoke_order }
 import ./chart { Edges, are_in_place, is_closed }
 import ./pace { Pace }
 import ./passes { EdgePoint, Pass }
+import ./plan { Route }
 import ./probe { Heading, Probe }
-import ./sea { Point, Spoke, spoke_count }
-
-// The first four spokes make a rough outline, so a player who tires can stop early. After that they
-// jump about, so that the next pass is hard to foresee.
-pub const spoke_order: List<Spoke> = [6, 0, 9, 3, 7, 1, 10, 4, 8, 2, 11, 5]
+import ./sea { Spoke, spoke_count }
 
 const tries_per_spoke = 2
 
 // A dive pauses after three wasted passes, so walking away can't use all of these up.
 const failed_retries_before_lost = 4
-
-// A generous radius for a patch, as a share of its distance from the pearl.
-const generous_radius = 0.3
 
 // What a pass led to.
 pub table Outcome | is_setback: Bool {
@@ -27,43 +22,13 @@ pub table Outcome | is_setback: Bool {
   unreported      | true
 }
 
-// A rough ellipse, which only decides where the passes start. It's no part of the outline. The
-// spokes start at `center`, which only a seat check ever puts at an offset from the ellipse's
-// middle.
-pub data Guess {
-  center: Point,
-  half_width: F64,
-  half_height: F64,
-  offset: Point = Point { x: 0, y: 0 },
-}
-
-fn Guess.reach(self, spoke: Spoke) -> F64 {
-  angle = F64(spoke * 360 / spoke_count).to_radians()
-  1.0 / (angle.cos() / @half_width).hypot(angle.sin() / @half_height)
-}
-
-// How much longer the offset makes a spoke's way to the edge.
-fn Guess.extra_reach(self, spoke: Spoke) -> F64 {
-  angle = F64(spoke * 360 / spoke_count).to_radians()
-  (x, y) = (F64(@offset.x) / @half_width, F64(@offset.y) / @half_height)
-  ahead = @reach(spoke) * (x * angle.cos() / @half_width + y * angle.sin() / @half_height)
-  @reach(spoke) * (max(ahead * ahead + 1.0 - x * x - y * y, 0.0).sqrt() - ahead - 1.0)
-}
-
-// `halfway` is where the last try put the edge, if its passes were apart as a slow hand's are.
-data Attempt { spoke: Spoke, failures: Size = 0, halfway: F64? = none }
-
 pub type Tracing {
-  pub readonly guess: Guess,
+  pub readonly route: Route,
   pub readonly edges: Edges,
   // The current spoke's inward pass, while it waits for its outward one.
   pub readonly inward: Pass? = none,
   attempts: List<Attempt>,
   failed_retries: Int = 0,
-  // A brief tracing has shorter outward passes, and is over once its points go all the way round.
-  is_brief: Bool = false,
-  // These spokes wait behind all the others, and their retries too.
-  last_resorts: List<Spoke> = [],
 }
   claim are_in_place(@edges)
   claim every edge in @edges {
@@ -86,25 +51,12 @@ spec fn Tracing.tries_left(self) -> Int {
   @attempts.size + @attempts.count(attempt => attempt.failures == 0) + retries_left
 }
 
-pub fn Tracing.new(guess: Guess) -> Tracing {
+pub fn Tracing.new(route: Route) -> Tracing {
   claim result.tries_left() <= 28
 
-  Tracing {
-    guess,
-    edges: List.filled(spoke_count, none),
-    attempts: spoke_order.map(spoke => Attempt { spoke }),
-  }
-}
-
-// A tracing for a seat check, which tries the `first` spokes before the rest.
-pub fn Tracing.brief(guess: Guess, first: [Spoke], last_resorts: [Spoke] = []) -> Tracing {
-  claim result.tries_left() <= 28
-
-  var tracing = Tracing { ..Tracing(guess), is_brief: true, last_resorts }
-  tracing.attempts.sort_by(
-    attempt => (last_resorts.has(attempt.spoke), not first.has(attempt.spoke))
-  )
-  tracing
+  var attempts = spoke_order.map(spoke => Attempt { spoke })
+  attempts.sort_by(attempt => route.rank(attempt))
+  Tracing { route, edges: List.filled(spoke_count, none), attempts }
 }
 
 pub fn Tracing.spoke(self) -> Spoke? { @attempts.first()?.spoke }
@@ -126,44 +78,15 @@ pub fn Tracing.probe(self, pace: Pace) -> Probe? {
   claim (result is none) == (@spoke() is none)
   claim if result is none { is_closed(@edges) }
   claim if result is some(probe) and @spoke() is some(current) {
-    probe.heading == @heading() and probe.runs_along(@guess.center, current)
+    probe.heading == @heading() and probe.runs_along(@route.center(), current)
   }
 
-  Attempt { spoke, failures, halfway } = try @attempts.first()
-  center = @guess.center
-
-  // The run-up differs by spoke, so that the lure doesn't always go at the same moment.
-  var run_up = 1.45 + 0.06 * F64(spoke * 7 % 5)
-  var reach = @guess.reach(spoke)
-
-  // After a failure the lure may have begun inside the patch, and the guess may be far too small.
-  // So a retry starts far enough out to clear a usual patch from anywhere within it.
-  if failures > 0 {
-    run_up += 0.3
-    reach = max(reach, generous_radius * F64(center.x))
-  }
-
-  // A slow player's speed has to suit the edge, so it goes by the last try if that found one. If
-  // not, the patch is taken to be round, in case a sweep only grazed it. A seat check knows its
-  // shape.
-  if pace.is_slow() {
-    widest = max(@guess.half_width, @guess.half_height)
-    reach = halfway else if @is_brief { reach } else { max(reach, widest) }
-  }
-
-  // A reach from the last try has the offset in it already.
-  extra = if pace.is_slow() and halfway is not none { 0.0 } else { @guess.extra_reach(spoke) }
-  far = (reach * run_up + extra).to_int_clamped(0, sea.width)
-
-  // A patch that's farther out on the screen is larger too, so the lure crosses it faster. It's
-  // slower on a spoke that the offset has shortened, whose passes are allowed less of a gap.
-  shortening = (1.0 + extra / reach).clamp(0.2, 1.0)
-  speed = shortening * pace.spoke_speed(F64(center.x) / 20.0, reach)
+  attempt = try @attempts.first()
+  run = @route.run(attempt, pace)
   if @inward is some(pass) {
-    near = min(pass.reach, far) / if @is_brief { 2 } else { 4 }
-    Probe.along(center, spoke, :outward, near, far * 5 / 4, speed)
+    run.outward(@route.center(), attempt.spoke, pass.reach)
   } else {
-    Probe.along(center, spoke, :inward, 0, far, speed)
+    run.inward(@route.center(), attempt.spoke)
   }
 }
 
@@ -211,7 +134,7 @@ pub fn Tracing.record(edit self, pass: Pass) -> Outcome {
   @inward = none
   attempt = @attempts.remove(0)
   @edges[attempt.spoke] = point
-  if @is_brief and is_closed(@edges) { @attempts.clear() }
+  if @route.has_enough(@edges) { @attempts.clear() }
   :kept
 }
 
@@ -222,11 +145,11 @@ pub fn Tracing.postpone_spoke(edit self, halfway: F64? = none) {
 
   @inward = none
   attempt = @attempts.remove(0)
-  if attempt.failures > 0 { @failed_retries += 1 }
+  if attempt.is_retry() { @failed_retries += 1 }
   failures = attempt.failures + 1
   if failures < tries_per_spoke or not is_closed(@edges) {
     @attempts.push(Attempt { ..attempt, failures, halfway })
-    @attempts.sort_by(it => @last_resorts.has(it.spoke))
+    @attempts.sort_by(it => @route.rank(it))
   }
 }
 

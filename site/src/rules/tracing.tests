@@ -1,7 +1,14 @@
+import ./oval { Oval }
 import ./passes { Arrow, Quiz }
+import ./sea { Point }
+import ./seat_route { SeatRoute }
 
-fn begin() -> Tracing {
-  Tracing(Guess { center: Point { x: 800, y: 80 }, half_width: 100.0, half_height: 200.0 })
+const patch = Oval { middle: Point { x: 800, y: 80 }, half_width: 100.0, half_height: 200.0 }
+
+fn begin() -> Tracing { Tracing(:mapping(patch)) }
+
+fn begin_check(first: [Spoke], risky: [Spoke] = [], hub: Point = patch.middle) -> Tracing {
+  Tracing(:seating(SeatRoute { patch, hub, first, risky }))
 }
 
 // Makes the pass that the tracing asks for.
@@ -16,7 +23,7 @@ fn probe_spoke(edit tracing: Tracing, inward: Int, outward: Int) -> Outcome {
   pass_at(edit tracing, outward)
 }
 
-test "a spoke is probed inward from beyond the guess, and then outward from well inside" {
+test "a spoke is probed inward from beyond the oval, and then outward from well inside" {
   var tracing = begin()
   expect tracing.probe(Pace())
     is some(Probe { heading: :inward, from: Point { x: 640..=645, y: 80 }, .. })
@@ -73,23 +80,23 @@ test "the tracing doesn't end while the outline is open" {
   expect tracing.probe(Pace()) is not none
 }
 
-test "a brief tracing retries its other spokes before it would try a last resort" {
-  var tracing = Tracing.brief(begin().guess, [0, 3, 6, 9], last_resorts: [1, 2, 4, 5, 7, 8, 10, 11])
+test "a seat check retries its other spokes before it would try a risky one" {
+  var tracing = begin_check([0, 3, 6, 9], risky: [1, 2, 4, 5, 7, 8, 10, 11])
   expect probe_spoke(edit tracing, 50, 150) == :disagreed
   for _ in 0..3 { expect probe_spoke(edit tracing, 100, 100) == :kept }
   expect tracing.spoke() == 6
 }
 
 test "a spoke that starts off the middle has as long a run-up as any, and is slower if it's short" {
-  guess = Guess { ..begin().guess, center: Point { x: 860, y: 80 }, offset: Point { x: 60, y: 0 } }
+  hub = Point { x: 860, y: 80 }
   [some(long), some(short)] =
-    [6, 0].map(spoke => Tracing.brief(guess, [spoke]).probe(Pace())) else panic("each has a probe")
+    [6, 0].map(spoke => begin_check([spoke], hub: hub).probe(Pace())) else panic("each has a probe")
   expect 640 <= long.from.x <= 645 and long.speed == 43.0
   expect 944 <= short.from.x <= 945 and short.speed.is_near(0.4 * 43.0, 0.01)
 }
 
-test "a brief tracing keeps a point by the same rules, and is over once they go all the way round" {
-  var tracing = Tracing.brief(begin().guess, [1, 4, 7, 10])
+test "a seat check keeps a point by the same rules, and is over once they go all the way round" {
+  var tracing = begin_check([1, 4, 7, 10])
   expect tracing.spoke() == 7 and probe_spoke(edit tracing, 150, 191) == :disagreed
   var spokes = List<Int>()
   while tracing.spoke() is some(spoke) {
