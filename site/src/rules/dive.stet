@@ -1,7 +1,7 @@
 // A dive plays a survey out in time. For each pass the lure swims dark to its start, lights up and
 // drifts until the player has reported, and then the shrimp asks which arrow it showed.
-import ./chart { Chart, Eye }
-import ./pace { Pace }
+import ./chart { Eye }
+import ./pace { late_press }
 import ./passes { Arrow, Quiz }
 import ./probe { Probe }
 import ./sea { Point }
@@ -17,9 +17,6 @@ const answer_seconds = 5.0
 const double_press_seconds = 0.5
 
 const setbacks_before_a_rest = 3
-
-// A press that was meant for a pass may come this long after the pass has ended.
-pub const late_press = 2s
 
 // Where most people's patch is, at a comfortable distance from the screen.
 pub const usual_center = Point { x: 750, y: 75 }
@@ -78,11 +75,12 @@ pub fn Dive.new(eye: Eye) -> Dive {
   Dive { survey: Survey(eye) }
 }
 
-// A seat check is a short dive, which is under way from the start.
-pub fn Dive.for_seat(saved: Chart, pace: Pace) -> Dive {
-  claim result.survey.eye == saved.eye and result.survey.step is :across and result.is_running()
+// A dive with no briefing, whose lure swims from this place to the first sweep.
+pub fn Dive.unbriefed(take survey: Survey, from: Point) -> Dive {
+  proved require survey.step is :across
+  claim identical(result.survey, survey) and result.is_running()
 
-  Dive { survey: Survey.for_seat(saved, pace), phase: :approaching(saved.middle()) }
+  Dive { survey, phase: :approaching(from) }
 }
 
 fn Dive.enter(edit self, take phase: Phase) {
@@ -98,11 +96,7 @@ fn Dive.probe(self) -> Probe {
   @survey.probe() else panic("only a finished dive has no probe")
 }
 
-// A new seat can put the patch's edge right by the shore, where a pass is cut short. So in a seat
-// check, the lure waits at the end of each pass for a press that's on its way.
-fn Dive.pass_seconds(self) -> F64 {
-  @probe().seconds() + if @survey.plan is none { 0.0 } else { late_press.float_seconds() }
-}
+fn Dive.pass_seconds(self) -> F64 { @survey.plan.seconds_for(@probe()) }
 
 // During a pause the lure waits in the patch, so that the player can find their place again.
 fn Dive.resting_place(self) -> Point {

@@ -4,6 +4,9 @@ import ./passes { widest_gap }
 // The lure drifts on while the player reacts, so a usual delay is taken off every report.
 pub const reaction_seconds = 0.35
 
+// A press that was meant for a pass may come this long after the pass has ended.
+pub const late_press = 2s
+
 // Nothing changes for a player who's as quick as the first, and the second is the most that's
 // allowed for.
 const brisk_seconds = 0.5

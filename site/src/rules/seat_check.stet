@@ -1,12 +1,14 @@
 // A seat check is a short dive that finds where a saved map's patch is from the player's seat now.
 // Only the latest check's fit is held, and nothing here can change the map.
 import ./chart { Chart }
-import ./dive { Dive, Pause, late_press }
-import ./pace { Pace }
+import ./dive { Dive, Pause }
+import ./pace { Pace, late_press }
 import ./passes { Arrow }
 import ./sea { Point }
 import ./seat { Misfit, SeatFit }
+import ./seat_plan { SeatPlan }
 import ./seat_search { likeliest_seat }
+import ./survey { Survey }
 
 // Why a check gave no fit.
 pub type Ending =
@@ -59,10 +61,17 @@ pub fn SeatCheck.new(saved: Chart) -> SeatCheck {
   SeatCheck { saved }
 }
 
+// plan.stet has all the ways in which this differs from a dive that maps an eye.
+fn short_dive(saved: Chart, pace: Pace) -> Dive {
+  claim result.survey.eye == saved.eye and result.survey.step is :across and result.is_running()
+
+  Dive.unbriefed(Survey(saved.eye, plan: :seating(SeatPlan(saved)), pace: pace), saved.middle())
+}
+
 pub fn SeatCheck.begin(edit self) {
   claim @progress is :measuring(dive) and dive.survey.has_no_points()
 
-  @progress = :measuring(Dive.for_seat(@saved, Pace()))
+  @progress = :measuring(short_dive(@saved, Pace()))
 }
 
 // An ending takes the player by surprise, so the choices wait until a late press can't be one.
@@ -77,7 +86,7 @@ pub fn SeatCheck.try_again(edit self) {
     identical(self, old self)
   }
 
-  if @offers_choices() { @progress = :measuring(Dive.for_seat(@saved, @pace)) }
+  if @offers_choices() { @progress = :measuring(short_dive(@saved, @pace)) }
 }
 
 pub fn SeatCheck.end(edit self, ending: Ending) {

@@ -1,43 +1,26 @@
 // A survey of one eye finds the patch with two sweeps, one across and one down, and then traces it.
 import ./chart { Chart, Edges, Eye }
-import ./oval { Oval }
 import ./pace { Pace, reaction_seconds }
 import ./passes { Quiz, Pass, Reach }
+import ./plan { Plan }
 import ./probe { Heading, Probe }
 import ./sea { Point, Spoke, spoke_count }
-import ./seat_plan { SeatPlan }
+import ./sweeps { Crossing }
 import ./tracing { Outcome, Tracing }
-
-// The first sweep slopes a little, since the patch lies just below the line of sight.
-const first_sweep = Probe {
-  heading: :sweep,
-  from: Point { x: 180, y: 18 },
-  to: Point { x: 1320, y: 132 },
-  speed: 85.0,
-}
-
-const spoke_down = 3
-const spoke_up = 9
-
-// The stretch of a sweep in which the lure was gone.
-pub data Crossing { middle: Point, length: F64, ends: List<Point> }
 
 pub type Step = across | down(Crossing) | tracing(Tracing)
 
 pub type Survey {
   pub readonly eye: Eye,
   pub readonly step: Step = :across,
-  pub readonly pace: Pace = Pace(),
+  pub readonly pace: Pace,
   // Whether the player was known to be slow when the sweeps were read.
   were_sweeps_paced: Bool = false,
-  // What a seat check knows from the saved map. It's none while an eye is being mapped.
-  pub readonly plan: SeatPlan? = none,
+  pub readonly plan: Plan,
 }
 
-pub fn Survey.new(eye: Eye) -> Survey { Survey { eye } }
-
-pub fn Survey.for_seat(saved: Chart, pace: Pace) -> Survey {
-  Survey { eye: saved.eye, pace, plan: SeatPlan(saved) }
+pub fn Survey.new(eye: Eye, take plan: Plan = :mapping, take pace: Pace = Pace()) -> Survey {
+  Survey { eye, pace, plan }
 }
 
 // The next pass, or none when the survey is over.
@@ -50,35 +33,9 @@ pub fn Survey.probe(self) -> Probe? {
   }
 
   match @step {
-    :across => @plan?.sweep_out(first_sweep) else @paced(first_sweep)
-    :down(crossing) => {
-      sweep = sweep_down_through(crossing.middle)
-      @plan?.sweep_down(sweep) else @paced(sweep)
-    }
+    :across => @plan.sweep_across(@pace)
+    :down(across) => @plan.sweep_down(across, @pace)
     :tracing(tracing) => tracing.probe(@pace)
-  }
-}
-
-fn Survey.paced(self, sweep: Probe) -> Probe {
-  Probe { ..sweep, speed: @pace.sweep_speed(sweep.speed) }
-}
-
-fn sweep_down_through(middle: Point) -> Probe {
-  run_up = middle.x * 11 / 20
-  Probe {
-    heading: :sweep,
-    from: middle.along_in_sea(spoke_up, run_up),
-    to: middle.along_in_sea(spoke_down, run_up),
-    speed: F64(middle.x) / 8.0,
-  }
-}
-
-fn crossing_of(probe: Probe, reports: [F64], pace: Pace) -> Crossing {
-  (gone, back) = (reports[0], reports[1])
-  Crossing {
-    middle: probe.point((gone + back) / 2.0 - pace.seconds()),
-    length: (back - gone) * probe.speed,
-    ends: [gone, back].map(report => probe.point(report - pace.seconds())),
   }
 }
 
@@ -130,14 +87,10 @@ pub fn Survey.record(edit self, reports: [F64], quiz: Quiz) -> Outcome {
   if not quiz.is_passed() { return :arrow_missed }
   probe = @probe() else panic("the survey is over")
   match edit @step {
-    :across => @step = :down(crossing_of(probe, reports, @pace))
+    :across => @step = :down(Crossing.of(probe, reports, @pace))
     :down(across) => {
-      down = crossing_of(probe, reports, @pace)
       @were_sweeps_paced = @pace.is_slow()
-      (half_width, half_height) = (across.length / 2.0, down.length / 2.0)
-      swept = Oval { middle: down.middle, half_width, half_height }
-      route = @plan?.route(swept, across.ends + down.ends, @pace)
-      @step = :tracing(Tracing(if route is some(it) { :seating(it) } else { :mapping(swept) }))
+      @step = :tracing(Tracing(@plan.route(across, Crossing.of(probe, reports, @pace), @pace)))
     }
     :tracing(tracing) => {
       spoke = tracing.spoke() else panic("a tracing that has a probe has a spoke")
@@ -188,7 +141,7 @@ pub fn Survey.is_lost(self) -> Bool {
 }
 
 // Where the spokes start, or until then the middle of the first sweep's crossing. It needn't be the
-// middle of the patch: a late press can move it, and a seat check may move it on purpose.
+// middle of the patch: a late press can move it, and a route may move it on purpose.
 pub fn Survey.center(self) -> Point? {
   match @step {
     :across => none
