@@ -33,19 +33,7 @@ button:not(.primary, .danger, [role="tab"]):hover { background: rgb(150 215 255 
 .left-eye { --outward: -1 }
 .stage > canvas { position: absolute; width: 100%; height: 100% }
 
-/* Words go just under the shrimp, since the player mustn't look anywhere else. */
-.caption, .news {
-  position: absolute;
-  left: var(--pearl-x);
-  top: calc(var(--pearl-y) + 66 * var(--unit));
-  width: max(420 * var(--unit), 12.5rem);
-  translate: -50%;
-  color: var(--mist);
-  font-size: clamp(0.75rem, 19 * var(--unit), 1.15rem);
-  line-height: 1.4;
-  text-align: center;
-  text-wrap: balance;
-}
+.caption, .news { color: var(--mist); text-align: center; text-wrap: balance }
 
 :is(.caption, .news) strong {
   display: block;
@@ -54,7 +42,7 @@ button:not(.primary, .danger, [role="tab"]):hover { background: rgb(150 215 255 
   font: italic 1.25em/1.2 var(--font-heading);
 }
 
-/* The first screen. */
+/* The first screen. Its sea and the shrimp's words are placed by the two layouts below. */
 
 .home { position: relative; display: grid; height: 100dvh }
 .home hgroup { position: absolute; z-index: 1; top: 6vh; left: 5vw }
@@ -118,54 +106,51 @@ button:not(.primary, .danger, [role="tab"]):hover { background: rgb(150 215 255 
   font: italic 2rem var(--font-heading);
 }
 
-/* A dive. Its controls keep to the shrimp's side, out of the lure's way. */
+/* The cards are at their tallest here, and with a fit's line they'd cover the shrimp's words. */
+@media (760px < width <= 820px) and (height > 600px) {
+  .home:has(.fit) { min-height: 43rem }
+}
+
+/* In a small or upright window, the cards go below the sea, and the page scrolls. */
+@media (height <= 600px), (width <= 760px), (orientation: portrait) {
+  .home { height: auto; gap: 1rem; padding-bottom: 1rem }
+  .home hgroup { top: 1rem; right: 5vw }
+  .home hgroup p { margin-top: 0.2rem; font-size: 0.85rem }
+  .home > footer, .eyes { position: static; padding-inline: 1rem }
+  .eyes { flex-wrap: wrap }
+  .eye-card { flex: 1 1 20rem }
+  .thumbnail { width: 3.6rem; height: 3.6rem }
+}
+
+/* A dive, a seat check and the tricks. These rules hold in any window, and the two layouts that
+   follow say where things go. */
 
 /* It's out of the page's flow, so no notice can bring a scroll bar, which would resize the sea. */
 .screen { position: fixed; inset: 0 0 auto; display: grid; height: 100dvh; outline: none }
 .running { touch-action: pinch-zoom; user-select: none }
 
-.bar {
-  position: absolute;
-  inset: 0.7rem 1rem auto;
-  display: flex;
-  align-items: center;
-  gap: 0.5rem;
-  pointer-events: none;
-}
-
+.bar { display: flex; align-items: center; pointer-events: none }
 .bar > * { pointer-events: auto }
-.bar h1 { margin: 0 0.5rem; color: var(--mist); font-size: 1.15rem; letter-spacing: 0 }
-.bar .badge { margin-inline: 0.2rem 1.1rem }
-.left-eye .bar .badge { margin-inline: 1.1rem 0.2rem }
+.bar h1 { color: var(--mist); letter-spacing: 0 }
 .left-eye .bar { flex-direction: row-reverse }
 
 .briefing {
-  position: absolute;
-  inset: auto 1rem calc(100cqh - var(--pearl-y) + 125 * var(--unit));
   display: grid;
   grid-template-columns: repeat(3, minmax(0, 19rem));
   justify-content: center;
-  gap: 0.8rem;
   padding: 0;
   list-style: none;
 }
 
 .briefing li {
   margin: 0;
-  padding: 1em 1.2em;
   border: 1px solid var(--hairline);
   border-radius: var(--radius);
   background: var(--glass);
   color: var(--mist);
 }
 
-.briefing strong {
-  display: block;
-  margin-bottom: 0.3em;
-  color: white;
-  font: 1.35em var(--font-heading);
-}
-
+.briefing strong { display: block; color: white }
 .briefing strong::before { content: counter(list-item); margin-right: 0.5em; color: var(--lure) }
 
 .pearl { position: absolute; left: var(--pearl-x); top: var(--pearl-y); translate: -50% -50% }
@@ -190,79 +175,131 @@ button:not(.primary, .danger, [role="tab"]):hover { background: rgb(150 215 255 
 .tally i { padding: calc(4 * var(--unit)); border-radius: 50%; background: var(--hairline) }
 .tally .lit { background: var(--lure) }
 
-.choices { display: flex; flex-wrap: wrap; justify-content: center; gap: 0.4rem; margin-top: 0.8em }
+.choices { display: flex; flex-wrap: wrap; justify-content: center; gap: 0.4rem }
 
-/* The tricks. */
+.news { margin: 0; color: white }
+.news strong { color: var(--lure) }
 
-.screen > [role="tabpanel"] { display: grid; margin: 0; padding: 0 }
+.tricks { display: grid; margin: 0; padding: 0 }
 
 /* The words vary in length, and the button below them shouldn't jump. */
-[role="tabpanel"] .caption p { min-height: 4.6em }
-
-/* The shrimp's news goes just above it, and leaves the trick's own words where they are. */
-.news { top: auto; bottom: calc(100cqh - var(--pearl-y) + 90 * var(--unit)); margin: 0; color: white }
-.news strong { color: var(--lure) }
+.tricks .caption p { min-height: 4.6em }
 
 .playbill {
   position: absolute;
   z-index: 1;
-  bottom: min(1rem, 1.5vh);
   left: 50%;
   width: max-content;
-  max-width: 96vw;
-  padding: 0 1.2rem;
   border-radius: var(--radius);
   background: var(--glass);
   translate: -50%;
 }
 
-/* Small and upright screens. */
+/* The wide layout. Words and controls lie over the sea, and keep to the shrimp's side, out of the
+   lure's way. */
 
-.turn-hint {
-  display: none;
-  position: absolute;
-  inset: auto 0 3.6rem;
-  color: var(--lure);
-  text-align: center;
-  pointer-events: none;
+@media (orientation: landscape) {
+  .turn-hint { display: none }
+
+  .home .stage {
+    @media (height <= 600px), (width <= 760px) { height: max(78dvh, 19rem) }
+  }
+
+  .caption, .news {
+    position: absolute;
+    left: var(--pearl-x);
+    width: max(420 * var(--unit), 12.5rem);
+    translate: -50%;
+    font-size: clamp(0.75rem, 19 * var(--unit), 1.15rem);
+    line-height: 1.4;
+  }
+
+  /* Words go just under the shrimp, since the player mustn't look anywhere else. Its news goes just
+     above it, and leaves a trick's own words where they are. */
+  .caption { top: calc(var(--pearl-y) + 66 * var(--unit)) }
+  .news { bottom: calc(100cqh - var(--pearl-y) + 90 * var(--unit)) }
+  .choices { margin-top: 0.8em }
+
+  .bar {
+    position: absolute;
+    inset: 0.7rem 1rem auto;
+    gap: 0.5rem;
+    h1 { margin: 0 0.5rem; font-size: 1.15rem }
+    .badge { margin-inline: 0.2rem 1.1rem }
+    .left-eye & .badge { margin-inline: 1.1rem 0.2rem }
+
+    @media (height <= 600px), (width <= 760px) {
+      inset: 0.2rem 0.3rem auto;
+      flex-wrap: wrap;
+      gap: 0.2rem;
+      h1 { font-size: 1rem }
+    }
+  }
+
+  .briefing {
+    position: absolute;
+    inset: auto 1rem calc(100cqh - var(--pearl-y) + 125 * var(--unit));
+    gap: 0.8rem;
+    li { padding: 1em 1.2em }
+    strong { margin-bottom: 0.3em; font: 1.35em var(--font-heading) }
+
+    @media (height <= 600px), (width <= 760px) {
+      bottom: calc(100cqh - var(--pearl-y) + 75 * var(--unit));
+      gap: 0.4rem;
+      li { padding: 0.5em 0.8em; font-size: 0.75rem; line-height: 1.3 }
+    }
+
+    /* There's little room above the shrimp, so it hangs from the bar. */
+    @media (height <= 400px) {
+      inset: 2.4rem 0.3rem auto;
+      margin: 0;
+      li { padding: 0.3em 0.6em; line-height: 1.2 }
+      strong { margin-bottom: 0.1em; font-size: 1.15em }
+    }
+  }
+
+  .playbill { bottom: min(1rem, 1.5vh); max-width: 96vw; padding: 0 1.2rem }
+
+  /* A trick's buttons have to stay above the playbill. */
+  @media (height <= 400px) {
+    .tricks .caption { line-height: 1.2 }
+    .tricks .choices { margin-top: 0.3em }
+  }
 }
 
-@media (max-height: 600px), (max-width: 760px), (orientation: portrait) {
-  .home { height: auto; gap: 1rem; padding-bottom: 1rem }
-  .home .stage { height: max(78dvh, 19rem) }
-  .home hgroup { top: 1rem; right: 5vw }
-  .home hgroup p { margin-top: 0.2rem; font-size: 0.85rem }
-  .home > footer, .eyes { position: static; padding-inline: 1rem }
-  .eyes { flex-wrap: wrap }
-  .eye-card { flex: 1 1 20rem }
-  .thumbnail { width: 3.6rem; height: 3.6rem }
-  .bar { inset: 0.2rem 0.3rem auto; flex-wrap: wrap; gap: 0.2rem }
-  .bar h1 { font-size: 1rem }
-  .briefing { bottom: calc(100cqh - var(--pearl-y) + 75 * var(--unit)); gap: 0.4rem }
-  .briefing li { padding: 0.5em 0.8em; font-size: 0.75rem; line-height: 1.3 }
-}
+/* The upright layout, which a square window has too. The sea is 56.25vw tall, and has a band above
+   it and below it. All the words and controls go in those, one after another. At their shortest, in
+   a window of 550 by 550, they're 120px. */
 
-/* The cards are at their tallest here, and with a fit's line they'd cover the shrimp's words. */
-@media (760px < width <= 820px) and (height > 600px) {
-  .home:has(.fit) { min-height: 43rem }
-}
-
-/* There's little room above the shrimp, so the briefing hangs from the bar. */
-@media (max-height: 400px) and (orientation: landscape) {
-  .briefing { inset: 2.4rem 0.3rem auto; margin: 0 }
-  .briefing li { padding: 0.3em 0.6em; line-height: 1.2 }
-  .briefing strong { margin-bottom: 0.1em; font-size: 1.15em }
-  [role="tabpanel"] .caption { line-height: 1.2 }
-  [role="tabpanel"] .choices { margin-top: 0.3em }
-}
-
-/* An upright sea is 56.25vw tall, and has a band above it and below it. All the words and controls
-   go in those, one after another. At their shortest, in a window of 550 by 550, they're 120px. */
 @media (orientation: portrait) {
-  .turn-hint { display: block }
-  .home .turn-hint { bottom: 0 }
-  .home .caption { left: 50%; top: calc(50cqh + 490 * var(--unit)); width: 90cqw; font-size: 0.95rem }
   .home .stage { height: max(66dvh, 30rem) }
+
+  .home .caption {
+    position: absolute;
+    left: 50%;
+    top: calc(50cqh + 490 * var(--unit));
+    width: 90cqw;
+    translate: -50%;
+    font-size: 0.95rem;
+    line-height: 1.4;
+  }
+
+  .turn-hint {
+    position: absolute;
+    inset: auto 0 0;
+    color: var(--lure);
+    text-align: center;
+    pointer-events: none;
+  }
+
+  .screen .turn-hint {
+    bottom: 3.4rem;
+    margin: 0;
+    font-size: 0.85rem;
+
+    /* Bands of under 15rem have no room for it. */
+    @media (height < calc(56.25vw + 30rem)) { display: none }
+  }
 
   /* The briefing and the news may dip 150 units into the sea, where no light ever rests. */
   .screen .stage {
@@ -271,11 +308,10 @@ button:not(.primary, .danger, [role="tab"]):hover { background: rgb(150 215 255 
     grid-template: auto 1fr minmax(0, calc(750 * var(--unit))) min-content / minmax(0, 1fr);
   }
 
-  .screen :is(.bar, .briefing, .news, .caption) { position: relative; inset: auto; translate: none }
-  .screen :is(.briefing, .news) { grid-row: 2; align-self: end; margin: 0 }
+  .screen :is(.bar, .briefing, .news, .caption) { position: relative }
+  .briefing, .news { grid-row: 2; align-self: end }
 
   .screen :is(.news, .caption) {
-    width: auto;
     padding-inline: 0.5rem;
     font-size: clamp(0.8rem, var(--band) / 14, 0.95rem);
     line-height: 1.3;
@@ -283,22 +319,51 @@ button:not(.primary, .danger, [role="tab"]):hover { background: rgb(150 215 255 
 
   .screen .caption { grid-row: 4; min-height: var(--band); padding-top: 0.4em }
   .screen .caption p { margin: 0 }
-  .screen .choices { margin-top: 0.4em }
-  .screen .turn-hint { display: none; bottom: 3.4rem; margin: 0; font-size: 0.85rem }
+  .choices { margin-top: 0.4em }
 
-  .bar { padding: 0.2rem 0.5rem 0; row-gap: 0 }
-  .bar h1 { flex: 1 1 0; margin: 0 0.2rem; line-height: 1.1 }
-  .left-eye .bar h1 { text-align: right }
-  .screen .bar .badge { margin-inline: 0.4rem; font-size: 0.75rem }
+  .bar {
+    flex-wrap: wrap;
+    gap: 0 0.2rem;
+    padding: 0.2rem 0.5rem 0;
+    h1 { flex: 1 1 0; margin: 0 0.2rem; font-size: 1rem; line-height: 1.1 }
+    .left-eye & h1 { text-align: right }
+    .badge { margin-inline: 0.4rem; font-size: 0.75rem }
 
-  .briefing { gap: 0.3rem; padding-inline: 0.3rem }
-  .briefing li { padding: 0.4em 0.6em; line-height: 1.2 }
-  .briefing strong { margin-bottom: 0.1em; font-size: 1.2em; line-height: 1.1 }
+    /* The badge takes a line of its own. */
+    @media (width < 36rem) {
+      &:has(.badge)::after { content: ""; order: 1; width: 100% }
+      .badge { order: 2 }
+    }
+  }
 
-  [role="tabpanel"] .caption { padding-bottom: 3rem }
+  .briefing {
+    gap: 0.3rem;
+    margin: 0;
+    padding-inline: 0.3rem;
+    li { padding: 0.4em 0.6em; font-size: 0.75rem; line-height: 1.2 }
+    strong { margin-bottom: 0.1em; font: 1.2em/1.1 var(--font-heading) }
+
+    /* Bands of 16rem have room for its steps in a column. */
+    @media (height >= calc(56.25vw + 32rem)) { grid-template-columns: minmax(0, 30rem) }
+  }
+
+  .tricks .caption {
+    padding-bottom: 3rem;
+
+    /* With bands of under 10.75rem, a trick's buttons go beside its words. */
+    @media (height < calc(56.25vw + 21.5rem)) and (width > 23.5rem) {
+      display: flex;
+      align-items: center;
+      justify-content: center;
+      gap: 0.5rem;
+      p { flex: 0 1 24rem; min-height: 0 }
+      .choices { flex: none; margin: 0 }
+    }
+  }
+
   .playbill { bottom: 0.2rem; max-width: 98vw; gap: 0; padding: 0 0.3rem }
 
-  .playbill [role="tab"] {
+  .playbill button {
     flex: auto;
     height: 2.75rem;
     margin: 0;
@@ -309,29 +374,11 @@ button:not(.primary, .danger, [role="tab"]):hover { background: rgb(150 215 255 
   }
 
   /* The warning of a failed save goes under the bar, since the foot of the window is taken. */
-  body:has(.screen) .toasts { --toasts-inset: 2.7rem 0.3rem auto auto }
-  body:has(.screen) .toast { padding-block: 0.3rem; font-size: 0.8rem; line-height: 1.2 }
-}
+  .tricks-toasts {
+    --toasts-inset: 2.7rem 0.3rem auto auto;
+    .toast { padding-block: 0.3rem; font-size: 0.8rem; line-height: 1.2 }
 
-/* The badge takes a line of its own. */
-@media (orientation: portrait) and (width < 36rem) {
-  .bar:has(.badge)::after { content: ""; order: 1; width: 100% }
-  .bar .badge { order: 2 }
-  body:has(.screen) .toasts { --toasts-inset: 4.2rem 0.3rem auto auto }
-}
-
-/* With bands of under 10.75rem, a trick's buttons go beside its words. */
-@media (orientation: portrait) and (height < calc(56.25vw + 21.5rem)) and (width > 23.5rem) {
-  [role="tabpanel"] .caption { display: flex; align-items: center; justify-content: center; gap: 0.5rem }
-  [role="tabpanel"] .caption p { flex: 0 1 24rem; min-height: 0 }
-  [role="tabpanel"] .choices { flex: none; margin: 0 }
-}
-
-/* Bands of 15rem have room for the hint, and those of 16rem for the briefing's steps in a column. */
-@media (orientation: portrait) and (height >= calc(56.25vw + 30rem)) {
-  .screen .turn-hint { display: block }
-}
-
-@media (orientation: portrait) and (height >= calc(56.25vw + 32rem)) {
-  .briefing { grid-template-columns: minmax(0, 30rem) }
+    /* That's lower if the badge has a line of its own. */
+    @media (width < 36rem) { --toasts-inset: 4.2rem 0.3rem auto auto }
+  }
 }

@@ -54,7 +54,7 @@ pub view Theater(chart: Chart, is_new: Bool, on.remap, on.leave) {
       on.find_seat={@is_checking = true}
       on.leave={leave()}
     />
-    <toasts.ToastList/>
+    <toasts.ToastList class="tricks-toasts"/>
   }
 }
 
@@ -105,7 +105,7 @@ view Tricks(
     >
       view label(item) { {item.label} }
     </tabs.Tabs>
-    <tabs.Panel id="tricks">
+    <tabs.Panel id="tricks" class="tricks">
       <Stage eye={@eye} label="The shrimp, and a trick: {@trick.label}" on.frame={run_frame(value)}>
         <header class="bar">
           <button class="ghost" on.click={on.leave()}><Icon name={icons.house}/>"Home"</button>
