@@ -7,7 +7,7 @@ import ./fits
 import ./records
 import ./rules/chart { Chart, Eye }
 import ./rules/sea { spoke_count }
-import ./rules/thumbnail { dot_radius, view_box_around, sketch }
+import ./rules/thumbnail { dot_radius, sketch, view_box_around }
 
 pub view EyeCard(eye: Eye, on.dive, on.watch: Chart) {
   action forget() {

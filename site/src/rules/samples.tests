@@ -1,6 +1,6 @@
 // Charts for other tests to use.
 import ./chart { Chart, Edges, Eye }
-import ./passes { Quiz, EdgePoint, Pass }
+import ./passes { EdgePoint, Pass, Quiz }
 import ./sea { Point }
 
 pub const center = Point { x: 750, y: 75 }

@@ -2,7 +2,7 @@
 // text gives both. So no text, even one that's edited by hand, can put a pass in the wrong place.
 import json { Json }
 import ./chart { Chart, Eye }
-import ./passes { Quiz, EdgePoint, Pass, Reach }
+import ./passes { EdgePoint, Pass, Quiz, Reach }
 import ./probe { Heading }
 import ./sea { Point, Spoke, spoke_count }
 

@@ -1,13 +1,14 @@
 // A survey of one eye finds the patch with two sweeps, one across and one down, and then traces it.
 import ./chart { Chart, Edges, Eye }
 import ./pace { Pace, reaction_seconds }
-import ./passes { Quiz, Pass, Reach }
+import ./passes { Pass, Quiz, Reach }
 import ./plan { Plan }
 import ./probe { Heading, Probe }
 import ./sea { Point, Spoke, spoke_count }
 import ./sweeps { Crossing }
 import ./tracing { Outcome, Tracing }
 
+// Which sweep is next, or else the tracing. The sweep down goes through the first one's crossing.
 pub type Step = across | down(Crossing) | tracing(Tracing)
 
 pub type Survey {
